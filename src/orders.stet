@@ -1,0 +1,21 @@
+// The shop's real orders.
+import ./money { Amount, Cents }
+
+pub data Order {
+  reference: Text,
+  placed_at: Moment,
+  goods: Amount,  // after discounts, and before tax and shipping
+  tax: Amount = 0,
+  shipping: Amount = 0,
+  refunded: Amount = 0,  // may include tax and shipping
+}
+
+// The order's value after refunds. A refund comes off the goods first, since the shop doesn't say
+// how much of it was tax or shipping.
+pub fn Order.revenue(self) -> Amount {
+  claim result == max(@goods - @refunded, 0)
+
+  if @refunded >= @goods { 0 } else { @goods - @refunded }
+}
+
+pub fn real_revenue(orders: [Order]) -> Cents { orders.sum(order => order.revenue()) }
