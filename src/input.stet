@@ -3,6 +3,7 @@
 import csv
 import time
 import unicode
+import ./conversions { Conversion }
 import ./money { Amount }
 import ./orders { Order }
 
@@ -10,6 +11,10 @@ pub data BadInput { line: Int, reason: Text }
 
 const order_columns: List<Text> = [
   "order_ref", "placed_at", "subtotal", "tax", "shipping", "refunded",
+]
+
+const conversion_columns: List<Text> = [
+  "platform", "order_ref", "clicked_at", "converted_at", "value",
 ]
 
 pub fn parse_orders(text: Str) -> List<Order> {
@@ -42,6 +47,25 @@ fn parse_order(row: csv.Reader) -> Order {
   }
 
   order
+}
+
+pub fn parse_conversions(text: Str) -> List<Conversion> {
+  var conversions = List<Conversion>()
+  for_each_row(text, conversion_columns, row => conversions.push(parse_conversion(row)))
+  conversions
+}
+
+fn parse_conversion(row: csv.Reader) -> Conversion {
+  platform = unicode.name_key(cell(row, "platform"))
+  if platform.is_empty() { fail problem(row, "platform is empty") }
+
+  Conversion {
+    platform,
+    reference: reference(row),
+    clicked_at: if cell(row, "clicked_at").is_empty() { none } else { moment(row, "clicked_at") },
+    converted_at: moment(row, "converted_at"),
+    value: amount(row, "value"),
+  }
 }
 
 // Every column is required, even one whose cells may be empty, so that a misspelled heading can't

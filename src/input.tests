@@ -50,3 +50,32 @@ test "a refund may be all that was paid, and no more" {
   expect order_problem("1,2026-11-03T14:05:00Z,10,2,1,13.01")
     == "2: refunded is more than subtotal, tax and shipping together"
 }
+
+const conversion_header = "platform,order_ref,clicked_at,converted_at,value\n"
+
+fn conversion_problem(rows: Str) -> Text {
+  _ = parse_conversions(conversion_header + rows) catch e { return "{e.line}: {e.reason}" }
+  "accepted"
+}
+
+test "a claim may lack a reference and a click, and its platform's case doesn't matter" {
+  rows = "Meta,#7,1970-01-01T01:00:00Z,1970-01-01T02:00:00Z,9.99\n META ,,,1970-01-01T00:00:00Z,0"
+  expect parse_conversions(conversion_header + rows) == [
+    Conversion {
+      platform: "meta",
+      reference: "7",
+      clicked_at: Moment.epoch() + 1h,
+      converted_at: Moment.epoch() + 2h,
+      value: 999,
+    },
+    Conversion { platform: "meta", converted_at: Moment.epoch(), value: 0 },
+  ]
+}
+
+test "a claim that can't be understood is refused, with its line" {
+  expect conversion_problem(" ,7,,2026-11-03T14:05:00Z,1") == "2: platform is empty"
+  expect conversion_problem("meta,7,monday,2026-11-03T14:05:00Z,1")
+    .starts_with("2: clicked_at must")
+  expect conversion_problem("meta,7,,,1").starts_with("2: converted_at must")
+  expect conversion_problem("meta,7,,2026-11-03T14:05:00Z,-1").starts_with("2: value must")
+}

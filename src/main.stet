@@ -1,19 +1,23 @@
-// claimed-twice ORDERS
+// claimed-twice ORDERS CLAIMS...
 //
 // Reads the command line and the files, and prints the report. No other module uses a port.
 import cli
 import io
 import system
+import ./conversions { Conversion }
 import ./input
-import ./money
 import ./orders
+import ./report
 
-// Adds up a shop's real revenue.
+// Compares the sales that advertising platforms claim with a shop's real orders.
 data Options {
   orders: cli.File,  // the shop's orders, as CSV
+  claims: Files,     // the platforms' claims, in one CSV file or several
 }
 
-Options is cli.Cli { orders as "ORDERS" }
+type Files = List<cli.File> where it.size > 0
+
+Options is cli.Cli { orders as "ORDERS", claims as "CLAIMS" }
 
 // Why there's no report, in words for the user.
 data Refusal { message: Text }
@@ -27,7 +31,10 @@ fn load<T: Owned>(file: cli.File, parse: fn(Str) -> List<T> fails input.BadInput
 
 fn run(options: Options) -> Text {
   placed = load(options.orders, input.parse_orders)
-  "Real revenue: {money.grouped(orders.real_revenue(placed))}\n"
+  var claimed = List<Conversion>()
+  for file in options.claims { claimed.append(load(file, input.parse_conversions)) }
+
+  report.headline(conversions.claimed_revenue(claimed), orders.real_revenue(placed))
 }
 
 fn main() -> u8 {

@@ -8,25 +8,49 @@ const orders_csv = """
   #3,2026-11-12T12:00:00Z,30.00,6.00,5.00,41.00
   """
 
+const google_csv = """
+  platform,order_ref,clicked_at,converted_at,value
+  Google,1,2026-11-09T12:00:00Z,2026-11-10T12:00:05Z,1000.00
+  Google,1,2026-11-09T12:00:00Z,2026-11-10T12:03:00Z,1000.00
+  Google,2,2026-11-01T12:00:00Z,2026-11-11T12:00:05Z,50.00
+  """
+
+const meta_csv = """
+  platform,order_ref,clicked_at,converted_at,value
+  Meta,1,2026-11-10T09:00:00Z,2026-11-10T12:00:02Z,1205.00
+  Meta,3,2026-11-12T11:30:00Z,2026-11-12T12:00:02Z,41.00
+  Meta,,2026-11-13T11:00:00Z,2026-11-13T12:00:00Z,99.00
+  """
+
 fn with_tool(scene: fn()) {
-  scenarios.run(main, autostart: false, files: [("orders.csv", orders_csv)], scene)
+  scenarios.run(
+    main,
+    autostart: false,
+    files: [("orders.csv", orders_csv), ("google.csv", google_csv), ("meta.csv", meta_csv)],
+    scene,
+  )
 }
 
 fn refused(message: Str) -> CommandResult {
   CommandResult { exit_code: 2, stderr: "claimed-twice: {message}\n" }
 }
 
-test "real revenue is the goods, after refunds" with scenarios {
+test "the claims in all the files are compared with the orders" with scenarios {
   with_tool(() => {
-    expect run_command("orders.csv") == CommandResult { stdout: "Real revenue: 1,030.00\n" }
+    expect run_command("orders.csv google.csv meta.csv") == CommandResult {
+      stdout: "The platforms claim 3,395.00, which is 2,365.00 more than the 1,030.00 really sold.\n",
+    }
   })
 }
 
 test "a file that's missing or wrong gives no report" with scenarios {
   with_tool(() => {
     write_file("bad.csv", orders_csv.replace("50.00", "fifty"))
-    expect run_command("x.csv") == refused("x.csv: no such file or folder")
-    expect run_command("bad.csv") == refused(
+    expect run_command("orders.csv").exit_code == 2
+    expect run_command("meta.csv orders.csv")
+      == refused("meta.csv: line 1: the header lacks placed_at, subtotal, tax, shipping, refunded")
+    expect run_command("orders.csv meta.csv x.csv") == refused("x.csv: no such file or folder")
+    expect run_command("bad.csv meta.csv") == refused(
       "bad.csv: line 3: subtotal must be an amount in whole cents, 0 or more, like 1234.50"
     )
   })

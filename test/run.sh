@@ -19,10 +19,11 @@ expect_text() {
 }
 
 printf 'order_ref,placed_at,subtotal,tax,shipping,refunded\n1,2026-11-10T12:00:00Z,10,2,1,4\n' > in
-expect_exit 0 "$PROGRAM" in
-expect_text out 'Real revenue: 6.00'
+printf 'platform,order_ref,clicked_at,converted_at,value\nmeta,1,,2026-11-10T12:00:00Z,13\n' > claims
+expect_exit 0 "$PROGRAM" in claims
+expect_text out '7.00 more than the 6.00 really sold'
 
-expect_exit 2 "$PROGRAM" missing
+expect_exit 2 "$PROGRAM" missing claims
 expect_text err 'no such file or folder'
 
 expect_exit 0 "$PROGRAM" --help
