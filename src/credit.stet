@@ -1,0 +1,138 @@
+// Decides what each of the claims on one order earns.
+import ./conversions { Conversion }
+import ./money { Amount, Cents }
+import ./orders { Order }
+import ./windows { Windows }
+
+// A platform's part of an order's goods, before refunds and after them.
+pub data Share { goods: Amount, credit: Amount }
+
+pub type Verdict = no_click | outside_window | duplicate | earned(Share)
+
+pub data Entry { conversion: Conversion, verdict: Verdict }
+
+pub fn Entry.credit(self) -> Amount {
+  if @verdict is :earned(share) { share.credit } else { 0 }
+}
+
+// An order, with a verdict for each claim on it. Only `settle` makes one.
+pub type Sale { pub readonly order: Order, pub readonly entries: List<Entry> }
+  // The credit shared among platforms never exceeds the order's value after refunds.
+  claim @entries.sum(entry => entry.credit()) <= max(@order.goods - @order.refunded, 0)
+  // If any platform earns it, all of it is shared out.
+  claim @entries.sum(entry => entry.credit())
+    == if @entries.any(entry => entry.verdict is :earned(_)) { @order.revenue() } else { 0 }
+  // No platform earns twice from it.
+  claim every i in 0..@entries.size {
+    every j in 0..i {
+      if @entries[i].verdict is :earned(_) and @entries[j].verdict is :earned(_) {
+        @entries[i].conversion.platform != @entries[j].conversion.platform
+      }
+    }
+  }
+
+pub fn Sale.is_earned(self) -> Bool { @entries.any(entry => entry.verdict is :earned(_)) }
+
+// The time runs to when the shop took the order. The platform's own time for the sale isn't
+// trusted, since some report it as the time of the click.
+pub spec fn is_in_time(conversion: Conversion, order: Order, windows: Windows) -> Bool {
+  conversion.clicked_at is some(click)
+    and 0
+      <= order.placed_at.micros() - click.micros()
+      <= windows.allowed(conversion.platform).micros()
+}
+
+fn timing_fault(conversion: Conversion, order: Order, windows: Windows) -> Verdict? {
+  claim (result is none) == is_in_time(conversion, order, windows)
+
+  click = conversion.clicked_at else return :no_click
+  lag = order.placed_at - click
+  if 0s <= lag <= windows.allowed(conversion.platform) { none } else { :outside_window }
+}
+
+pub fn settle(take order: Order, conversions: [Conversion], windows: Windows) -> Sale {
+  claim result.order == old order
+
+  // No claimed money is lost or counted twice.
+  claim result.entries.sum(entry => entry.conversion.value) == conversions.sum(each => each.value)
+  claim result.entries.size == conversions.size
+
+  // The order is earned if any claim on it is in time.
+  claim result.is_earned() == conversions.any(each => is_in_time(each, result.order, windows))
+
+  // A claim outside the allowed time after a click earns nothing.
+  claim every entry in result.entries {
+    if not is_in_time(entry.conversion, result.order, windows) { entry.verdict is not :earned(_) }
+  }
+
+  ranked = latest_click_first(conversions)
+  var earners = List<Conversion>(), rejected = List<Entry>()
+  for at, conversion in ranked {
+    invariant earners.sum(each => each.value) + rejected.sum(entry => entry.conversion.value)
+      == ranked[..at].sum(each => each.value)
+    invariant earners.size + rejected.size == at
+    invariant every entry in rejected { entry.verdict is not :earned(_) }
+    invariant every earner in earners { is_in_time(earner, order, windows) }
+    invariant earners.is_empty() == not ranked[..at].any(each => is_in_time(each, order, windows))
+    invariant every i in 0..earners.size {
+      every j in 0..i { earners[i].platform != earners[j].platform }
+    }
+
+    if timing_fault(conversion, order, windows) is some(verdict) {
+      rejected.push(Entry { conversion, verdict })
+    } else if earners.any(earner => earner.platform == conversion.platform) {
+      rejected.push(Entry { conversion, verdict: :duplicate })
+    } else {
+      earners.push(conversion)
+    }
+  }
+
+  entries = share_out(order, earners) + rejected
+  Sale { order, entries }
+}
+
+// Ties are broken by the claims' own contents, so that the order of the rows doesn't matter.
+fn latest_click_first(conversions: [Conversion]) -> List<Conversion> {
+  claim is_permutation(result, conversions)
+
+  conversions.sorted_by(
+    each => (
+      -(each.clicked_at else each.converted_at).micros(),
+      each.platform[..],
+      each.converted_at,
+      each.value,
+    )
+  )
+}
+
+// The shares are equal, and any odd cents go to the first earners.
+fn share_out(order: Order, earners: [Conversion]) -> List<Entry> {
+  claim result.map(entry => entry.conversion) == earners
+  claim every entry in result { entry.verdict is :earned(_) }
+  claim result.sum(entry => entry.credit()) == if earners.is_empty() { 0 } else { order.revenue() }
+
+  var entries = List<Entry>(), goods_left = order.goods, credit_left = order.revenue()
+  for at, conversion in earners {
+    invariant entries.map(entry => entry.conversion) == earners[..at]
+    invariant entries.sum(entry => entry.credit()) + credit_left == order.revenue()
+    invariant if 0 < at == earners.size { credit_left == 0 }
+
+    sharers = earners.size - at
+    share = Share {
+      goods: next_share(goods_left, sharers),
+      credit: next_share(credit_left, sharers),
+    }
+
+    goods_left -= share.goods
+    credit_left -= share.credit
+    entries.push(Entry { conversion, verdict: :earned(share) })
+  }
+
+  entries
+}
+
+fn next_share(left: Amount, sharers: Int) -> Amount {
+  require sharers >= 1
+
+  (left + sharers - 1) / sharers
+}
