@@ -1,0 +1,53 @@
+// Puts every claim either under its order, with a verdict, or among those with no order.
+import ./conversions { Conversion }
+import ./credit { Sale, is_in_time }
+import ./orders { Order }
+import ./windows { Windows }
+
+pub data Ledger { sales: List<Sale>, orphans: List<Conversion> }
+
+pub spec fn claimed_on(sale: Sale) -> Int { sale.entries.sum(entry => entry.conversion.value) }
+
+pub spec fn claimed_in(ledger: Ledger) -> Int {
+  ledger.sales.sum(sale => claimed_on(sale)) + ledger.orphans.sum(each => each.value)
+}
+
+pub fn build(
+  orders: [Order],
+  conversions: [Conversion],
+  pairs: [Size?],
+  windows: Windows,
+) -> Ledger {
+  require pairs.size == conversions.size
+
+  // Each order is there once, and so is each cent that was claimed.
+  claim result.sales.map(sale => sale.order) == orders
+  claim claimed_in(result) == conversions.sum(each => each.value)
+
+  // A claim outside the allowed time after a click earns nothing.
+  claim every sale in result.sales {
+    every entry in sale.entries {
+      if not is_in_time(entry.conversion, sale.order, windows) { entry.credit() == 0 }
+    }
+  }
+
+  var by_order = List.filled(orders.size, List<Conversion>()), orphans = List<Conversion>()
+  for i, conversion in conversions {
+    invariant by_order.size == orders.size
+    invariant by_order.sum(group => group.sum(each => each.value)) + orphans.sum(each => each.value)
+      == conversions[..i].sum(each => each.value)
+
+    if pairs[i] is some(at) { by_order[at].push(conversion) } else { orphans.push(conversion) }
+  }
+
+  var sales = List<Sale>()
+  for at, order in orders {
+    invariant sales.map(sale => sale.order) == orders[..at]
+    invariant sales.sum(sale => claimed_on(sale))
+      == by_order[..at].sum(group => group.sum(each => each.value))
+
+    sales.push(credit.settle(order, by_order[at], windows))
+  }
+
+  Ledger { sales, orphans }
+}
