@@ -1,0 +1,70 @@
+// The steps from what was claimed to what was earned, for one claim or for many.
+import ./conversions { Conversion }
+import ./credit { Entry }
+import ./money { Cents }
+import ./orders { Order }
+
+// In the order of the report.
+pub table Step   | label: Str {
+  duplicates     | "Duplicates"
+  no_order       | "Claims with no order"
+  no_click       | "Claims with no click"
+  outside_window | "Outside the click window"
+  overstated     | "Values overstated"
+  understated    | "Values understated"
+  shared         | "Credit shared with other platforms"
+  refunds        | "Refunds"
+}
+
+const step_count = Step.all.size
+
+pub type Bridge {
+  pub readonly claimed: Cents = 0,
+  changes: [Cents; step_count] = [0; step_count],
+  pub readonly earned: Cents = 0,
+}
+  // The steps add up exactly.
+  claim @claimed + Step.all.sum(step => @changes[Int(step)]) == @earned
+
+pub fn Bridge.empty() -> Bridge { Bridge {} }
+
+// What the step adds to the claimed revenue, which is usually negative.
+pub fn Bridge.change(self, step: Step) -> Cents { @changes[Int(step)] }
+
+pub fn Bridge.add(edit self, other: Bridge) {
+  claim @claimed == old @claimed + other.claimed and @earned == old @earned + other.earned
+  claim every step: Step {
+    @change(step) == (old self).change(step) + other.change(step)
+  }
+
+  @claimed += other.claimed
+  for step in Step.all { @changes[Int(step)] += other.change(step) }
+  @earned += other.earned
+}
+
+pub fn of_orphan(conversion: Conversion) -> Bridge { written_off(conversion, :no_order) }
+
+pub fn of_entry(entry: Entry, order: Order) -> Bridge {
+  claim result.claimed == entry.conversion.value and result.earned == entry.credit()
+
+  match entry.verdict {
+    :duplicate => written_off(entry.conversion, :duplicates)
+    :no_click => written_off(entry.conversion, :no_click)
+    :outside_window => written_off(entry.conversion, :outside_window)
+    :earned(share) => {
+      value = entry.conversion.value
+      var changes: [Cents; step_count] = [0; step_count]
+      misstated: Step = if value > order.goods { :overstated } else { :understated }
+      changes[Int(misstated)] = order.goods - value
+      changes[Int(Step.shared)] = share.goods - order.goods
+      changes[Int(Step.refunds)] = share.credit - share.goods
+      Bridge { claimed: value, changes, earned: share.credit }
+    }
+  }
+}
+
+fn written_off(conversion: Conversion, step: Step) -> Bridge {
+  var changes: [Cents; step_count] = [0; step_count]
+  changes[Int(step)] = -conversion.value
+  Bridge { claimed: conversion.value, changes, earned: 0 }
+}
