@@ -1,6 +1,6 @@
 // The sales that platforms claim. The code calls one a conversion, as advertisers do, because
 // `claim` is a word of the language.
-import ./money { Amount, Cents }
+import ./money { Amount }
 
 pub data Conversion {
   platform: Text,
@@ -8,8 +8,4 @@ pub data Conversion {
   clicked_at: Moment? = none,  // none if the ad was only seen
   converted_at: Moment,        // when the platform says that the sale was made
   value: Amount,
-}
-
-pub fn claimed_revenue(conversions: [Conversion]) -> Cents {
-  conversions.sum(conversion => conversion.value)
 }

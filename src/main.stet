@@ -4,10 +4,11 @@
 import cli
 import io
 import system
+import ./audit
 import ./conversions { Conversion }
 import ./input
-import ./orders
 import ./report
+import ./windows { Windows }
 
 // Compares the sales that advertising platforms claim with a shop's real orders.
 data Options {
@@ -34,7 +35,7 @@ fn run(options: Options) -> Text {
   var claimed = List<Conversion>()
   for file in options.claims { claimed.append(load(file, input.parse_conversions)) }
 
-  report.headline(conversions.claimed_revenue(claimed), orders.real_revenue(placed))
+  report.text(audit.run(placed, claimed, Windows {}))
 }
 
 fn main() -> u8 {

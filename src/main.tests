@@ -38,7 +38,24 @@ fn refused(message: Str) -> CommandResult {
 test "the claims in all the files are compared with the orders" with scenarios {
   with_tool(() => {
     expect run_command("orders.csv google.csv meta.csv") == CommandResult {
-      stdout: "The platforms claim 3,395.00, which is 2,365.00 more than the 1,030.00 really sold.\n",
+      stdout: """
+        The platforms claim 3,395.00, which is 2,365.00 more than the 1,030.00 really sold.
+
+        From claimed to real revenue             google      meta      Total
+        Claimed revenue                        2,050.00  1,345.00   3,395.00
+          Duplicates                          -1,000.00      0.00  -1,000.00
+          Claims with no order                     0.00    -99.00     -99.00
+          Claims with no click                     0.00      0.00       0.00
+          Outside the click window               -50.00      0.00     -50.00
+          Values overstated                        0.00   -216.00    -216.00
+          Values understated                       0.00      0.00       0.00
+          Credit shared with other platforms    -500.00   -500.00  -1,000.00
+          Refunds                                  0.00    -30.00     -30.00
+        Earned by the platforms                  500.00    500.00   1,000.00
+          Orders that no platform earned                              +30.00
+        Real revenue                                                1,030.00
+
+        """,
     }
   })
 }

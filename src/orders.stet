@@ -1,5 +1,5 @@
 // The shop's real orders.
-import ./money { Amount, Cents }
+import ./money { Amount }
 
 pub data Order {
   reference: Text,
@@ -17,5 +17,3 @@ pub fn Order.revenue(self) -> Amount {
 
   if @refunded >= @goods { 0 } else { @goods - @refunded }
 }
-
-pub fn real_revenue(orders: [Order]) -> Cents { orders.sum(order => order.revenue()) }

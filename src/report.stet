@@ -1,7 +1,20 @@
 // The report that a person reads.
+import unicode { Align }
+import ./audit { Audit }
+import ./bridge { Step }
 import ./money { Cents, grouped }
+import ./statement { Statement }
 
-pub fn headline(claimed: Cents, real: Cents) -> Text {
+pub fn text(audit: Audit) -> Text {
+  sections = [
+    headline(audit.statement.total.claimed, audit.statement.real),
+    steps_table(audit.statement),
+  ]
+
+  sections.join("\n")
+}
+
+fn headline(claimed: Cents, real: Cents) -> Text {
   comparison = if claimed > real {
     "{grouped(claimed - real)} more than"
   } else if claimed < real {
@@ -11,4 +24,35 @@ pub fn headline(claimed: Cents, real: Cents) -> Text {
   }
 
   "The platforms claim {grouped(claimed)}, which is {comparison} the {grouped(real)} really sold.\n"
+}
+
+// Has a column for each platform, and one for the total.
+fn steps_table(statement: Statement) -> Text {
+  platforms = statement.by_platform.keys().sorted()
+  var columns = platforms.map(platform => statement.by_platform[platform])
+  columns.push(statement.total)
+  blanks: List<Text> = List.filled(platforms.size, "")
+
+  var rows: List<List<Text>> = [row("From claimed to real revenue", platforms + ["Total"])]
+  rows.push(row("Claimed revenue", columns.map(column => grouped(column.claimed))))
+  for step in Step.all {
+    rows.push(row("  {step.label}", columns.map(column => signed(column.change(step)))))
+  }
+
+  rows.push(row("Earned by the platforms", columns.map(column => grouped(column.earned))))
+  rows.push(row("  Orders that no platform earned", blanks + [signed(statement.unearned)]))
+  rows.push(row("Real revenue", blanks + [grouped(statement.real)]))
+  tabulate(rows)
+}
+
+fn signed(change: Cents) -> Text {
+  if change > 0 { "+{grouped(change)}" } else { grouped(change) }
+}
+
+fn row(label: Str, cells: [Text]) -> List<Text> { ["{label}"] + cells }
+
+// The first row is the heading. The labels are aligned left, and the rest right.
+fn tabulate(rows: [List<Text>]) -> Text {
+  alignments = List.filled_by(rows[0].size, at => if at == 0 { Align.left } else { Align.right })
+  unicode.format_table(rows, alignments)
 }
