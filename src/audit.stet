@@ -1,4 +1,5 @@
 // The whole job, from orders and claims to the figures in the report.
+import ./basis { Bases }
 import ./conversions { Conversion }
 import ./credit { is_in_time }
 import ./ledger { Ledger }
@@ -7,7 +8,7 @@ import ./pairing
 import ./statement { Statement }
 import ./windows { Windows }
 
-pub data Audit { ledger: Ledger, statement: Statement }
+pub data Audit { bases: Bases, ledger: Ledger, statement: Statement }
 
 pub fn run(orders: [Order], conversions: [Conversion], windows: Windows) -> Audit {
   // The steps start at all that was claimed, end at all that was sold, and add up exactly.
@@ -27,7 +28,8 @@ pub fn run(orders: [Order], conversions: [Conversion], windows: Windows) -> Audi
   }
 
   pairs = pairing.by_reference(orders, conversions)
+  bases = pairing.infer_bases(orders, conversions, pairs)
   settled = ledger.build(orders, conversions, pairs, windows)
-  figures = statement.of(settled)
-  Audit { ledger: settled, statement: figures }
+  figures = statement.of(settled, bases)
+  Audit { bases, ledger: settled, statement: figures }
 }

@@ -1,19 +1,21 @@
 // The steps from what was claimed to what was earned, for one claim or for many.
+import ./basis { Basis }
 import ./conversions { Conversion }
 import ./credit { Entry }
 import ./money { Cents }
 import ./orders { Order }
 
 // In the order of the report.
-pub table Step   | label: Str {
-  duplicates     | "Duplicates"
-  no_order       | "Claims with no order"
-  no_click       | "Claims with no click"
-  outside_window | "Outside the click window"
-  overstated     | "Values overstated"
-  understated    | "Values understated"
-  shared         | "Credit shared with other platforms"
-  refunds        | "Refunds"
+pub table Step     | label: Str {
+  duplicates       | "Duplicates"
+  no_order         | "Claims with no order"
+  no_click         | "Claims with no click"
+  outside_window   | "Outside the click window"
+  tax_and_shipping | "Tax and shipping"
+  overstated       | "Values overstated"
+  understated      | "Values understated"
+  shared           | "Credit shared with other platforms"
+  refunds          | "Refunds"
 }
 
 const step_count = Step.all.size
@@ -44,7 +46,7 @@ pub fn Bridge.add(edit self, other: Bridge) {
 
 pub fn of_orphan(conversion: Conversion) -> Bridge { written_off(conversion, :no_order) }
 
-pub fn of_entry(entry: Entry, order: Order) -> Bridge {
+pub fn of_entry(entry: Entry, order: Order, basis: Basis) -> Bridge {
   claim result.claimed == entry.conversion.value and result.earned == entry.credit()
 
   match entry.verdict {
@@ -53,9 +55,11 @@ pub fn of_entry(entry: Entry, order: Order) -> Bridge {
     :outside_window => written_off(entry.conversion, :outside_window)
     :earned(share) => {
       value = entry.conversion.value
+      expected = basis.value_of(order)
       var changes: [Cents; step_count] = [0; step_count]
-      misstated: Step = if value > order.goods { :overstated } else { :understated }
-      changes[Int(misstated)] = order.goods - value
+      misstated: Step = if value > expected { :overstated } else { :understated }
+      changes[Int(misstated)] = expected - value
+      changes[Int(Step.tax_and_shipping)] = order.goods - expected
       changes[Int(Step.shared)] = share.goods - order.goods
       changes[Int(Step.refunds)] = share.credit - share.goods
       Bridge { claimed: value, changes, earned: share.credit }

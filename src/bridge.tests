@@ -7,8 +7,9 @@ fn steps(bridge: Bridge) -> Text {
   "{bridge.claimed}: {changes}: {bridge.earned}"
 }
 
-fn judged(value: u16, verdict: Verdict) -> Bridge {
-  of_entry(Entry { conversion: clicked("a", value), verdict }, order("1", 100))
+fn judged(value: u16, verdict: Verdict, basis: Basis = :goods_only) -> Bridge {
+  sold = Order { ..order("1", 100), tax: 10, shipping: 4 }
+  of_entry(Entry { conversion: clicked("a", value), verdict }, sold, basis)
 }
 
 test "a claim that earns nothing is written off whole, in one step" {
@@ -28,4 +29,11 @@ test "overstated and understated values don't hide each other" {
   var bridge = judged(120, whole)
   bridge.add(judged(80, whole))
   expect steps(bridge) == "200: overstated -20, understated 20: 200"
+}
+
+test "tax and shipping come off only as far as the platform includes them" {
+  whole: Verdict = :earned(Share { goods: 100, credit: 100 })
+  expect steps(judged(114, whole, :with_both)) == "114: tax_and_shipping -14: 100"
+  expect steps(judged(114, whole, :with_tax)) == "114: tax_and_shipping -10, overstated -4: 100"
+  expect steps(judged(114, :duplicate, :with_both)) == "114: duplicates -114: 0"
 }

@@ -47,13 +47,19 @@ test "the claims in all the files are compared with the orders" with scenarios {
           Claims with no order                     0.00    -99.00     -99.00
           Claims with no click                     0.00      0.00       0.00
           Outside the click window               -50.00      0.00     -50.00
-          Values overstated                        0.00   -216.00    -216.00
+          Tax and shipping                         0.00   -216.00    -216.00
+          Values overstated                        0.00      0.00       0.00
           Values understated                       0.00      0.00       0.00
           Credit shared with other platforms    -500.00   -500.00  -1,000.00
           Refunds                                  0.00    -30.00     -30.00
         Earned by the platforms                  500.00    500.00   1,000.00
           Orders that no platform earned                              +30.00
         Real revenue                                                1,030.00
+
+        What the values include  google  meta
+          Tax                        no   yes
+          Shipping                   no   yes
+          Claims that fit this        3     2
 
         """,
     }

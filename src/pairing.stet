@@ -1,4 +1,5 @@
 // Finds the order that each claim is about.
+import ./basis { Bases }
 import ./conversions { Conversion }
 import ./orders { Order }
 
@@ -31,4 +32,14 @@ pub fn by_reference(orders: [Order], conversions: [Conversion]) -> Pairs {
   }
 
   conversions.map(conversion => positions.get(try conversion.reference))
+}
+
+pub fn infer_bases(orders: [Order], conversions: [Conversion], named: [Size?]) -> Bases {
+  var bases = Bases.empty()
+  for i, conversion in conversions {
+    at = named[i] else continue
+    bases.observe(conversion.platform, basis => basis.value_of(orders[at]) == conversion.value)
+  }
+
+  bases
 }

@@ -1,14 +1,17 @@
 // The report that a person reads.
 import unicode { Align }
 import ./audit { Audit }
+import ./basis { Bases }
 import ./bridge { Step }
 import ./money { Cents, grouped }
 import ./statement { Statement }
 
 pub fn text(audit: Audit) -> Text {
+  platforms = audit.statement.by_platform.keys().sorted()
   sections = [
     headline(audit.statement.total.claimed, audit.statement.real),
-    steps_table(audit.statement),
+    steps_table(audit.statement, platforms),
+    basis_table(audit.bases, platforms),
   ]
 
   sections.join("\n")
@@ -27,8 +30,7 @@ fn headline(claimed: Cents, real: Cents) -> Text {
 }
 
 // Has a column for each platform, and one for the total.
-fn steps_table(statement: Statement) -> Text {
-  platforms = statement.by_platform.keys().sorted()
+fn steps_table(statement: Statement, platforms: [Text]) -> Text {
   var columns = platforms.map(platform => statement.by_platform[platform])
   columns.push(statement.total)
   blanks: List<Text> = List.filled(platforms.size, "")
@@ -43,6 +45,19 @@ fn steps_table(statement: Statement) -> Text {
   rows.push(row("  Orders that no platform earned", blanks + [signed(statement.unearned)]))
   rows.push(row("Real revenue", blanks + [grouped(statement.real)]))
   tabulate(rows)
+}
+
+fn basis_table(bases: Bases, platforms: [Text]) -> Text {
+  columns = platforms.map(platform => bases.evidence(platform))
+  tabulate([
+    row("What the values include", platforms),
+    row("  Tax", columns.map(column => "{column.includes_tax()}")),
+    row("  Shipping", columns.map(column => "{column.includes_shipping()}")),
+    row(
+      "  Claims that fit this",
+      columns.map(column => column.fits_of(column.best()).with_commas()),
+    ),
+  ])
 }
 
 fn signed(change: Cents) -> Text {

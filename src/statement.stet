@@ -1,4 +1,5 @@
 // Adds up a ledger into the figures that step from claimed to real revenue.
+import ./basis { Bases }
 import ./bridge { Bridge, Step }
 import ./credit { Sale }
 import ./ledger { Ledger, claimed_in, claimed_on }
@@ -23,14 +24,14 @@ pub spec fn adds_up(statement: Statement) -> Bool {
   statement.total.claimed + steps + statement.unearned == statement.real
 }
 
-pub fn of(ledger: Ledger) -> Statement {
+pub fn of(ledger: Ledger, bases: Bases) -> Statement {
   claim result.total.claimed == claimed_in(ledger)
   claim result.real == ledger.sales.sum(sale => sale.order.revenue())
   claim result.total.earned == ledger.sales.sum(sale => sale.entries.sum(entry => entry.credit()))
   claim adds_up(result)
 
   var statement = Statement {}
-  for sale in ledger.sales { statement.add_sale(sale) }
+  for sale in ledger.sales { statement.add_sale(sale, bases) }
   for orphan in ledger.orphans {
     statement.add_claim(orphan.platform, bridge.of_orphan(orphan))
   }
@@ -38,14 +39,15 @@ pub fn of(ledger: Ledger) -> Statement {
   statement
 }
 
-fn Statement.add_sale(edit self, sale: Sale) {
+fn Statement.add_sale(edit self, sale: Sale, bases: Bases) {
   claim @total.claimed == old @total.claimed + claimed_on(sale)
   claim @total.earned == old @total.earned + sale.entries.sum(entry => entry.credit())
   claim @real == old @real + sale.order.revenue()
   claim @total.earned + @unearned == old @total.earned + old @unearned + sale.order.revenue()
 
   for entry in sale.entries {
-    @add_claim(entry.conversion.platform, bridge.of_entry(entry, sale.order))
+    platform = entry.conversion.platform
+    @add_claim(platform, bridge.of_entry(entry, sale.order, bases.of(platform)))
   }
 
   if not sale.is_earned() { @unearned += sale.order.revenue() }

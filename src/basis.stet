@@ -1,0 +1,62 @@
+// Infers whether a platform's values include tax and shipping.
+import ./money { Cents }
+import ./orders { Order }
+
+// What a platform adds to an order's goods. A tie goes to the earlier row.
+pub table Basis | has_tax: Bool | has_shipping: Bool {
+  goods_only    | false         | false
+  with_tax      | true          | false
+  with_shipping | false         | true
+  with_both     | true          | true
+}
+
+// What a platform on this basis should claim for the order. Platforms don't hear of refunds.
+pub fn Basis.value_of(self, order: Order) -> Cents {
+  tax = if @has_tax { order.tax } else { 0 }
+  shipping = if @has_shipping { order.shipping } else { 0 }
+  order.goods + tax + shipping
+}
+
+pub type Answer = yes | no | unclear
+
+// How many of one platform's claims fit each basis. A claim can fit several, as when its order
+// had free shipping.
+pub type Evidence { fits: [Int; Basis.all.size] = [0; Basis.all.size] }
+
+pub fn Evidence.fits_of(self, basis: Basis) -> Int { @fits[Int(basis)] }
+
+pub fn Evidence.best(self) -> Basis {
+  claim every basis: Basis { @fits_of(basis) <= @fits_of(result) }
+
+  Basis.all.min_by(basis => -@fits_of(basis)) else panic("there are four bases")
+}
+
+pub fn Evidence.includes_tax(self) -> Answer { @consensus(basis => basis.has_tax) }
+
+pub fn Evidence.includes_shipping(self) -> Answer { @consensus(basis => basis.has_shipping) }
+
+// The answer is clear only if all the bases that fit best agree on it.
+fn Evidence.consensus(self, includes: fn(Basis) -> Bool) -> Answer {
+  most = @fits_of(@best())
+  leaders = Basis.all.filter(basis => @fits_of(basis) == most)
+  if leaders.all(includes) { :yes } else if leaders.any(includes) { :unclear } else { :no }
+}
+
+// The evidence for each platform.
+pub type Bases { by_platform: Map<Text, Evidence> = Map() }
+
+pub fn Bases.empty() -> Bases { Bases {} }
+
+// Counts one claim. `fits` says whether its value is that of its order on a basis.
+pub fn Bases.observe(edit self, platform: Str, fits: fn(Basis) -> Bool) {
+  edit evidence = @by_platform.get_or_insert(platform, Evidence {})
+  for basis in Basis.all {
+    if fits(basis) { evidence.fits[Int(basis)] += 1 }
+  }
+}
+
+pub fn Bases.evidence(self, platform: Str) -> Evidence {
+  @by_platform.get(platform) else Evidence {}
+}
+
+pub fn Bases.of(self, platform: Str) -> Basis { @evidence(platform).best() }
