@@ -4,13 +4,18 @@ import ./conversions { Conversion }
 import ./credit { is_in_time }
 import ./ledger { Ledger }
 import ./orders { Order }
-import ./pairing
+import ./pairing { Pairing }
 import ./statement { Statement }
 import ./windows { Windows }
 
 pub data Audit { bases: Bases, ledger: Ledger, statement: Statement }
 
-pub fn run(orders: [Order], conversions: [Conversion], windows: Windows) -> Audit {
+pub fn run(
+  orders: [Order],
+  conversions: [Conversion],
+  windows: Windows,
+  tolerance: Duration,
+) -> Audit {
   // The steps start at all that was claimed, end at all that was sold, and add up exactly.
   claim result.statement.total.claimed == conversions.sum(each => each.value)
   claim result.statement.real == orders.sum(order => order.revenue())
@@ -27,8 +32,7 @@ pub fn run(orders: [Order], conversions: [Conversion], windows: Windows) -> Audi
     }
   }
 
-  pairs = pairing.by_reference(orders, conversions)
-  bases = pairing.infer_bases(orders, conversions, pairs)
+  Pairing { pairs, bases } = pairing.pair(orders, conversions, tolerance)
   settled = ledger.build(orders, conversions, pairs, windows)
   figures = statement.of(settled, bases)
   Audit { bases, ledger: settled, statement: figures }

@@ -28,7 +28,12 @@ pub fn Evidence.fits_of(self, basis: Basis) -> Int { @fits[Int(basis)] }
 pub fn Evidence.best(self) -> Basis {
   claim every basis: Basis { @fits_of(basis) <= @fits_of(result) }
 
-  Basis.all.min_by(basis => -@fits_of(basis)) else panic("there are four bases")
+  var best = Basis.goods_only
+  for basis in Basis.all {
+    if @fits_of(basis) > @fits_of(best) { best = basis }
+  }
+
+  best
 }
 
 pub fn Evidence.includes_tax(self) -> Answer { @consensus(basis => basis.has_tax) }

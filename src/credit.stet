@@ -91,17 +91,11 @@ pub fn settle(take order: Order, conversions: [Conversion], windows: Windows) ->
   Sale { order, entries }
 }
 
-// Ties are broken by the claims' own contents, so that the order of the rows doesn't matter.
 fn latest_click_first(conversions: [Conversion]) -> List<Conversion> {
   claim is_permutation(result, conversions)
 
   conversions.sorted_by(
-    each => (
-      -(each.clicked_at else each.converted_at).micros(),
-      each.platform[..],
-      each.converted_at,
-      each.value,
-    )
+    each => (-(each.clicked_at else each.converted_at).micros(), each.sort_key())
   )
 }
 

@@ -7,6 +7,7 @@ import system
 import ./audit
 import ./conversions { Conversion }
 import ./input
+import ./pairing
 import ./report
 import ./windows { Windows }
 
@@ -35,7 +36,7 @@ fn run(options: Options) -> Text {
   var claimed = List<Conversion>()
   for file in options.claims { claimed.append(load(file, input.parse_conversions)) }
 
-  report.text(audit.run(placed, claimed, Windows {}))
+  report.text(audit.run(placed, claimed, Windows {}, pairing.default_tolerance))
 }
 
 fn main() -> u8 {

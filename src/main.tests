@@ -18,7 +18,7 @@ const google_csv = """
 const meta_csv = """
   platform,order_ref,clicked_at,converted_at,value
   Meta,1,2026-11-10T09:00:00Z,2026-11-10T12:00:02Z,1205.00
-  Meta,3,2026-11-12T11:30:00Z,2026-11-12T12:00:02Z,41.00
+  Meta,,2026-11-12T11:30:00Z,2026-11-12T12:00:02Z,41.00
   Meta,,2026-11-13T11:00:00Z,2026-11-13T12:00:00Z,99.00
   """
 

@@ -1,12 +1,47 @@
 // Finds the order that each claim is about.
-import ./basis { Bases }
+import ./basis { Bases, Basis }
 import ./conversions { Conversion }
+import ./money { Cents }
 import ./orders { Order }
+import ./timeline { Taken, Timeline }
+
+pub const default_tolerance = 10m
 
 // For each claim, the position of its order, or none if it has no order.
 pub type Pairs = List<Size?>
 
-pub fn by_reference(orders: [Order], conversions: [Conversion]) -> Pairs {
+pub data Pairing { pairs: Pairs, bases: Bases }
+
+pub fn pair(orders: [Order], conversions: [Conversion], tolerance: Duration) -> Pairing {
+  claim result.pairs.size == conversions.size
+
+  // A claim that names one of the orders is paired with it.
+  claim every i in 0..conversions.size {
+    if orders.any(order => conversions[i].reference == order.reference) {
+      result.pairs[i] is some(at) and conversions[i].reference == orders[at].reference
+    }
+  }
+
+  // Any other is paired only with an order that fits its time and value.
+  claim every i in 0..conversions.size {
+    if result.pairs[i] is some(at) and conversions[i].reference != orders[at].reference {
+      fits(conversions[i], orders[at], result.bases.of(conversions[i].platform), tolerance)
+    }
+  }
+
+  named = by_reference(orders, conversions)
+  finder = Finder { orders, timelines: Basis.all.map(basis => Timeline(orders, basis)), tolerance }
+  bases = finder.infer_bases(conversions, named)
+  pairs = finder.pair_the_rest(conversions, named, bases)
+  Pairing { pairs, bases }
+}
+
+fn fits(conversion: Conversion, order: Order, basis: Basis, tolerance: Duration) -> Bool {
+  basis.value_of(order) == conversion.value
+    and (order.placed_at - conversion.converted_at).abs() <= tolerance
+}
+
+fn by_reference(orders: [Order], conversions: [Conversion]) -> Pairs {
   claim result.size == conversions.size
 
   // A claim is paired only with the order that it names.
@@ -34,12 +69,99 @@ pub fn by_reference(orders: [Order], conversions: [Conversion]) -> Pairs {
   conversions.map(conversion => positions.get(try conversion.reference))
 }
 
-pub fn infer_bases(orders: [Order], conversions: [Conversion], named: [Size?]) -> Bases {
+// `timelines` has one for each basis.
+data Finder { orders: [Order], timelines: List<Timeline>, tolerance: Duration }
+
+// Something that two claims of one platform have in common if they report the same sale.
+type Clue = reference(Text, Cents) | click(Moment, Cents)
+
+// The orders that one platform's claims have been paired with so far.
+data History { taken: Taken = Taken.empty(), by_clue: Map<Clue, Size> = Map() }
+
+// A claim that names no order counts too, since some platforms never send a reference.
+fn Finder.infer_bases(self, conversions: [Conversion], named: [Size?]) -> Bases {
   var bases = Bases.empty()
   for i, conversion in conversions {
-    at = named[i] else continue
-    bases.observe(conversion.platform, basis => basis.value_of(orders[at]) == conversion.value)
+    bases.observe(conversion.platform, basis => match named[i] {
+      some(at) => basis.value_of(@orders[at]) == conversion.value
+      none => @nearest_of_all(conversion, basis) is not none
+    })
   }
 
   bases
+}
+
+fn Finder.pair_the_rest(self, conversions: [Conversion], named: [Size?], bases: Bases) -> Pairs {
+  require named.size == conversions.size
+  claim result.size == named.size
+  claim every i in 0..named.size { @may_pair(conversions[i], named[i], bases, result[i]) }
+
+  var pairs = copy named, histories = Map<Text, History>()
+  for i in pairing_order(conversions, named) {
+    invariant pairs.size == named.size
+    invariant every j in 0..named.size { @may_pair(conversions[j], named[j], bases, pairs[j]) }
+
+    conversion = conversions[i]
+    basis = bases.of(conversion.platform)
+    edit history = histories.get_or_insert_by(conversion.platform, () => History {})
+    at = named[i] else @find(conversion, basis, edit history) else continue
+    pairs[i] = at
+    @timelines[Int(basis)].mark_taken(at, edit history.taken)
+    for clue in clues(conversion) { history.by_clue[clue] = at }
+  }
+
+  pairs
+}
+
+spec fn Finder.may_pair(
+  self,
+  conversion: Conversion,
+  named: Size?,
+  bases: Bases,
+  paired: Size?,
+) -> Bool {
+  if paired == named { return true }
+  named is none
+    and paired is some(at)
+    and at < @orders.size
+    and fits(conversion, @orders[at], bases.of(conversion.platform), @tolerance)
+}
+
+// The claims that name an order go first, and then the earliest.
+fn pairing_order(conversions: [Conversion], named: [Size?]) -> List<Int> {
+  List
+    .filled_by(conversions.size, i => i)
+    .sorted_by(i => (named[i] is none, conversions[i].sort_key()))
+}
+
+// Two customers can pay the same price at nearly the same time, so a claim gets an order of its
+// own where there is one, unless it plainly repeats an earlier claim.
+fn Finder.find(self, conversion: Conversion, basis: Basis, edit history: History) -> Size? {
+  claim if result is some(at) {
+    at < @orders.size and fits(conversion, @orders[at], basis, @tolerance)
+  }
+
+  for clue in clues(conversion) {
+    at = history.by_clue.get(clue) else continue
+    if fits(conversion, @orders[at], basis, @tolerance) { return at }
+  }
+
+  @nearest(conversion, basis, edit history.taken) else @nearest_of_all(conversion, basis)
+}
+
+fn clues(conversion: Conversion) -> List<Clue> {
+  var found = List<Clue>()
+  if conversion.reference is some(reference) { found.push(:reference(reference, conversion.value)) }
+  if conversion.clicked_at is some(click) { found.push(:click(click, conversion.value)) }
+  found
+}
+
+fn Finder.nearest(self, conversion: Conversion, basis: Basis, edit taken: Taken) -> Size? {
+  at = try @timelines[Int(basis)].nearest(conversion.value, conversion.converted_at, edit taken)
+  if fits(conversion, @orders[at], basis, @tolerance) { at } else { none }
+}
+
+fn Finder.nearest_of_all(self, conversion: Conversion, basis: Basis) -> Size? {
+  var taken = Taken.empty()
+  @nearest(conversion, basis, edit taken)
 }

@@ -1,11 +1,61 @@
-import ./samples { clicked, order }
+import ./samples { clicked, noon, order }
 
 fn naming(reference: Str, conversion: Conversion) -> Conversion {
   Conversion { ..conversion, reference }
+}
+
+fn paired(orders: [Order], conversions: [Conversion]) -> Pairs {
+  pair(orders, conversions, default_tolerance).pairs
 }
 
 test "a reference pairs a claim, whatever its time and value" {
   orders = [order("a", 100), order("b", 200, after: 900h)]
   claims = [naming("b", clicked("x", 100)), naming("c", clicked("x", 100)), clicked("x", 100)]
   expect by_reference(orders, claims) == [1, none, none]
+}
+
+test "a claim with no reference, or an unknown one, is paired by time and value" {
+  orders = [order("a", 100, after: -9m), order("b", 100, after: 2m), order("c", 101)]
+  expect paired(orders, [clicked("x", 100), naming("?", clicked("y", 100)), clicked("x", 99)])
+    == [1, 1, none]
+}
+
+test "the tolerance includes both of its ends, and nothing else" {
+  expect paired([order("a", 100, after: each(-10m, 10m))], [clicked("x", 100)]) == [0]
+  expect paired([order("a", 100, after: each(-10m - 1us, 10m + 1us))], [clicked("x", 100)])
+    == [none]
+  expect paired([], [clicked("x", 100)]) == [none]
+}
+
+test "a platform with no references still has its basis inferred, and is paired on it" {
+  orders = [
+    Order { ..order("a", 100), tax: 20, shipping: 5 },
+    Order { ..order("b", 200), tax: 40, shipping: 5 },
+    Order { ..order("c", 300), tax: 60, shipping: 5 },
+  ]
+
+  pairing = pair(orders, [clicked("x", 120), clicked("x", 240), clicked("x", 300)], 10m)
+  expect pairing.bases.of("x") == :with_tax
+  expect pairing.pairs == [0, 1, none]
+}
+
+test "customers who pay the same price at once aren't taken for duplicates" {
+  orders = [order("a", 100), order("b", 100, after: 1m)]
+  claims = [clicked("x", 100, lag: 3h), clicked("x", 100, lag: 2h), clicked("x", 100, lag: 1h)]
+  expect paired(orders, claims) == [0, 1, 0]
+  expect paired(orders, [claims[0], naming("a", claims[1])]) == [1, 0]
+}
+
+test "a repeated claim doesn't take another customer's order" {
+  orders = [order("a", 100), order("b", 100, after: 1m)]
+  expect paired(orders, [clicked("x", 100), clicked("x", 100)]) == [0, 0]
+  expect paired(orders, [clicked("x", 100), naming("b", clicked("x", 100))]) == [1, 1]
+  expect paired(orders, [naming("?", clicked("x", 100, lag: 2h)), naming("?", clicked("x", 100))])
+    == [0, 0]
+}
+
+test "one click can lead to the same purchase again later" {
+  orders = [order("a", 100), order("b", 100, after: 5h)]
+  again = Conversion { ..clicked("x", 100), converted_at: noon() + 5h }
+  expect paired(orders, [clicked("x", 100), again]) == [0, 1]
 }
