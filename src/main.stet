@@ -1,4 +1,4 @@
-// claimed-twice ORDERS CLAIMS...
+// claimed-twice [OPTIONS] ORDERS CLAIMS...
 //
 // Reads the command line and the files, and prints the report. No other module uses a port.
 import cli
@@ -7,19 +7,24 @@ import system
 import ./audit
 import ./conversions { Conversion }
 import ./input
-import ./pairing
 import ./report
-import ./windows { Windows }
+import ./spans
+import ./windows
 
 // Compares the sales that advertising platforms claim with a shop's real orders.
 data Options {
   orders: cli.File,  // the shop's orders, as CSV
   claims: Files,     // the platforms' claims, in one CSV file or several
+  // the time allowed after a click: 30d for all, or meta=1d for one (default 7d)
+  window: List<Text>,
+  tolerance: Text = "10m",  // how far a claim may be from an order that it's paired with by time
 }
 
 type Files = List<cli.File> where it.size > 0
 
-Options is cli.Cli { orders as "ORDERS", claims as "CLAIMS" }
+Options is cli.Cli {
+  orders as "ORDERS", claims as "CLAIMS", window as "--window TIME", tolerance as "--tolerance TIME"
+}
 
 // Why there's no report, in words for the user.
 data Refusal { message: Text }
@@ -32,11 +37,18 @@ fn load<T: Owned>(file: cli.File, parse: fn(Str) -> List<T> fails input.BadInput
 }
 
 fn run(options: Options) -> Text {
+  tolerance = spans.parse(options.tolerance)
+    else fail Refusal { message: "--tolerance {options.tolerance}: expected a time like 10m or 2h" }
   placed = load(options.orders, input.parse_orders)
   var claimed = List<Conversion>()
   for file in options.claims { claimed.append(load(file, input.parse_conversions)) }
 
-  report.text(audit.run(placed, claimed, Windows {}, pairing.default_tolerance))
+  platforms = Set.of(claimed.map(conversion => conversion.platform))
+  allowed = windows.parse(options.window, platforms) catch e {
+    fail Refusal { message: "--window {e.setting}: {e.fault.reason}" }
+  }
+
+  report.text(audit.run(placed, claimed, allowed, tolerance))
 }
 
 fn main() -> u8 {

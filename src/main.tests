@@ -78,3 +78,39 @@ test "a file that's missing or wrong gives no report" with scenarios {
     )
   })
 }
+
+// The report's line with this label, with single spaces.
+fn line_of(arguments: Str, label: Str) -> Text {
+  lines = run_command(arguments).stdout.lines().map(line => line.words().list().join(" "))
+  lines.first_where(line => line.starts_with(label)) else panic("the report has no {label}")
+}
+
+test "the windows decide what's earned" with scenarios {
+  with_tool(() => {
+    files = "orders.csv google.csv meta.csv"
+    expect line_of("{files} --window 10d", "Earned")
+      == "Earned by the platforms 530.00 500.00 1,030.00"
+    expect line_of("{files} --window meta=1h", "Earned")
+      == "Earned by the platforms 1,000.00 0.00 1,000.00"
+    expect run_command("{files} --window bing=1d")
+      == refused("--window bing=1d: no claim is from that platform")
+  })
+}
+
+test "the tolerance is ten minutes unless it's given" with scenarios {
+  with_tool(() => {
+    write_file(
+      "edge.csv",
+      """
+        platform,order_ref,clicked_at,converted_at,value
+        a,,,2026-11-11T12:10:00Z,50.00
+        b,,,2026-11-11T12:10:01Z,50.00
+        """,
+    )
+    label = "Claims with no order"
+    expect line_of("orders.csv edge.csv", label) == "{label} 0.00 -50.00 -50.00"
+    expect line_of("orders.csv edge.csv --tolerance 11m", label) == "{label} 0.00 0.00 0.00"
+    expect run_command("orders.csv edge.csv --tolerance 5")
+      == refused("--tolerance 5: expected a time like 10m or 2h")
+  })
+}

@@ -5,8 +5,6 @@ import ./money { Cents }
 import ./orders { Order }
 import ./timeline { Taken, Timeline }
 
-pub const default_tolerance = 10m
-
 // For each claim, the position of its order, or none if it has no order.
 pub type Pairs = List<Size?>
 

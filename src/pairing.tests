@@ -5,7 +5,7 @@ fn naming(reference: Str, conversion: Conversion) -> Conversion {
 }
 
 fn paired(orders: [Order], conversions: [Conversion]) -> Pairs {
-  pair(orders, conversions, default_tolerance).pairs
+  pair(orders, conversions, 10m).pairs
 }
 
 test "a reference pairs a claim, whatever its time and value" {
