@@ -48,7 +48,7 @@ fn run(options: Options) -> Text {
     fail Refusal { message: "--window {e.setting}: {e.fault.reason}" }
   }
 
-  report.text(audit.run(placed, claimed, allowed, tolerance))
+  report.text(audit.run(placed, claimed, allowed, tolerance), allowed)
 }
 
 fn main() -> u8 {

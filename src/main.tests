@@ -56,10 +56,22 @@ test "the claims in all the files are compared with the orders" with scenarios {
           Orders that no platform earned                              +30.00
         Real revenue                                                1,030.00
 
+        How the claims were paired  google  meta
+          By order reference             3     1
+          By time and value              0     1
+          With no order                  0     1
+
         What the values include  google  meta
           Tax                        no   yes
           Shipping                   no   yes
           Claims that fit this        3     2
+
+        Time from click to order     google  meta
+          Allowed                        7d    7d
+          Median                         1d   30m
+          Longest                       10d    3h
+          Claims that were too late       1     0
+          Clicks after the order          0     0
 
         """,
     }
@@ -112,5 +124,12 @@ test "the tolerance is ten minutes unless it's given" with scenarios {
     expect line_of("orders.csv edge.csv --tolerance 11m", label) == "{label} 0.00 0.00 0.00"
     expect run_command("orders.csv edge.csv --tolerance 5")
       == refused("--tolerance 5: expected a time like 10m or 2h")
+  })
+}
+
+test "with no claims, every order is unearned" with scenarios {
+  with_tool(() => {
+    write_file("empty.csv", "platform,order_ref,clicked_at,converted_at,value\n")
+    expect line_of("orders.csv empty.csv", "Orders") == "Orders that no platform earned +1,030.00"
   })
 }

@@ -3,16 +3,25 @@ import unicode { Align }
 import ./audit { Audit }
 import ./basis { Bases }
 import ./bridge { Step }
+import ./habits { Habits }
 import ./money { Cents, grouped }
+import ./spans
 import ./statement { Statement }
+import ./windows { Windows }
 
-pub fn text(audit: Audit) -> Text {
+pub fn text(audit: Audit, windows: Windows) -> Text {
   platforms = audit.statement.by_platform.keys().sorted()
-  sections = [
+  var sections: List<Text> = [
     headline(audit.statement.total.claimed, audit.statement.real),
     steps_table(audit.statement, platforms),
-    basis_table(audit.bases, platforms),
   ]
+
+  if not platforms.is_empty() {
+    all_habits = habits.by_platform(audit.ledger)
+    sections.push(pairing_table(all_habits, platforms))
+    sections.push(basis_table(audit.bases, platforms))
+    sections.push(lag_table(all_habits, windows, platforms))
+  }
 
   sections.join("\n")
 }
@@ -47,6 +56,16 @@ fn steps_table(statement: Statement, platforms: [Text]) -> Text {
   tabulate(rows)
 }
 
+fn pairing_table(all_habits: Map<Text, Habits>, platforms: [Text]) -> Text {
+  columns = platforms.map(platform => all_habits[platform])
+  tabulate([
+    row("How the claims were paired", platforms),
+    row("  By order reference", columns.map(column => column.by_reference.with_commas())),
+    row("  By time and value", columns.map(column => column.by_time_and_value.with_commas())),
+    row("  With no order", columns.map(column => column.no_order.with_commas())),
+  ])
+}
+
 fn basis_table(bases: Bases, platforms: [Text]) -> Text {
   columns = platforms.map(platform => bases.evidence(platform))
   tabulate([
@@ -57,6 +76,18 @@ fn basis_table(bases: Bases, platforms: [Text]) -> Text {
       "  Claims that fit this",
       columns.map(column => column.fits_of(column.best()).with_commas()),
     ),
+  ])
+}
+
+fn lag_table(all_habits: Map<Text, Habits>, windows: Windows, platforms: [Text]) -> Text {
+  columns = platforms.map(platform => all_habits[platform])
+  tabulate([
+    row("Time from click to order", platforms),
+    row("  Allowed", platforms.map(platform => spans.text(windows.allowed(platform)))),
+    row("  Median", columns.map(column => column.median_lag().map(spans.text) else "-")),
+    row("  Longest", columns.map(column => column.longest_lag().map(spans.text) else "-")),
+    row("  Claims that were too late", columns.map(column => column.too_late.with_commas())),
+    row("  Clicks after the order", columns.map(column => column.before_click.with_commas())),
   ])
 }
 
