@@ -6,6 +6,7 @@ import io
 import system
 import ./audit
 import ./conversions { Conversion }
+import ./details
 import ./input
 import ./report
 import ./spans
@@ -18,6 +19,7 @@ data Options {
   // the time allowed after a click: 30d for all, or meta=1d for one (default 7d)
   window: List<Text>,
   tolerance: Text = "10m",  // how far a claim may be from an order that it's paired with by time
+  details: Bool,            // print a CSV row for each claim, in place of the report
 }
 
 type Files = List<cli.File> where it.size > 0
@@ -48,7 +50,8 @@ fn run(options: Options) -> Text {
     fail Refusal { message: "--window {e.setting}: {e.fault.reason}" }
   }
 
-  report.text(audit.run(placed, claimed, allowed, tolerance), allowed)
+  findings = audit.run(placed, claimed, allowed, tolerance)
+  if options.details { details.text(findings) } else { report.text(findings, allowed) }
 }
 
 fn main() -> u8 {

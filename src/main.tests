@@ -1,4 +1,5 @@
 // These tests run the real main on a simulated machine.
+import csv
 import server/scenarios { CommandResult, run_command, write_file }
 
 const orders_csv = """
@@ -131,5 +132,36 @@ test "with no claims, every order is unearned" with scenarios {
   with_tool(() => {
     write_file("empty.csv", "platform,order_ref,clicked_at,converted_at,value\n")
     expect line_of("orders.csv empty.csv", "Orders") == "Orders that no platform earned +1,030.00"
+  })
+}
+
+test "the details trace each claim from what it claimed to what it earned" with scenarios {
+  with_tool(() => {
+    output = run_command("orders.csv google.csv meta.csv --details").stdout
+    expect csv.rows(output, ',').map(cells => cells.join(",")) == [
+      "platform,order_ref,clicked_at,converted_at,paired_with,paired_by,verdict,claimed,"
+        + "duplicates,no_order,no_click,outside_window,tax_and_shipping,overstated,understated,"
+        + "shared,refunds,earned",
+      "meta,1,2026-11-10T09:00:00.000Z,2026-11-10T12:00:02.000Z,1,reference,earned,"
+        + "1205.00,0.00,0.00,0.00,0.00,-205.00,0.00,0.00,-500.00,0.00,500.00",
+      "google,1,2026-11-09T12:00:00.000Z,2026-11-10T12:00:05.000Z,1,reference,earned,"
+        + "1000.00,0.00,0.00,0.00,0.00,0.00,0.00,0.00,-500.00,0.00,500.00",
+      "google,1,2026-11-09T12:00:00.000Z,2026-11-10T12:03:00.000Z,1,reference,duplicate,"
+        + "1000.00,-1000.00,0.00,0.00,0.00,0.00,0.00,0.00,0.00,0.00,0.00",
+      "google,2,2026-11-01T12:00:00.000Z,2026-11-11T12:00:05.000Z,2,reference,outside_window,"
+        + "50.00,0.00,0.00,0.00,-50.00,0.00,0.00,0.00,0.00,0.00,0.00",
+      "meta,,2026-11-12T11:30:00.000Z,2026-11-12T12:00:02.000Z,3,time_and_value,earned,"
+        + "41.00,0.00,0.00,0.00,0.00,-11.00,0.00,0.00,0.00,-30.00,0.00",
+      "meta,,2026-11-13T11:00:00.000Z,2026-11-13T12:00:00.000Z,,,no_order,"
+        + "99.00,0.00,-99.00,0.00,0.00,0.00,0.00,0.00,0.00,0.00,0.00",
+    ]
+  })
+}
+
+test "a hostile name can't run as a formula or control the terminal" with scenarios {
+  with_tool(() => {
+    write_file("odd.csv", "{meta_csv}\n\u{1b}[2j,=cmd(),,2026-11-10T12:00:00Z,1")
+    expect run_command("orders.csv odd.csv --details").stdout.contains("'=cmd()")
+    expect not run_command("orders.csv odd.csv {each("", "--details")}").stdout.contains("\u{1b}")
   })
 }
