@@ -1,0 +1,147 @@
+// A slow, plain version of the rules in README.md and NOTES.md. It shares only the types of its
+// inputs with the real code.
+import ./conversions { Conversion }
+import ./orders { Order }
+
+pub data World {
+  orders: List<Order>,
+  claims: List<Conversion>,
+  window_of_a: Duration,
+  window_of_others: Duration,
+  tolerance: Duration,
+}
+
+// Maps a platform and the name of a line in the report to its amount. Zeros are left out.
+pub type Figures = Map<(Text, Text), i128>
+
+data Paired { conversion: Conversion, order: Order? }
+
+pub fn figures(world: World) -> Figures {
+  var all = Figures()
+  paired = pair_all(world)
+  for each in paired {
+    add(edit all, each.conversion, "claimed", each.conversion.value)
+    if each.order is none {
+      add(edit all, each.conversion, "no_order", -each.conversion.value)
+    }
+  }
+
+  for order in world.orders {
+    claims = paired.filter(each => each.order == order).map(each => each.conversion)
+    add_order(edit all, world, order, claims)
+  }
+
+  all.retain((_, amount) => amount != 0)
+  all
+}
+
+fn add(edit all: Figures, conversion: Conversion, line: Str, amount: i128) {
+  all.get_or_insert((conversion.platform, line), 0) += amount
+}
+
+fn add_order(edit all: Figures, world: World, order: Order, claims: [Conversion]) {
+  var earners = List<Conversion>()
+  for each in claims.sorted_by(c => (-click_micros(c), c.converted_at, c.value, c.platform[..])) {
+    window = if each.platform == "a" { world.window_of_a } else { world.window_of_others }
+    click = each.clicked_at else {
+      add(edit all, each, "no_click", -each.value)
+      continue
+    }
+
+    if order.placed_at < click or order.placed_at > click + window {
+      add(edit all, each, "outside_window", -each.value)
+    } else if earners.map(earner => earner.platform).has(each.platform) {
+      add(edit all, each, "duplicates", -each.value)
+    } else {
+      earners.push(each)
+    }
+  }
+
+  for rank, each in earners {
+    expected = values(order)[basis(world, each.platform)]
+    goods = dealt(order.goods, earners.size, rank)
+    kept = dealt(max(order.goods - order.refunded, 0), earners.size, rank)
+    add(edit all, each, "overstated", min(expected - each.value, 0))
+    add(edit all, each, "understated", max(expected - each.value, 0))
+    add(edit all, each, "tax_and_shipping", order.goods - expected)
+    add(edit all, each, "shared", goods - order.goods)
+    add(edit all, each, "refunds", kept - goods)
+    add(edit all, each, "earned", kept)
+  }
+}
+
+// What one player gets when the cents are dealt like cards.
+fn dealt(cents: i128, players: Int, player: Int) -> i128 {
+  cents / players + if player < cents % players { 1 } else { 0 }
+}
+
+fn click_micros(conversion: Conversion) -> Int {
+  conversion.clicked_at.map(click => click.micros()) else -1
+}
+
+fn values(order: Order) -> [i128; 4] {
+  goods = order.goods
+  [goods, goods + order.tax, goods + order.shipping, goods + order.tax + order.shipping]
+}
+
+fn named(world: World, conversion: Conversion) -> Order? {
+  world.orders.first_where(order => conversion.reference == order.reference)
+}
+
+// The orders that fit a claim's time and value, nearest first.
+fn candidates(world: World, conversion: Conversion, basis_at: Int) -> List<Order> {
+  time = conversion.converted_at
+  world.orders
+    .filter(order => values(order)[basis_at] == conversion.value)
+    .filter(order => time - world.tolerance <= order.placed_at <= time + world.tolerance)
+    .sorted_by(order => ((order.placed_at - time).abs(), order.placed_at, order.reference[..]))
+}
+
+fn basis(world: World, platform: Str) -> Int {
+  claims = world.claims.filter(each => each.platform == platform)
+  votes = [0, 1, 2, 3].map(at => claims.count(each => match named(world, each) {
+    some(order) => values(order)[at] == each.value
+    none => not candidates(world, each, at).is_empty()
+  }))
+
+  votes.find_where(count => count == votes.max()) else panic("one has the most")
+}
+
+fn pair_all(world: World) -> List<Paired> {
+  var paired = List<Paired>()
+  in_turn = world.claims.sorted_by(
+    c => (
+      named(world, c) is none,
+      c.converted_at,
+      c.value,
+      c.clicked_at is none,
+      click_micros(c),
+      "{c.reference else ""}",
+    )
+  )
+
+  for conversion in in_turn {
+    order = named(world, conversion) else by_time_and_value(world, conversion, paired)
+    paired.push(Paired { conversion, order })
+  }
+
+  paired
+}
+
+fn by_time_and_value(world: World, new: Conversion, paired: [Paired]) -> Order? {
+  fitting = candidates(world, new, basis(world, new.platform))
+  earlier =
+    paired.filter(each => each.conversion.platform == new.platform and each.order is not none)
+  alike = earlier.filter(each => each.conversion.value == new.value)
+  same_reference = alike.last_where(
+    each => new.reference is not none and each.conversion.reference == new.reference
+  )
+  same_click = alike.last_where(
+    each => new.clicked_at is not none and each.conversion.clicked_at == new.clicked_at
+  )
+
+  fitting.first_where(order => same_reference is some(each) and each.order == order)
+    else fitting.first_where(order => same_click is some(each) and each.order == order)
+    else fitting.first_where(order => not earlier.any(each => each.order == order))
+    else fitting.first()
+}
