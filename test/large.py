@@ -1,0 +1,108 @@
+#!/usr/bin/env python3
+"""Runs the built program on a large shop whose story is known, and checks each total.
+
+Takes the number of ordinary orders as an optional argument.
+"""
+import os
+import random
+import subprocess
+import sys
+from collections import Counter
+from datetime import datetime, timezone
+
+ORDERS = int(sys.argv[1]) if len(sys.argv) > 1 else 100_000
+START = 1_794_312_000
+DAY = 86_400
+
+rng = random.Random(1)
+orders, claims, expected = [], [], Counter()
+
+
+def stamp(seconds):
+    return datetime.fromtimestamp(seconds, timezone.utc).isoformat()
+
+
+def amount(cents):
+    return f"{cents // 100}.{cents % 100:02}"
+
+
+def add_order(reference, placed, goods, tax, shipping, refunded):
+    amounts = ",".join(amount(cents) for cents in (goods, tax, shipping, refunded))
+    orders.append(f"#{reference},{stamp(placed)},{amounts}\n")
+    expected["Real revenue"] += goods - refunded
+
+
+def add_claim(platform, reference, clicked, converted, value, written_off=None):
+    click = stamp(clicked) if clicked else ""
+    claims.append(f"{platform},{reference},{click},{stamp(converted)},{amount(value)}\n")
+    expected["Claimed revenue"] += value
+    if written_off:
+        expected[written_off] -= value
+
+
+def add_ordinary_order(number):
+    placed = START + number * 60
+    goods = rng.randrange(1000, 50_000)
+    tax, shipping, refunded = goods // 5, rng.choice([0, 495]), rng.choice([0, 0, 0, 500, goods])
+    add_order(number, placed, goods, tax, shipping, refunded)
+
+    earners = 0
+    platforms = [("google", number, 0), ("meta", "", tax + shipping), ("tiktok", f"t{number}", tax)]
+    for platform, reference, extras in platforms:
+        story = rng.choice(["silent"] * 5 + ["good", "good", "twice", "late", "seen", "made up"])
+        clicked, converted, value = placed - rng.randrange(7 * DAY), placed + 3, goods + extras
+        if story in ("good", "twice"):
+            add_claim(platform, reference, clicked, converted, value)
+            expected["Tax and shipping"] -= extras
+            earners += 1
+        if story == "twice":
+            add_claim(platform, reference, clicked, converted + 9, value, "Duplicates")
+        if story == "late":
+            add_claim(platform, reference, placed - 8 * DAY, converted, value, "Outside the click window")
+        if story == "seen":
+            add_claim(platform, reference, None, converted, value, "Claims with no click")
+        if story == "made up":
+            add_claim(platform, "", clicked, converted, 999, "Claims with no order")
+
+    if earners:
+        expected["Credit shared with other platforms"] -= goods * (earners - 1)
+        expected["Refunds"] -= refunded
+        expected["Earned by the platforms"] += goods - refunded
+    else:
+        expected["Orders that no platform earned"] += goods - refunded
+
+
+# Tickets at one price in one second, claimed with no references. A search that walked past the
+# orders already taken would need quadratic time here.
+def add_rush(count):
+    placed = START - DAY
+    for number in range(count):
+        add_order(f"rush{number}", placed, 900, 0, 0, 0)
+        add_claim("meta", "", placed - 1 - number / 10, placed + 1, 900)
+        expected["Earned by the platforms"] += 900
+
+
+def write(name, header, rows):
+    rng.shuffle(rows)
+    with open(name, "w") as file:
+        file.writelines([header + "\n"] + rows)
+
+
+def run(*options):
+    command = [os.environ["PROGRAM"], "orders.csv", "claims.csv", *options]
+    return subprocess.run(command, check=True, stdout=subprocess.PIPE, text=True).stdout.splitlines()
+
+
+for number in range(ORDERS):
+    add_ordinary_order(number)
+add_rush(ORDERS // 2)
+write("orders.csv", "order_ref,placed_at,subtotal,tax,shipping,refunded", orders)
+write("claims.csv", "platform,order_ref,clicked_at,converted_at,value", claims)
+
+report = [line.strip() for line in run()]
+for label, cents in expected.items():
+    [line] = [line for line in report if line.startswith(label)]
+    total = int(line.split()[-1].replace(",", "").replace(".", ""))
+    assert total == cents, f"{label}: expected {cents}, but got {total}"
+
+assert len(run("--details")) == len(claims) + 1
