@@ -17,3 +17,20 @@
 5. No platform earns twice from one order.
 6. A claim that names one of the shop's orders is paired with that order. Any other is paired only with an order that fits its time and value.
 7. A row that can't be understood stops the report, and is never skipped or guessed at.
+
+## Other rules that a user would notice
+
+- Platform names and column headings ignore case, and platforms are shown in lower case. References keep their case, but a leading `#` is dropped. Spaces around a cell are ignored.
+- These are refused: a negative amount, a fraction of a cent, an amount over 2^63 - 1 cents, two orders with one reference, and a refund of more than was paid.
+- A `--window` is refused if it's set twice, or names a platform that has no claims.
+- The window runs from the click to the shop's time for the order, not the platform's. It includes both ends, as the tolerance does. An order placed before the click is outside it.
+- A reference that the shop doesn't have is treated like a missing one. A reference that it has wins, however far off the claim's time and value are.
+- Claims that name an order are paired first, and then the rest, earliest first. Each prefers an order that its platform hasn't claimed yet, so that two customers who pay the same price aren't taken for a duplicate.
+- But a claim with the same value as one that its platform has already had paired, and the same reference or click time, goes with that one's order if it fits. Click times that are rounded can therefore cause false duplicates in a rush.
+- Of two orders that are equally near, a claim goes with the earlier, and then the one whose reference sorts first.
+- If habits on tax and shipping fit equally well, the first of these is used: neither, tax, shipping, both.
+- Of a platform's good claims on one order, the one with the latest click is kept. Odd cents also go to the latest clicks. Ties go to the earliest claim, then the lowest value, then the platform's name. The order of the rows changes no figure.
+- A claim's value doesn't limit its credit. Its difference from the order's shows as overstated or understated.
+- The Refunds step covers only orders that a platform earned. The other orders are shown after refunds.
+- The median and longest times cover every paired claim whose click wasn't after the order, including duplicates. They're rounded up to a second, and of two middle times the median is the shorter.
+- `--details` puts a `'` before a cell that a spreadsheet would run as a formula. Control characters in names and references are printed as U+FFFD.

@@ -23,6 +23,16 @@ printf 'platform,order_ref,clicked_at,converted_at,value\nmeta,1,,2026-11-10T12:
 expect_exit 0 "$PROGRAM" in claims
 expect_text out '7.00 more than the 6.00 really sold'
 
+# The report in README.md is the one that the sample gives.
+project=$(dirname "$0")/..
+sample=$project/sample
+expect_exit 0 "$PROGRAM" "$sample/orders.csv" "$sample/google.csv" "$sample/meta.csv"
+sed -n '/^```text$/,/^```$/p' "$project/README.md" | grep -v '^```' | diff - out
+
+if [ -w /dev/full ]; then
+  expect_exit 3 sh -c '"$PROGRAM" in claims > /dev/full'
+fi
+
 expect_exit 2 "$PROGRAM" missing claims
 expect_text err 'no such file or folder'
 
