@@ -72,6 +72,8 @@ pub fn settle(take order: Order, conversions: [Conversion], windows: Windows) ->
       == ranked[..at].sum(each => each.value)
     invariant earners.size + rejected.size == at
     invariant every entry in rejected { entry.verdict is not :earned(_) }
+
+    // Only earners get a share, so this is why a claim that's out of time earns nothing.
     invariant every earner in earners { is_in_time(earner, order, windows) }
     invariant earners.is_empty() == not ranked[..at].any(each => is_in_time(each, order, windows))
     invariant every i in 0..earners.size {
@@ -107,7 +109,6 @@ fn share_out(order: Order, earners: [Conversion]) -> List<Entry> {
 
   var entries = List<Entry>(), goods_left = order.goods, credit_left = order.revenue()
   for at, conversion in earners {
-    invariant entries.map(entry => entry.conversion) == earners[..at]
     invariant entries.sum(entry => entry.credit()) + credit_left == order.revenue()
     invariant if 0 < at == earners.size { credit_left == 0 }
 

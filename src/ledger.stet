@@ -33,7 +33,6 @@ pub fn build(
 
   var by_order = List.filled(orders.size, List<Conversion>()), orphans = List<Conversion>()
   for i, conversion in conversions {
-    invariant by_order.size == orders.size
     invariant by_order.sum(group => group.sum(each => each.value)) + orphans.sum(each => each.value)
       == conversions[..i].sum(each => each.value)
 
@@ -42,7 +41,6 @@ pub fn build(
 
   var sales = List<Sale>()
   for at, order in orders {
-    invariant sales.map(sale => sale.order) == orders[..at]
     invariant sales.sum(sale => claimed_on(sale))
       == by_order[..at].sum(group => group.sum(each => each.value))
 

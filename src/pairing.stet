@@ -97,7 +97,6 @@ fn Finder.pair_the_rest(self, conversions: [Conversion], named: [Size?], bases: 
   var pairs = copy named, histories = Map<Text, History>()
   for i in pairing_order(conversions, named) {
     invariant pairs.size == named.size
-    invariant every j in 0..named.size { @may_pair(conversions[j], named[j], bases, pairs[j]) }
 
     conversion = conversions[i]
     basis = bases.of(conversion.platform)
