@@ -21,6 +21,9 @@ pub fn run(
   claim result.statement.real == orders.sum(order => order.revenue())
   claim statement.adds_up(result.statement)
 
+  // The ledger holds each claim once, with its own platform, reference, times and value.
+  claim is_permutation(ledger.claims_in(result.ledger), conversions)
+
   // The platforms together are never credited with more than the shop sold.
   claim result.statement.total.earned <= result.statement.real
 

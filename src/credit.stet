@@ -33,6 +33,8 @@ pub type Sale { pub readonly order: Order, pub readonly entries: List<Entry> }
 
 pub fn Sale.is_earned(self) -> Bool { @entries.any(entry => entry.verdict is :earned(_)) }
 
+pub spec fn claims_on(sale: Sale) -> [Conversion] { sale.entries.map(entry => entry.conversion) }
+
 // The time runs to when the shop took the order. The platform's own time for the sale isn't
 // trusted, since some report it as the time of the click.
 pub spec fn is_in_time(conversion: Conversion, order: Order, windows: Windows) -> Bool {
@@ -53,6 +55,9 @@ fn timing_fault(conversion: Conversion, order: Order, windows: Windows) -> Verdi
 pub fn settle(take order: Order, conversions: [Conversion], windows: Windows) -> Sale {
   claim result.order == old order
 
+  // Each claim gets one entry, and is kept as it was given.
+  claim is_permutation(claims_on(result), conversions)
+
   // No claimed money is lost or counted twice.
   claim result.entries.sum(entry => entry.conversion.value) == conversions.sum(each => each.value)
   claim result.entries.size == conversions.size
@@ -71,6 +76,7 @@ pub fn settle(take order: Order, conversions: [Conversion], windows: Windows) ->
     invariant earners.sum(each => each.value) + rejected.sum(entry => entry.conversion.value)
       == ranked[..at].sum(each => each.value)
     invariant earners.size + rejected.size == at
+    invariant is_permutation(earners + rejected.map(entry => entry.conversion), ranked[..at])
     invariant every entry in rejected { entry.verdict is not :earned(_) }
 
     // Only earners get a share, so this is why a claim that's out of time earns nothing.

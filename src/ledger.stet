@@ -1,6 +1,6 @@
 // Puts every claim either under its order, with a verdict, or among those with no order.
 import ./conversions { Conversion }
-import ./credit { Sale, is_in_time }
+import ./credit { Sale, claims_on, is_in_time }
 import ./orders { Order }
 import ./windows { Windows }
 
@@ -10,6 +10,10 @@ pub spec fn claimed_on(sale: Sale) -> Int { sale.entries.sum(entry => entry.conv
 
 pub spec fn claimed_in(ledger: Ledger) -> Int {
   ledger.sales.sum(sale => claimed_on(sale)) + ledger.orphans.sum(each => each.value)
+}
+
+pub spec fn claims_in(ledger: Ledger) -> [Conversion] {
+  ledger.sales.flat_map(sale => claims_on(sale)) + ledger.orphans
 }
 
 pub fn build(
@@ -24,6 +28,9 @@ pub fn build(
   claim result.sales.map(sale => sale.order) == orders
   claim claimed_in(result) == conversions.sum(each => each.value)
 
+  // Each claim is there once, as it was given, and nothing else is.
+  claim is_permutation(claims_in(result), conversions)
+
   // A claim outside the allowed time after a click earns nothing.
   claim every sale in result.sales {
     every entry in sale.entries {
@@ -35,6 +42,10 @@ pub fn build(
   for i, conversion in conversions {
     invariant by_order.sum(group => group.sum(each => each.value)) + orphans.sum(each => each.value)
       == conversions[..i].sum(each => each.value)
+    invariant every one: Conversion {
+      by_order.sum(group => group.count_of(one)) + orphans.count_of(one)
+        == conversions[..i].count_of(one)
+    }
 
     if pairs[i] is some(at) { by_order[at].push(conversion) } else { orphans.push(conversion) }
   }
@@ -43,6 +54,10 @@ pub fn build(
   for at, order in orders {
     invariant sales.sum(sale => claimed_on(sale))
       == by_order[..at].sum(group => group.sum(each => each.value))
+    invariant every one: Conversion {
+      sales.flat_map(sale => claims_on(sale)).count_of(one)
+        == by_order[..at].sum(group => group.count_of(one))
+    }
 
     sales.push(credit.settle(order, by_order[at], windows))
   }
