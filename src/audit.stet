@@ -1,14 +1,18 @@
 // The whole job, from orders and claims to the figures in the report.
 import ./basis { Bases }
 import ./conversions { Conversion }
-import ./credit { is_in_time }
+import ./credit { claims_on, is_in_time }
 import ./ledger { Ledger }
 import ./orders { Order }
-import ./pairing { Pairing }
+import ./pairing { Pairing, is_match }
 import ./statement { Statement }
 import ./windows { Windows }
 
 pub data Audit { bases: Bases, ledger: Ledger, statement: Statement }
+
+spec fn names_any(conversion: Conversion, orders: [Order]) -> Bool {
+  orders.any(order => conversion.reference == order.reference)
+}
 
 pub fn run(
   orders: [Order],
@@ -34,6 +38,20 @@ pub fn run(
       if not is_in_time(entry.conversion, sale.order, windows) { entry.credit() == 0 }
     }
   }
+
+  // A claim that names one of the shop's orders is judged on that order. Any other is judged only
+  // on an order that fits its time and value.
+  claim every sale in result.ledger.sales {
+    every each in claims_on(sale) {
+      if names_any(each, orders) {
+        each.reference == sale.order.reference
+      } else {
+        is_match(each, sale.order, result.bases.of(each.platform), tolerance)
+      }
+    }
+  }
+
+  claim every orphan in result.ledger.orphans { not names_any(orphan, orders) }
 
   Pairing { pairs, bases } = pairing.pair(orders, conversions, tolerance)
   settled = ledger.build(orders, conversions, pairs, windows)

@@ -10,8 +10,20 @@ pub table Basis | has_tax: Bool | has_shipping: Bool {
   with_both     | true          | true
 }
 
+// What a platform on this basis adds to the order's goods.
+pub spec fn extras(basis: Basis, order: Order) -> Int {
+  match basis {
+    :goods_only => 0
+    :with_tax => order.tax
+    :with_shipping => order.shipping
+    :with_both => order.tax + order.shipping
+  }
+}
+
 // What a platform on this basis should claim for the order. Platforms don't hear of refunds.
 pub fn Basis.value_of(self, order: Order) -> Cents {
+  claim result == order.goods + extras(self, order)
+
   tax = if @has_tax { order.tax } else { 0 }
   shipping = if @has_shipping { order.shipping } else { 0 }
   order.goods + tax + shipping

@@ -16,6 +16,13 @@ pub spec fn claims_in(ledger: Ledger) -> [Conversion] {
   ledger.sales.flat_map(sale => claims_on(sale)) + ledger.orphans
 }
 
+// The claims that were paired with the order at this position, or with none.
+pub spec fn paired_with(position: Int?, conversions: [Conversion], pairs: [Size?]) -> [Conversion] {
+  range_list(0, min(conversions.size, pairs.size))
+    .filter(i => pairs[i] == position)
+    .map(i => conversions[i])
+}
+
 pub fn build(
   orders: [Order],
   conversions: [Conversion],
@@ -30,6 +37,13 @@ pub fn build(
 
   // Each claim is there once, as it was given, and nothing else is.
   claim is_permutation(claims_in(result), conversions)
+
+  // A claim is judged on the order that it was paired with, and is an orphan only if it has none.
+  claim every at, sale in result.sales {
+    is_permutation(claims_on(sale), paired_with(at, conversions, pairs))
+  }
+
+  claim result.orphans == paired_with(none, conversions, pairs)
 
   // A claim outside the allowed time after a click earns nothing.
   claim every sale in result.sales {
@@ -46,6 +60,9 @@ pub fn build(
       by_order.sum(group => group.count_of(one)) + orphans.count_of(one)
         == conversions[..i].count_of(one)
     }
+
+    invariant every at, group in by_order { group == paired_with(at, conversions[..i], pairs) }
+    invariant orphans == paired_with(none, conversions[..i], pairs)
 
     if pairs[i] is some(at) { by_order[at].push(conversion) } else { orphans.push(conversion) }
   }

@@ -1,5 +1,5 @@
 // Finds the order that each claim is about.
-import ./basis { Bases, Basis }
+import ./basis { Bases, Basis, extras }
 import ./conversions { Conversion }
 import ./money { Cents }
 import ./orders { Order }
@@ -23,7 +23,7 @@ pub fn pair(orders: [Order], conversions: [Conversion], tolerance: Duration) -> 
   // Any other is paired only with an order that fits its time and value.
   claim every i in 0..conversions.size {
     if result.pairs[i] is some(at) and conversions[i].reference != orders[at].reference {
-      fits(conversions[i], orders[at], result.bases.of(conversions[i].platform), tolerance)
+      is_match(conversions[i], orders[at], result.bases.of(conversions[i].platform), tolerance)
     }
   }
 
@@ -34,7 +34,21 @@ pub fn pair(orders: [Order], conversions: [Conversion], tolerance: Duration) -> 
   Pairing { pairs, bases }
 }
 
+// Whether a claim has exactly the order's value on this basis, and is within the tolerance of it.
+pub spec fn is_match(
+  conversion: Conversion,
+  order: Order,
+  basis: Basis,
+  tolerance: Duration,
+) -> Bool {
+  gap = order.placed_at.micros() - conversion.converted_at.micros()
+  conversion.value == order.goods + extras(basis, order)
+    and -tolerance.micros() <= gap <= tolerance.micros()
+}
+
 fn fits(conversion: Conversion, order: Order, basis: Basis, tolerance: Duration) -> Bool {
+  claim result == is_match(conversion, order, basis, tolerance)
+
   basis.value_of(order) == conversion.value
     and (order.placed_at - conversion.converted_at).abs() <= tolerance
 }
