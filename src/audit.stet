@@ -5,7 +5,7 @@ import ./credit { claims_on, is_in_time }
 import ./ledger { Ledger }
 import ./orders { Order }
 import ./pairing { Pairing, is_match }
-import ./statement { Statement }
+import ./statement { Statement, claimed_by }
 import ./windows { Windows }
 
 pub data Audit { bases: Bases, ledger: Ledger, statement: Statement }
@@ -27,6 +27,14 @@ pub fn run(
 
   // The ledger holds each claim once, with its own platform, reference, times and value.
   claim is_permutation(ledger.claims_in(result.ledger), conversions)
+
+  // Each claim's money is in its own platform's column, in the step that its verdict calls for.
+  claim statement.has_own_figures(result.statement, result.ledger, result.bases)
+  claim every platform: Text {
+    result.statement.figure(platform, :claimed) == claimed_by(platform, conversions)
+  } by {
+    statement.claimed_is_own(result.ledger, result.bases, conversions, platform)
+  }
 
   // The platforms together are never credited with more than the shop sold.
   claim result.statement.total.earned <= result.statement.real

@@ -1,5 +1,5 @@
 // The steps from what was claimed to what was earned, for one claim or for many.
-import ./basis { Basis }
+import ./basis { Basis, extras }
 import ./conversions { Conversion }
 import ./credit { Entry }
 import ./money { Cents }
@@ -33,6 +33,45 @@ pub fn Bridge.empty() -> Bridge { Bridge {} }
 // What the step adds to the claimed revenue, which is usually negative.
 pub fn Bridge.change(self, step: Step) -> Cents { @changes[Int(step)] }
 
+// One of the amounts in a column of the report, or in a row of the details.
+pub type Figure = claimed | change(Step) | earned
+
+pub spec fn Bridge.figure(self, figure: Figure) -> Int {
+  match figure {
+    :claimed => @claimed
+    :change(step) => @changes[Int(step)]
+    :earned => @earned
+  }
+}
+
+// What a claim with no order adds to a figure.
+pub spec fn orphan_figure(conversion: Conversion, figure: Figure) -> Int {
+  match figure {
+    :claimed => conversion.value
+    :change(:no_order) => -conversion.value
+    else => 0
+  }
+}
+
+// What a claim on an order adds to a figure.
+pub spec fn entry_figure(entry: Entry, order: Order, basis: Basis, figure: Figure) -> Int {
+  value = entry.conversion.value
+  excess = value - order.goods - extras(basis, order)
+  match (entry.verdict, figure) {
+    (_, :claimed) => value
+    (:duplicate, :change(:duplicates)) => -value
+    (:no_click, :change(:no_click)) => -value
+    (:outside_window, :change(:outside_window)) => -value
+    (:earned(_), :change(:tax_and_shipping)) => -extras(basis, order)
+    (:earned(_), :change(:overstated)) => -max(excess, 0)
+    (:earned(_), :change(:understated)) => max(-excess, 0)
+    (:earned(share), :change(:shared)) => share.goods - order.goods
+    (:earned(share), :change(:refunds)) => share.credit - share.goods
+    (:earned(share), :earned) => share.credit
+    else => 0
+  }
+}
+
 pub fn Bridge.add(edit self, other: Bridge) {
   claim @claimed == old @claimed + other.claimed and @earned == old @earned + other.earned
   claim every step: Step {
@@ -44,10 +83,17 @@ pub fn Bridge.add(edit self, other: Bridge) {
   @earned += other.earned
 }
 
-pub fn of_orphan(conversion: Conversion) -> Bridge { written_off(conversion, :no_order) }
+pub fn of_orphan(conversion: Conversion) -> Bridge {
+  claim every figure: Figure { result.figure(figure) == orphan_figure(conversion, figure) }
+
+  written_off(conversion, :no_order)
+}
 
 pub fn of_entry(entry: Entry, order: Order, basis: Basis) -> Bridge {
   claim result.claimed == entry.conversion.value and result.earned == entry.credit()
+  claim every figure: Figure {
+    result.figure(figure) == entry_figure(entry, order, basis, figure)
+  }
 
   match entry.verdict {
     :duplicate => written_off(entry.conversion, :duplicates)

@@ -1,9 +1,11 @@
 // Adds up a ledger into the figures that step from claimed to real revenue.
 import ./basis { Bases }
-import ./bridge { Bridge, Step }
-import ./credit { Sale }
-import ./ledger { Ledger, claimed_in, claimed_on }
+import ./bridge { Bridge, Figure, Step, entry_figure, orphan_figure }
+import ./conversions { Conversion }
+import ./credit { Entry, Sale, claims_on }
+import ./ledger { Ledger, claimed_in, claimed_on, claims_in }
 import ./money { Cents }
+import ./orders { Order }
 
 pub type Statement {
   pub readonly by_platform: Map<Text, Bridge> = Map(),
@@ -24,15 +26,102 @@ pub spec fn adds_up(statement: Statement) -> Bool {
   statement.total.claimed + steps + statement.unearned == statement.real
 }
 
+// The amount in a platform's column, which is 0 if it has no column.
+pub spec fn Statement.figure(self, platform: Str, figure: Figure) -> Int {
+  if @by_platform.get(platform) is some(column) { column.figure(figure) } else { 0 }
+}
+
+// What one platform's claims among these add to a figure.
+pub spec fn entries_figure(
+  entries: [Entry],
+  order: Order,
+  bases: Bases,
+  platform: Str,
+  figure: Figure,
+) -> Int {
+  entries.sum(entry => if entry.conversion.platform == platform {
+    entry_figure(entry, order, bases.of(platform), figure)
+  } else {
+    0
+  })
+}
+
+pub spec fn sales_figure(sales: [Sale], bases: Bases, platform: Str, figure: Figure) -> Int {
+  sales.sum(sale => entries_figure(sale.entries, sale.order, bases, platform, figure))
+}
+
+pub spec fn orphans_figure(orphans: [Conversion], platform: Str, figure: Figure) -> Int {
+  orphans.sum(each => if each.platform == platform { orphan_figure(each, figure) } else { 0 })
+}
+
+// Each amount in a platform's column is the sum over its own claims, and over no others.
+pub spec fn has_own_figures(statement: Statement, ledger: Ledger, bases: Bases) -> Bool {
+  every platform: Text {
+    every figure: Figure {
+      statement.figure(platform, figure)
+        == sales_figure(ledger.sales, bases, platform, figure)
+          + orphans_figure(ledger.orphans, platform, figure)
+    }
+  }
+}
+
+pub spec fn claimed_by(platform: Str, conversions: [Conversion]) -> Int {
+  conversions.sum(each => if each.platform == platform { each.value } else { 0 })
+}
+
+pub proof fn claimed_is_own(
+  ledger: Ledger,
+  bases: Bases,
+  conversions: [Conversion],
+  platform: Str,
+) {
+  require is_permutation(claims_in(ledger), conversions)
+  claim sales_figure(ledger.sales, bases, platform, :claimed)
+      + orphans_figure(ledger.orphans, platform, :claimed)
+    == claimed_by(platform, conversions)
+
+  claimed_on_sales(ledger.sales, bases, platform)
+  prove claimed_by(platform, claims_in(ledger)) == claimed_by(platform, conversions)
+}
+
+proof fn claimed_on_sales(sales: [Sale], bases: Bases, platform: Str) {
+  claim sales_figure(sales, bases, platform, :claimed)
+    == claimed_by(platform, sales.flat_map(sale => claims_on(sale)))
+
+  last = sales.last() else return
+  claimed_on_sales(sales[..sales.size - 1], bases, platform)
+  prove entries_figure(last.entries, last.order, bases, platform, :claimed)
+    == claimed_by(platform, claims_on(last))
+}
+
 pub fn of(ledger: Ledger, bases: Bases) -> Statement {
   claim result.total.claimed == claimed_in(ledger)
   claim result.real == ledger.sales.sum(sale => sale.order.revenue())
   claim result.total.earned == ledger.sales.sum(sale => sale.entries.sum(entry => entry.credit()))
   claim adds_up(result)
+  claim has_own_figures(result, ledger, bases)
 
   var statement = Statement {}
-  for sale in ledger.sales { statement.add_sale(sale, bases) }
-  for orphan in ledger.orphans {
+  for at, sale in ledger.sales {
+    invariant every platform: Text {
+      every figure: Figure {
+        statement.figure(platform, figure)
+          == sales_figure(ledger.sales[..at], bases, platform, figure)
+      }
+    }
+
+    statement.add_sale(sale, bases)
+  }
+
+  for at, orphan in ledger.orphans {
+    invariant every platform: Text {
+      every figure: Figure {
+        statement.figure(platform, figure)
+          == sales_figure(ledger.sales, bases, platform, figure)
+            + orphans_figure(ledger.orphans[..at], platform, figure)
+      }
+    }
+
     statement.add_claim(orphan.platform, bridge.of_orphan(orphan))
   }
 
@@ -44,8 +133,23 @@ fn Statement.add_sale(edit self, sale: Sale, bases: Bases) {
   claim @total.earned == old @total.earned + sale.entries.sum(entry => entry.credit())
   claim @real == old @real + sale.order.revenue()
   claim @total.earned + @unearned == old @total.earned + old @unearned + sale.order.revenue()
+  claim every platform: Text {
+    every figure: Figure {
+      @figure(platform, figure)
+        == (old self).figure(platform, figure)
+          + entries_figure(sale.entries, sale.order, bases, platform, figure)
+    }
+  }
 
-  for entry in sale.entries {
+  for at, entry in sale.entries {
+    invariant every name: Text {
+      every figure: Figure {
+        @figure(name, figure)
+          == (old self).figure(name, figure)
+            + entries_figure(sale.entries[..at], sale.order, bases, name, figure)
+      }
+    }
+
     platform = entry.conversion.platform
     @add_claim(platform, bridge.of_entry(entry, sale.order, bases.of(platform)))
   }
@@ -57,6 +161,13 @@ fn Statement.add_sale(edit self, sale: Sale, bases: Bases) {
 fn Statement.add_claim(edit self, platform: Str, steps: Bridge) {
   claim @total.claimed == old @total.claimed + steps.claimed
   claim @total.earned == old @total.earned + steps.earned
+  claim every other: Text {
+    every figure: Figure {
+      @figure(other, figure)
+        == (old self).figure(other, figure)
+          + if other == platform { steps.figure(figure) } else { 0 }
+    }
+  }
 
   @by_platform.get_or_insert(platform, Bridge.empty()).add(steps)
   @total.add(steps)

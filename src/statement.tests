@@ -1,4 +1,3 @@
-import ./orders { Order }
 import ./samples { clicked, order }
 import ./windows { Windows }
 
