@@ -1,7 +1,7 @@
 // The whole job, from orders and claims to the figures in the report.
 import ./basis { Bases }
 import ./conversions { Conversion }
-import ./credit { claims_on, is_in_time }
+import ./credit { claims_on, has_true_verdict, is_in_time }
 import ./ledger { Ledger }
 import ./orders { Order }
 import ./pairing { Pairing, is_match }
@@ -45,6 +45,11 @@ pub fn run(
     every entry in sale.entries {
       if not is_in_time(entry.conversion, sale.order, windows) { entry.credit() == 0 }
     }
+  }
+
+  // No claim is turned down for a reason that isn't true of it.
+  claim every sale in result.ledger.sales {
+    every entry in sale.entries { has_true_verdict(entry, sale.order, windows) }
   }
 
   // A claim that names one of the shop's orders is judged on that order. Any other is judged only

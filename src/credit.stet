@@ -15,6 +15,10 @@ pub fn Entry.credit(self) -> Amount {
   if @verdict is :earned(share) { share.credit } else { 0 }
 }
 
+spec fn goods_share(entry: Entry) -> Int {
+  if entry.verdict is :earned(share) { share.goods } else { 0 }
+}
+
 // An order, with a verdict for each claim on it. Only `settle` makes one.
 pub type Sale { pub readonly order: Order, pub readonly entries: List<Entry> }
   // The credit shared among platforms never exceeds the order's value after refunds.
@@ -22,12 +26,29 @@ pub type Sale { pub readonly order: Order, pub readonly entries: List<Entry> }
   // If any platform earns it, all of it is shared out.
   claim @entries.sum(entry => entry.credit())
     == if @entries.any(entry => entry.verdict is :earned(_)) { @order.revenue() } else { 0 }
+  // So are its goods before refunds, so the Refunds step is just what the refund took off them.
+  claim @entries.sum(entry => goods_share(entry))
+    == if @entries.any(entry => entry.verdict is :earned(_)) { @order.goods } else { 0 }
   // No platform earns twice from it.
   claim every i in 0..@entries.size {
     every j in 0..i {
       if @entries[i].verdict is :earned(_) and @entries[j].verdict is :earned(_) {
         @entries[i].conversion.platform != @entries[j].conversion.platform
       }
+    }
+  }
+  // A claim is only a duplicate if another from its platform earned the order.
+  claim every entry in @entries {
+    if entry.verdict is :duplicate {
+      any other in @entries {
+        other.verdict is :earned(_) and other.conversion.platform == entry.conversion.platform
+      }
+    }
+  }
+  // No platform's credit is more than a cent above another's.
+  claim every one in @entries {
+    every other in @entries {
+      if other.verdict is :earned(_) { one.credit() <= other.credit() + 1 }
     }
   }
 
@@ -42,6 +63,16 @@ pub spec fn is_in_time(conversion: Conversion, order: Order, windows: Windows) -
     and 0
       <= order.placed_at.micros() - click.micros()
       <= windows.allowed(conversion.platform).micros()
+}
+
+// Whether the verdict tells the truth about the claim's click.
+pub spec fn has_true_verdict(entry: Entry, order: Order, windows: Windows) -> Bool {
+  match entry.verdict {
+    :no_click => entry.conversion.clicked_at is none
+    :outside_window =>
+      entry.conversion.clicked_at is not none and not is_in_time(entry.conversion, order, windows)
+    :duplicate | :earned(_) => is_in_time(entry.conversion, order, windows)
+  }
 }
 
 fn timing_fault(conversion: Conversion, order: Order, windows: Windows) -> Verdict? {
@@ -70,6 +101,9 @@ pub fn settle(take order: Order, conversions: [Conversion], windows: Windows) ->
     if not is_in_time(entry.conversion, result.order, windows) { entry.verdict is not :earned(_) }
   }
 
+  // No claim is turned down for a reason that isn't true of it.
+  claim every entry in result.entries { has_true_verdict(entry, result.order, windows) }
+
   ranked = latest_click_first(conversions)
   var earners = List<Conversion>(), rejected = List<Entry>()
   for at, conversion in ranked {
@@ -78,6 +112,12 @@ pub fn settle(take order: Order, conversions: [Conversion], windows: Windows) ->
     invariant earners.size + rejected.size == at
     invariant is_permutation(earners + rejected.map(entry => entry.conversion), ranked[..at])
     invariant every entry in rejected { entry.verdict is not :earned(_) }
+    invariant every entry in rejected { has_true_verdict(entry, order, windows) }
+    invariant every entry in rejected {
+      if entry.verdict is :duplicate {
+        earners.any(earner => earner.platform == entry.conversion.platform)
+      }
+    }
 
     // Only earners get a share, so this is why a claim that's out of time earns nothing.
     invariant every earner in earners { is_in_time(earner, order, windows) }
@@ -112,11 +152,22 @@ fn share_out(order: Order, earners: [Conversion]) -> List<Entry> {
   claim result.map(entry => entry.conversion) == earners
   claim every entry in result { entry.verdict is :earned(_) }
   claim result.sum(entry => entry.credit()) == if earners.is_empty() { 0 } else { order.revenue() }
+  claim result.sum(entry => goods_share(entry)) == if earners.is_empty() { 0 } else { order.goods }
+  claim every entry in result {
+    order.revenue() / earners.size <= entry.credit() <= order.revenue() / earners.size + 1
+  }
 
+  spec least = order.revenue() / max(earners.size, 1)
   var entries = List<Entry>(), goods_left = order.goods, credit_left = order.revenue()
   for at, conversion in earners {
     invariant entries.sum(entry => entry.credit()) + credit_left == order.revenue()
-    invariant if 0 < at == earners.size { credit_left == 0 }
+    invariant entries.sum(entry => goods_share(entry)) + goods_left == order.goods
+    invariant if 0 < at == earners.size { credit_left == 0 and goods_left == 0 }
+    invariant if earners.size > 0 {
+      least * (earners.size - at) <= credit_left <= (least + 1) * (earners.size - at)
+    }
+
+    invariant every entry in entries { least <= entry.credit() <= least + 1 }
 
     sharers = earners.size - at
     share = Share {
@@ -124,6 +175,7 @@ fn share_out(order: Order, earners: [Conversion]) -> List<Entry> {
       credit: next_share(credit_left, sharers),
     }
 
+    proof stays_even(credit_left, sharers, least)
     goods_left -= share.goods
     credit_left -= share.credit
     entries.push(Entry { conversion, verdict: :earned(share) })
@@ -136,4 +188,13 @@ fn next_share(left: Amount, sharers: Int) -> Amount {
   require sharers >= 1
 
   (left + sharers - 1) / sharers
+}
+
+// If what's left gives each sharer `least` or a cent more, that's still so after the next share.
+proof fn stays_even(left: Int, sharers: Int, least: Int) {
+  require sharers >= 1, least >= 0, least * sharers <= left <= (least + 1) * sharers
+
+  spec share = (left + sharers - 1) / sharers
+  claim least <= share <= least + 1
+  claim least * (sharers - 1) <= left - share <= (least + 1) * (sharers - 1)
 }

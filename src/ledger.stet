@@ -1,6 +1,6 @@
 // Puts every claim either under its order, with a verdict, or among those with no order.
 import ./conversions { Conversion }
-import ./credit { Sale, claims_on, is_in_time }
+import ./credit { Sale, claims_on, has_true_verdict, is_in_time }
 import ./orders { Order }
 import ./windows { Windows }
 
@@ -50,6 +50,11 @@ pub fn build(
     every entry in sale.entries {
       if not is_in_time(entry.conversion, sale.order, windows) { entry.credit() == 0 }
     }
+  }
+
+  // No claim is turned down for a reason that isn't true of it.
+  claim every sale in result.sales {
+    every entry in sale.entries { has_true_verdict(entry, sale.order, windows) }
   }
 
   var by_order = List.filled(orders.size, List<Conversion>()), orphans = List<Conversion>()

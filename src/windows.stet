@@ -6,7 +6,11 @@ const default_window = 168h
 
 pub data Windows { general: Duration = default_window, by_platform: Map<Text, Duration> = Map() }
 
-pub fn Windows.allowed(self, platform: Str) -> Duration { @by_platform.get(platform) else @general }
+pub fn Windows.allowed(self, platform: Str) -> Duration {
+  claim result == if @by_platform.has(platform) { @by_platform[platform] } else { @general }
+
+  @by_platform.get(platform) else @general
+}
 
 pub table Fault    | reason: Str {
   malformed        | "expected a time like 7d or 36h, or one like meta=1d for a platform"
