@@ -1,6 +1,10 @@
 // These tests run the real main on a simulated machine.
 import csv
 import server/scenarios { CommandResult, run_command, write_file }
+import ./exports
+import ./model { World }
+import ./printed { Table }
+import ./worlds { varied_world }
 
 const orders_csv = """
   order_ref,placed_at,subtotal,tax,shipping,refunded
@@ -163,5 +167,67 @@ test "a hostile name can't run as a formula or control the terminal" with scenar
     write_file("odd.csv", "{meta_csv}\n\u{1b}[2j,=cmd(),,2026-11-10T12:00:00Z,1")
     expect run_command("orders.csv odd.csv --details").stdout.contains("'=cmd()")
     expect not run_command("orders.csv odd.csv {each("", "--details")}").stdout.contains("\u{1b}")
+  })
+}
+
+// What the program prints for this world, whose claims are split between two files.
+fn output_for(world: World, options: Str = "") -> Text {
+  half = world.claims.size / 2
+  write_file("shop.csv", exports.text(exports.of_orders(world.orders)))
+  write_file("one.csv", exports.text(exports.of_claims(world.claims[..half])))
+  write_file("two.csv", exports.text(exports.of_claims(world.claims[half..])))
+
+  var arguments = "shop.csv one.csv two.csv {options} --tolerance {world.tolerance.seconds()}s"
+  arguments += " --window {world.window_of_others.seconds()}s"
+  if world.platforms().has("a") { arguments += " --window a={world.window_of_a.seconds()}s" }
+
+  result = run_command(arguments)
+  expect (result.exit_code, result.stderr) == (0, "")
+  result.stdout
+}
+
+fn steps_in(report: Str) -> Table {
+  printed.table_in(report, "From claimed to real revenue") else panic("the report has no steps")
+}
+
+test "the printed steps add up, down each column and across each line" (seed: u64) with scenarios {
+  with_tool(() => {
+    world = varied_world(seed)
+    steps = steps_in(output_for(world))
+    labels = steps.lines.map(line => line[0])
+    earned_at = labels.find("Earned by the platforms") else panic("that line is missing")
+    lines = labels[1..earned_at].map(label => steps.amounts(label))
+    earned = steps.amounts(labels[earned_at])
+    for column, amount in earned { expect lines.sum(line => line[column]) == amount }
+
+    total_at = earned.size - 1
+    for line in lines { expect line[..total_at].sum() == line[total_at] }
+
+    unearned = steps.amounts("Orders that no platform earned")[0]
+    expect steps.amounts("Real revenue") == [earned[total_at] + unearned]
+    expect unearned >= 0
+  })
+}
+
+test "the printed amounts are the plain model's" (seed: u64) with scenarios {
+  with_tool(() => {
+    world = varied_world(seed)
+    report = output_for(world)
+    steps = steps_in(report)
+    expect steps.headings() == world.platforms() + ["Total"]
+
+    figures = model.figures(world)
+    for (label, name) in printed.steps {
+      amounts = world.platforms().map(platform => figures.get((platform, name)) else 0)
+      expect steps.amounts(label) == amounts + [amounts.sum()]
+    }
+
+    claimed = world.claims.sum(each => i128(each.value))
+    real = world.orders.sum(order => max(order.goods - order.refunded, 0))
+    expect steps.amounts("Real revenue") == [real]
+
+    headline = report.lines()[0].replace(",", "").words().filter(word => word[0].is_digit())
+    gap: List<i128> = if claimed == real { [] } else { [(claimed - real).abs()] }
+    expect headline.map(printed.cents) == [claimed] + gap + [real]
   })
 }

@@ -11,6 +11,11 @@ pub data World {
   tolerance: Duration,
 }
 
+// Those that have claims, in order.
+pub fn World.platforms(self) -> List<Text> {
+  Set.of(@claims.map(each => each.platform)).keys().sorted()
+}
+
 // Maps a platform and the name of a line in the report to its amount. Zeros are left out.
 pub type Figures = Map<(Text, Text), i128>
 

@@ -1,0 +1,52 @@
+// Reads the program's output back, as a person with a calculator would. It uses none of the code
+// that printed it.
+
+// A table of the report. Each line has a label, and then its cells.
+pub type Table { pub readonly lines: List<List<Text>> }
+
+// The table with this title, if the report has it.
+pub fn table_in(report: Str, title: Str) -> Table? {
+  section = try report.split_text("\n\n").first_where(each => each.starts_with(title))
+  lines = section.lines().map(line => {
+    line.split_text("  ").filter(cell => not cell.is_blank()).map(cell => "{cell.trim()}")
+  })
+
+  Table { lines }
+}
+
+pub fn Table.headings(self) -> List<Text> { copy @lines[0][1..] }
+
+// The cells of the line with this label.
+pub fn Table.cells(self, label: Str) -> List<Text> {
+  line = @lines.first_where(each => each[0] == label) else panic("no line is called {label}")
+  copy line[1..]
+}
+
+pub fn Table.amounts(self, label: Str) -> List<i128> { @cells(label).map(cents) }
+
+// Reads an amount such as -1,234.50.
+pub fn cents(cell: Str) -> i128 {
+  expect cell.size > 3 and cell[cell.size - 3] == '.'
+  var total: i128 = 0
+  for byte in cell.trim_prefix("+").trim_prefix("-").bytes {
+    if byte is ',' | '.' { continue }
+    total = total * 10 + (byte.to_digit(10) else panic("{cell} isn't an amount"))
+  }
+
+  if cell.starts_with("-") { -total } else { total }
+}
+
+// Each line that a platform has an amount on, with its name in the details and in the model.
+pub const steps: List<(Text, Text)> = [
+  ("Claimed revenue", "claimed"),
+  ("Duplicates", "duplicates"),
+  ("Claims with no order", "no_order"),
+  ("Claims with no click", "no_click"),
+  ("Outside the click window", "outside_window"),
+  ("Tax and shipping", "tax_and_shipping"),
+  ("Values overstated", "overstated"),
+  ("Values understated", "understated"),
+  ("Credit shared with other platforms", "shared"),
+  ("Refunds", "refunds"),
+  ("Earned by the platforms", "earned"),
+]
