@@ -29,7 +29,7 @@
 - But a claim with the same value as one that its platform has already had paired, and the same reference or click time, goes with that one's order if it fits. Click times that are rounded can therefore cause false duplicates in a rush.
 - Of two orders that are equally near, a claim goes with the earlier, and then the one whose reference sorts first.
 - If habits on tax and shipping fit equally well, the first of these is used: neither, tax, shipping, both.
-- Of a platform's good claims on one order, the one with the latest click is kept. Odd cents also go to the latest clicks. Ties go to the earliest claim, then the lowest value, then the platform's name. The order of the rows changes no figure.
+- Of a platform's good claims on one order, the one with the latest click is kept. Odd cents also go to the latest clicks. Ties go to the earliest claim, then the lowest value, then the platform's name, then the reference. The order of the rows changes no figure.
 - A claim's value doesn't limit its credit. Its difference from the order's shows as overstated or understated.
 - The Refunds step covers only orders that a platform earned. The other orders are shown after refunds.
 - The median and longest times cover every paired claim whose click wasn't after the order, including duplicates. They're rounded up to a second, and of two middle times the median is the shorter.

@@ -1,8 +1,9 @@
 // These tests run the real main on a simulated machine.
 import csv
+import time
 import server/scenarios { CommandResult, run_command, write_file }
 import ./exports
-import ./model { World }
+import ./model { Outcome, World }
 import ./printed { Table }
 import ./worlds { varied_world }
 
@@ -229,5 +230,72 @@ test "the printed amounts are the plain model's" (seed: u64) with scenarios {
     headline = report.lines()[0].replace(",", "").words().filter(word => word[0].is_digit())
     gap: List<i128> = if claimed == real { [] } else { [(claimed - real).abs()] }
     expect headline.map(printed.cents) == [claimed] + gap + [real]
+  })
+}
+
+test "the rows of the details add up to the report's columns" (seed: u64) with scenarios {
+  with_tool(() => {
+    world = varied_world(seed)
+    steps = steps_in(output_for(world))
+    rows = printed.details(output_for(world, "--details"))
+    for (label, name) in printed.steps {
+      amounts = world.platforms().map(platform => {
+        rows.filter(row => row["platform"] == platform).sum(row => printed.cents(row[name]))
+      })
+
+      expect steps.amounts(label) == amounts + [amounts.sum()]
+    }
+
+    for row in rows {
+      amounts = printed.steps.map(((_, name)) => printed.cents(row[name]))
+      expect amounts[..amounts.size - 1].sum() == amounts.last()
+    }
+  })
+}
+
+fn conversion_in(row: Map<Text, Text>) -> Conversion {
+  Conversion {
+    platform: row["platform"],
+    reference: if row["order_ref"].is_empty() { none } else { row["order_ref"] },
+    clicked_at: time.parse(row["clicked_at"]),
+    converted_at: time.parse(row["converted_at"]) else panic("every claim has a time"),
+    value: printed.cents(row["claimed"]),
+  }
+}
+
+test "the details list each claim once, with the model's order and verdict" (seed: u64)
+    with scenarios {
+  with_tool(() => {
+    world = varied_world(seed)
+    listed = printed.details(output_for(world, "--details")).map(row => Outcome {
+      conversion: conversion_in(row),
+      paired_with: row["paired_with"],
+      paired_by: row["paired_by"],
+      verdict: row["verdict"],
+    })
+
+    expected = model.outcomes(world)
+    expect listed.size == world.claims.size
+    for outcome in expected {
+      expect listed.count(each => each == outcome) == expected.count(each => each == outcome)
+    }
+  })
+}
+
+test "the details credit no order with more than was kept, or for a late click" (seed: u64)
+    with scenarios {
+  with_tool(() => {
+    world = varied_world(seed)
+    paid = printed.details(output_for(world, "--details")).filter(row => row["earned"] != "0.00")
+    for row in paid {
+      order = world.orders.first_where(each => each.reference == row["paired_with"])
+        else panic("only an order earns credit")
+      click = time.parse(row["clicked_at"]) else panic("only a click earns credit")
+      expect click <= order.placed_at <= click + world.window(row["platform"])
+
+      sharers = paid.filter(other => other["paired_with"] == order.reference)
+      expect sharers.sum(other => printed.cents(other["earned"])) <= order.goods - order.refunded
+      expect sharers.count(other => other["platform"] == row["platform"]) == 1
+    }
   })
 }

@@ -16,6 +16,10 @@ pub fn World.platforms(self) -> List<Text> {
   Set.of(@claims.map(each => each.platform)).keys().sorted()
 }
 
+pub fn World.window(self, platform: Str) -> Duration {
+  if platform == "a" { @window_of_a } else { @window_of_others }
+}
+
 // Maps a platform and the name of a line in the report to its amount. Zeros are left out.
 pub type Figures = Map<(Text, Text), i128>
 
@@ -40,25 +44,64 @@ pub fn figures(world: World) -> Figures {
   all
 }
 
+// What became of a claim, in the words of the details.
+pub data Outcome { conversion: Conversion, paired_with: Text, paired_by: Text, verdict: Text }
+
+pub fn outcomes(world: World) -> List<Outcome> {
+  paired = pair_all(world)
+  var all = paired.filter(each => each.order is none).map(each => Outcome {
+    conversion: each.conversion,
+    paired_with: "",
+    paired_by: "",
+    verdict: "no_order",
+  })
+
+  for order in world.orders {
+    claims = paired.filter(each => each.order == order).map(each => each.conversion)
+    for (conversion, verdict) in judge(world, order, claims) {
+      paired_by = if named(world, conversion) is none { "time_and_value" } else { "reference" }
+      all.push(Outcome { conversion, paired_with: order.reference, paired_by, verdict })
+    }
+  }
+
+  all
+}
+
 fn add(edit all: Figures, conversion: Conversion, line: Str, amount: i128) {
   all.get_or_insert((conversion.platform, line), 0) += amount
 }
 
-fn add_order(edit all: Figures, world: World, order: Order, claims: [Conversion]) {
-  var earners = List<Conversion>()
-  for each in claims.sorted_by(c => (-click_micros(c), c.converted_at, c.value, c.platform[..])) {
-    window = if each.platform == "a" { world.window_of_a } else { world.window_of_others }
+// The verdict on each of an order's claims, latest click first.
+fn judge(world: World, order: Order, claims: [Conversion]) -> List<(Conversion, Text)> {
+  var verdicts = List<(Conversion, Text)>(), have_earned = Set<Text>()
+  for each in claims.sorted_by(
+    c => (-click_micros(c), c.converted_at, c.value, c.platform[..], "{c.reference else ""}")
+  ) {
     click = each.clicked_at else {
-      add(edit all, each, "no_click", -each.value)
+      verdicts.push((each, "no_click"))
       continue
     }
 
-    if order.placed_at < click or order.placed_at > click + window {
-      add(edit all, each, "outside_window", -each.value)
-    } else if earners.map(earner => earner.platform).has(each.platform) {
-      add(edit all, each, "duplicates", -each.value)
+    if order.placed_at < click or order.placed_at > click + world.window(each.platform) {
+      verdicts.push((each, "outside_window"))
+    } else if have_earned.has(each.platform) {
+      verdicts.push((each, "duplicate"))
     } else {
-      earners.push(each)
+      verdicts.push((each, "earned"))
+      have_earned.add(each.platform)
+    }
+  }
+
+  verdicts
+}
+
+fn add_order(edit all: Figures, world: World, order: Order, claims: [Conversion]) {
+  var earners = List<Conversion>()
+  for (each, verdict) in judge(world, order, claims) {
+    match verdict {
+      "earned" => earners.push(each)
+      "duplicate" => add(edit all, each, "duplicates", -each.value)
+      else => add(edit all, each, verdict, -each.value)
     }
   }
 

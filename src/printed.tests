@@ -1,5 +1,6 @@
 // Reads the program's output back, as a person with a calculator would. It uses none of the code
 // that printed it.
+import csv
 
 // A table of the report. Each line has a label, and then its cells.
 pub type Table { pub readonly lines: List<List<Text>> }
@@ -50,3 +51,12 @@ pub const steps: List<(Text, Text)> = [
   ("Refunds", "refunds"),
   ("Earned by the platforms", "earned"),
 ]
+
+// The rows of the details, each of which maps a heading to its cell.
+pub fn details(output: Str) -> List<Map<Text, Text>> {
+  rows = csv.rows(output, ',') catch e { panic("the details aren't CSV: {e}") }
+  rows[1..].map(cells => {
+    expect cells.size == rows[0].size
+    Map.of_pairs(List.filled_by(cells.size, at => (rows[0][at], cells[at])))
+  })
+}
