@@ -8,7 +8,14 @@ import ./pairing { Pairing, is_match }
 import ./statement { Statement, claimed_by }
 import ./windows { Windows }
 
-pub data Audit { bases: Bases, ledger: Ledger, statement: Statement }
+// Only `run` makes one.
+pub type Audit {
+  pub readonly bases: Bases,
+  pub readonly ledger: Ledger,
+  pub readonly statement: Statement,
+}
+  // Each claim's money is in its own platform's column, in the step that its verdict calls for.
+  claim statement.has_own_figures(@statement, @ledger, @bases)
 
 spec fn names_any(conversion: Conversion, orders: [Order]) -> Bool {
   orders.any(order => conversion.reference == order.reference)
@@ -28,8 +35,7 @@ pub fn run(
   // The ledger holds each claim once, with its own platform, reference, times and value.
   claim is_permutation(ledger.claims_in(result.ledger), conversions)
 
-  // Each claim's money is in its own platform's column, in the step that its verdict calls for.
-  claim statement.has_own_figures(result.statement, result.ledger, result.bases)
+  // A platform's column starts at what it claimed.
   claim every platform: Text {
     result.statement.figure(platform, :claimed) == claimed_by(platform, conversions)
   } by {

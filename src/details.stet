@@ -3,31 +3,103 @@ import csv
 import printf
 import time
 import ./audit { Audit }
-import ./bridge { Bridge, Step }
+import ./basis { Bases }
+import ./bridge { Bridge, Figure, Step }
 import ./conversions { Conversion }
-import ./credit { Verdict }
+import ./credit { Sale, Verdict, claims_on }
+import ./ledger { Ledger, claims_in }
 import ./money
+import ./statement { entries_figure, orphans_figure, sales_figure }
+
+spec data Row { conversion: Conversion, steps: Bridge }
+
+// `rows` is what has been written so far. Only the proofs keep it.
+type Sheet { writer: csv.Writer, rows: ProofOnly<List<Row>> = proof_only([]) }
+
+fn Sheet.add(edit self, conversion: Conversion, outcome: [Text], steps: Bridge) {
+  claim @rows == old @rows + [Row { conversion, steps }]
+
+  @writer.write_row(claim_cells(conversion) + outcome + amount_cells(steps))
+  @rows = proof_only(@rows + [Row { conversion, steps }])
+}
+
+spec fn rows_figure(rows: [Row], platform: Str, figure: Figure) -> Int {
+  rows.sum(row => if row.conversion.platform == platform { row.steps.figure(figure) } else { 0 })
+}
+
+pub fn text(audit: Audit) -> Text {
+  var sheet = sheet_of(audit)
+  sheet.writer.take_text()
+}
 
 // The claims on one order are next to each other, and those with no order come last.
-pub fn text(audit: Audit) -> Text {
-  var writer = csv.Writer.for_people(',', line_ending: :lf)
-  writer.write_row(header())
-  for sale in audit.ledger.sales {
-    for entry in sale.entries {
-      conversion = entry.conversion
-      paired_by = if conversion.names(sale.order) { "reference" } else { "time_and_value" }
-      outcome: List<Text> = [safe(sale.order.reference), paired_by, verdict_name(entry.verdict)]
-      steps = bridge.of_entry(entry, sale.order, audit.bases.of(conversion.platform))
-      writer.write_row(claim_cells(conversion) + outcome + amount_cells(steps))
+fn sheet_of(audit: Audit) -> Sheet {
+  // Each claim has one row, and each platform's rows add up to its column in the report.
+  claim result.rows.map(row => row.conversion) == claims_in(audit.ledger)
+  claim every platform: Text {
+    every figure: Figure {
+      rows_figure(result.rows, platform, figure) == audit.statement.figure(platform, figure)
     }
   }
 
-  for orphan in audit.ledger.orphans {
-    outcome: List<Text> = ["", "", "no_order"]
-    writer.write_row(claim_cells(orphan) + outcome + amount_cells(bridge.of_orphan(orphan)))
+  Ledger { sales, orphans } = audit.ledger
+  var sheet = Sheet { writer: csv.Writer.for_people(',', line_ending: :lf) }
+  sheet.writer.write_row(header())
+  for at, sale in sales {
+    invariant sheet.rows.map(row => row.conversion) == sales[..at].flat_map(each => claims_on(each))
+    invariant every platform: Text {
+      every figure: Figure {
+        rows_figure(sheet.rows, platform, figure)
+          == sales_figure(sales[..at], audit.bases, platform, figure)
+      }
+    }
+
+    sheet.add_sale(sale, audit.bases)
   }
 
-  writer.take_text()
+  for at, orphan in orphans {
+    invariant sheet.rows.map(row => row.conversion)
+      == sales.flat_map(each => claims_on(each)) + orphans[..at]
+    invariant every platform: Text {
+      every figure: Figure {
+        rows_figure(sheet.rows, platform, figure)
+          == sales_figure(sales, audit.bases, platform, figure)
+            + orphans_figure(orphans[..at], platform, figure)
+      }
+    }
+
+    sheet.add(orphan, ["", "", "no_order"], bridge.of_orphan(orphan))
+  }
+
+  sheet
+}
+
+fn Sheet.add_sale(edit self, sale: Sale, bases: Bases) {
+  claim @rows.map(row => row.conversion) == (old @rows).map(row => row.conversion) + claims_on(sale)
+  claim every platform: Text {
+    every figure: Figure {
+      rows_figure(@rows, platform, figure)
+        == rows_figure(old @rows, platform, figure)
+          + entries_figure(sale.entries, sale.order, bases, platform, figure)
+    }
+  }
+
+  for at, entry in sale.entries {
+    invariant @rows.map(row => row.conversion)
+      == (old @rows).map(row => row.conversion) + sale.entries[..at].map(each => each.conversion)
+    invariant every platform: Text {
+      every figure: Figure {
+        rows_figure(@rows, platform, figure)
+          == rows_figure(old @rows, platform, figure)
+            + entries_figure(sale.entries[..at], sale.order, bases, platform, figure)
+      }
+    }
+
+    conversion = entry.conversion
+    paired_by = if conversion.names(sale.order) { "reference" } else { "time_and_value" }
+    outcome: List<Text> = [safe(sale.order.reference), paired_by, verdict_name(entry.verdict)]
+    @add(conversion, outcome, bridge.of_entry(entry, sale.order, bases.of(conversion.platform)))
+  }
 }
 
 fn header() -> List<Text> {

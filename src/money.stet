@@ -10,12 +10,18 @@ type Written = Decimal(2)
 
 // Returns none for a negative amount, and for a fraction of a cent, which is never rounded.
 pub fn parse(text: Str) -> Amount? {
+  claim every amount: Amount {
+    if text == fixed_point_text(amount, 2) { result == amount }
+  }
+
   written = try Written.read(text)
   Amount.of(written.units)
 }
 
 // Writes an amount as -1234.50.
 pub fn plain(cents: Cents) -> Text {
+  claim result == fixed_point_text(cents, 2)
+
   sign = if cents < 0 { "-" } else { "" }
   size = cents.abs()
   "{sign}{size / 100}.{Int(size % 100).zero_pad(2)}"
