@@ -187,9 +187,7 @@ fn output_for(world: World, options: Str = "") -> Text {
   result.stdout
 }
 
-fn steps_in(report: Str) -> Table {
-  printed.table_in(report, "From claimed to real revenue") else panic("the report has no steps")
-}
+fn steps_in(report: Str) -> Table { printed.table_in(report, "From claimed to real revenue") }
 
 test "the printed steps add up, down each column and across each line" (seed: u64) with scenarios {
   with_tool(() => {
@@ -296,6 +294,68 @@ test "the details credit no order with more than was kept, or for a late click" 
       sharers = paid.filter(other => other["paired_with"] == order.reference)
       expect sharers.sum(other => printed.cents(other["earned"])) <= order.goods - order.refunded
       expect sharers.count(other => other["platform"] == row["platform"]) == 1
+    }
+  })
+}
+
+test "the printed counts of pairings are the plain model's" (seed: u64) with scenarios {
+  with_tool(() => {
+    world = varied_world(seed)
+    report = output_for(world)
+    for platform in world.platforms() {
+      shown = printed.table_in(report, "How the claims were paired")
+      own = model.outcomes(world).filter(each => each.conversion.platform == platform)
+      counts = ["By order reference", "By time and value", "With no order"].map(
+        label => shown.count(label, platform)
+      )
+      expect counts
+        == ["reference", "time_and_value", ""].map(way => own.count(each => each.paired_by == way))
+      expect counts.sum() == world.claims.count(each => each.platform == platform)
+    }
+  })
+}
+
+// What the report should say of an extra, given the most votes with it and the most without it.
+fn answer(votes_for: Int, votes_against: Int) -> Str {
+  if votes_for > votes_against {
+    "yes"
+  } else if votes_for < votes_against {
+    "no"
+  } else {
+    "unclear"
+  }
+}
+
+test "the printed habits on tax and shipping are the plain model's" (seed: u64) with scenarios {
+  with_tool(() => {
+    world = varied_world(seed)
+    report = output_for(world)
+    for platform in world.platforms() {
+      shown = printed.table_in(report, "What the values include")
+      [neither, tax, shipping, both] = model.votes(world, platform) else panic("there are four")
+      expect shown.cell("Tax", platform) == answer(max(tax, both), max(neither, shipping))
+      expect shown.cell("Shipping", platform) == answer(max(shipping, both), max(neither, tax))
+      expect shown.count("Claims that fit this", platform) == [neither, tax, shipping, both].max()
+    }
+  })
+}
+
+test "the printed click times are the plain model's" (seed: u64) with scenarios {
+  with_tool(() => {
+    world = varied_world(seed)
+    report = output_for(world)
+    for platform in world.platforms() {
+      shown = printed.table_in(report, "Time from click to order")
+      window = world.window(platform)
+      lags = model.lags(world, platform)
+      expect printed.seconds(shown.cell("Allowed", platform)) == window.seconds()
+      expect shown.count("Claims that were too late", platform) == lags.count(lag => lag > window)
+      expect shown.count("Clicks after the order", platform) == lags.count(lag => lag < 0s)
+
+      waits = lags.filter(lag => lag >= 0s).map(lag => (lag.micros() + 999_999) / 1_000_000)
+      median = waits.filter(wait => 2 * waits.count(other => other <= wait) >= waits.size).min()
+      expect printed.seconds(shown.cell("Median", platform)) == median
+      expect printed.seconds(shown.cell("Longest", platform)) == waits.max()
     }
   })
 }

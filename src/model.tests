@@ -67,6 +67,13 @@ pub fn outcomes(world: World) -> List<Outcome> {
   all
 }
 
+// The time from click to order of each of a platform's paired claims that has a click.
+pub fn lags(world: World, platform: Str) -> List<Duration> {
+  pair_all(world)
+    .filter(each => each.conversion.platform == platform)
+    .filter_map(each => (try each.order).placed_at - (try each.conversion.clicked_at))
+}
+
 fn add(edit all: Figures, conversion: Conversion, line: Str, amount: i128) {
   all.get_or_insert((conversion.platform, line), 0) += amount
 }
@@ -145,14 +152,18 @@ fn candidates(world: World, conversion: Conversion, basis_at: Int) -> List<Order
     .sorted_by(order => ((order.placed_at - time).abs(), order.placed_at, order.reference[..]))
 }
 
-fn basis(world: World, platform: Str) -> Int {
+// How many of a platform's claims fit the goods alone, with tax, with shipping and with both.
+pub fn votes(world: World, platform: Str) -> List<Int> {
   claims = world.claims.filter(each => each.platform == platform)
-  votes = [0, 1, 2, 3].map(at => claims.count(each => match named(world, each) {
+  [0, 1, 2, 3].map(at => claims.count(each => match named(world, each) {
     some(order) => values(order)[at] == each.value
     none => not candidates(world, each, at).is_empty()
   }))
+}
 
-  votes.find_where(count => count == votes.max()) else panic("one has the most")
+fn basis(world: World, platform: Str) -> Int {
+  counts = votes(world, platform)
+  counts.find_where(count => count == counts.max()) else panic("one has the most")
 }
 
 fn pair_all(world: World) -> List<Paired> {

@@ -5,9 +5,9 @@ import csv
 // A table of the report. Each line has a label, and then its cells.
 pub type Table { pub readonly lines: List<List<Text>> }
 
-// The table with this title, if the report has it.
-pub fn table_in(report: Str, title: Str) -> Table? {
-  section = try report.split_text("\n\n").first_where(each => each.starts_with(title))
+pub fn table_in(report: Str, title: Str) -> Table {
+  section = report.split_text("\n\n").first_where(each => each.starts_with(title))
+    else panic("no table is called {title}")
   lines = section.lines().map(line => {
     line.split_text("  ").filter(cell => not cell.is_blank()).map(cell => "{cell.trim()}")
   })
@@ -23,6 +23,15 @@ pub fn Table.cells(self, label: Str) -> List<Text> {
   copy line[1..]
 }
 
+// The cell of the line with this label that's under this heading.
+pub fn Table.cell(self, label: Str, heading: Str) -> Text {
+  @cells(label)[@headings().find(heading) else panic("no column is called {heading}")]
+}
+
+pub fn Table.count(self, label: Str, heading: Str) -> Int {
+  @cell(label, heading).to_int() else panic("{label} isn't a count")
+}
+
 pub fn Table.amounts(self, label: Str) -> List<i128> { @cells(label).map(cents) }
 
 // Reads an amount such as -1,234.50.
@@ -35,6 +44,21 @@ pub fn cents(cell: Str) -> i128 {
   }
 
   if cell.starts_with("-") { -total } else { total }
+}
+
+// Reads a time such as 7d 3h 20m, in seconds. It's none for a dash.
+pub fn seconds(cell: Str) -> Int? {
+  if cell == "-" { return none }
+  cell.words().list().sum(word => {
+    count = word[..word.size - 1].to_int() else panic("{cell} isn't a time")
+    count * match word[word.size - 1] {
+      'd' => 86_400
+      'h' => 3600
+      'm' => 60
+      's' => 1
+      else => panic("{cell} isn't a time")
+    }
+  })
 }
 
 // Each line that a platform has an amount on, with its name in the details and in the model.
