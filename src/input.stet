@@ -17,9 +17,30 @@ const conversion_columns: List<Text> = [
   "platform", "order_ref", "clicked_at", "converted_at", "value",
 ]
 
+// How many rows follow the header. A blank line isn't a row.
+spec fn row_count(text: Str) -> Int { csv.table_of(csv.without_bom(text, true), ',').size - 1 }
+
+spec fn rows_left(reader: csv.Reader) -> Int { csv.table_of(reader.remaining(), ',').size }
+
 pub fn parse_orders(text: Str) -> List<Order> {
+  // No row is skipped, and no two orders have one reference.
+  claim if succeeds { result.size == row_count(text) }
+  claim if succeeds {
+    every i in 0..result.size {
+      every j in 0..i { result[i].reference != result[j].reference }
+    }
+  }
+
   var orders = List<Order>(), first_lines = Map<Text, Int>()
-  for_each_row(text, order_columns, row => {
+  var row = read_header(text, order_columns)
+  while next_row(edit row) {
+    invariant not row.is_exact() and row.separator_byte() == ','
+    invariant orders.size + rows_left(row) == row_count(text)
+    invariant every each in orders { first_lines.has(each.reference) }
+    invariant every i in 0..orders.size {
+      every j in 0..i { orders[i].reference != orders[j].reference }
+    }
+
     order = parse_order(row)
     if first_lines.get(order.reference) is some(line) {
       fail problem(row, "order_ref is the same as on line {line}")
@@ -27,7 +48,7 @@ pub fn parse_orders(text: Str) -> List<Order> {
 
     first_lines[order.reference] = row.line
     orders.push(order)
-  })
+  }
 
   orders
 }
@@ -50,8 +71,18 @@ fn parse_order(row: csv.Reader) -> Order {
 }
 
 pub fn parse_conversions(text: Str) -> List<Conversion> {
+  // No row is skipped.
+  claim if succeeds { result.size == row_count(text) }
+
   var conversions = List<Conversion>()
-  for_each_row(text, conversion_columns, row => conversions.push(parse_conversion(row)))
+  var row = read_header(text, conversion_columns)
+  while next_row(edit row) {
+    invariant not row.is_exact() and row.separator_byte() == ','
+    invariant conversions.size + rows_left(row) == row_count(text)
+
+    conversions.push(parse_conversion(row))
+  }
+
   conversions
 }
 
@@ -70,19 +101,26 @@ fn parse_conversion(row: csv.Reader) -> Conversion {
 
 // Every column is required, even one whose cells may be empty, so that a misspelled heading can't
 // make all the refunds vanish.
-fn for_each_row(text: Str, columns: [Text], handle: fn(csv.Reader) fails BadInput) {
-  {
-    var reader = csv.named_reader(text, ',')
-    reader.rename_columns(name => unicode.trim(name).lower_ascii())
-    missing = columns.filter(column => not reader.names.has(column))
-    if not missing.is_empty() {
-      fail problem(reader, "the header lacks {missing.join(", ")}")
-    }
+fn read_header(text: Str, columns: [Text]) -> csv.Reader {
+  claim if succeeds { not result.is_exact() and result.separator_byte() == ',' }
+  claim if succeeds and columns.size > 0 { rows_left(result) == row_count(text) }
 
-    while reader.next() { handle(reader) }
-  } catch csv.ParseError(e) {
-    fail BadInput { line: e.line, reason: "{e.kind.message()}" }
+  var reader = csv.named_reader(text, ',') catch e { fail malformed(e) }
+  reader.rename_columns(name => unicode.trim(name).lower_ascii()) catch e { fail malformed(e) }
+  missing = columns.filter(column => not reader.names.has(column))
+  if not missing.is_empty() {
+    fail problem(reader, "the header lacks {missing.join(", ")}")
   }
+
+  reader
+}
+
+fn next_row(edit reader: csv.Reader) -> Bool {
+  reader.next() catch e { fail malformed(e) }
+}
+
+fn malformed(error: csv.ParseError) -> BadInput {
+  BadInput { line: error.line, reason: "{error.kind.message()}" }
 }
 
 fn problem(row: csv.Reader, reason: Str) -> BadInput { BadInput { line: row.line, reason } }

@@ -55,6 +55,13 @@ fn run(options: Options) -> Text {
 }
 
 fn main() -> u8 {
+  // Nothing is printed once a file has been refused.
+  claim before io.write_stdout(_) {
+    io.read_text never failed
+      and input.parse_orders never failed
+      and input.parse_conversions never failed
+  }
+
   options = cli.read<Options>("claimed-twice") catch e { return cli.report(e) }
   output = run(options) catch e {
     return io.report(2, "claimed-twice: {system.unquoted_line(e.message)}")
