@@ -1,4 +1,5 @@
 // Writes orders and claims as a shop or a platform might export them.
+import random
 import time
 import ./conversions { Conversion }
 import ./money { Amount }
@@ -39,5 +40,76 @@ pub fn of_claims(claims: [Conversion]) -> Sheet {
 }
 
 pub fn text(sheet: Sheet) -> Text { sheet.map(cells => cells.join(",")).join("\n") }
+
+// `lines` has the line that each row starts on, counting the header as row 0.
+pub data File { text: Text, lines: List<Int> }
+
+// Writes the sheet in a way of its own: with the columns in any order, one more that holds notes,
+// headings in either case, spaces, quotes, blank lines and either line ending.
+pub fn untidy(sheet: Sheet, edit rng: random.Rng) -> File {
+  var columns = List.filled_by(sheet[0].size + 1, at => at)
+  rng.shuffle(edit columns)
+  ending = ["\n", "\r\n"][rng.below(2)]
+  var written: Text = ["", "\u{feff}"][rng.below(2)], lines = List<Int>()
+  for number, row in sheet {
+    if number > 0 { written += ending.repeat(1 + rng.below(2)) }
+    lines.push(written.count("\n") + 1)
+    note = if number == 0 { "note" } else { ["", "a, b", "two\nlines", `6" pot`][rng.below(4)] }
+    var cells = List<Text>()
+    for at in columns {
+      cell = row.get(at) else note
+      cells.push(
+        dressed(if number == 0 and rng.below(2) == 0 { cell.upper_ascii() } else { cell }, edit rng)
+      )
+    }
+
+    written += cells.join(",")
+  }
+
+  File { text: written + ending.repeat(rng.below(3)), lines }
+}
+
+fn dressed(cell: Str, edit rng: random.Rng) -> Text {
+  padding = ["", " ", "\u{a0}\t"]
+  padded = "{padding[rng.below(3)]}{cell}{padding[rng.below(3)]}"
+  needs_quotes = cell.has(',') or cell.has('"') or cell.has('\n')
+  if needs_quotes or rng.below(3) == 0 { "\"{padded.replace("\"", "\"\"")}\"" } else { padded }
+}
+
+// Puts something that can't be understood in one cell of this row, and returns its column.
+pub fn spoil(edit sheet: Sheet, row: Int, edit rng: random.Rng) -> Text {
+  columns = sheet[0].filter(column => not bad_cells(column, sheet[0]).is_empty())
+  column = columns[rng.below(columns.size)]
+  choices = bad_cells(column, sheet[0])
+  at = sheet[0].find(column) else panic("it's from the header")
+  sheet[row][at] = choices[rng.below(choices.size)]
+  column
+}
+
+fn bad_cells(column: Str, header: [Text]) -> List<Text> {
+  times: List<Text> = [
+    "monday",
+    "2026-11-10",
+    "2026-11-10T12:00:00",
+    "2026-11-31T12:00:00Z",
+    "2026-11-10T24:00:00Z",
+    "11/10/2026 12:00 +00:00",
+    "1794312000",
+  ]
+
+  amounts: List<Text> = [
+    "n/a", "-", "-0.01", "(5.00)", "0.001", "$5", "5 EUR", "1,200.00", "12,50", "1 200", "1.2.3",
+    "NaN", "92233720368547758.08",
+  ]
+
+  match column {
+    "platform" => [""]
+    "order_ref" => if header.has("platform") { [] } else { ["", "#"] }
+    "clicked_at" => times
+    "placed_at" | "converted_at" => times + [""]
+    "subtotal" | "value" => amounts + [""]
+    else => amounts
+  }
+}
 
 fn amount(cents: Amount) -> Text { "{cents / 100}.{cents / 10 % 10}{cents % 10}" }

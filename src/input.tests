@@ -1,3 +1,8 @@
+import random
+import ./exports
+import ./samples { noon }
+import ./worlds { varied_world }
+
 const order_header = "order_ref,placed_at,subtotal,tax,shipping,refunded\n"
 
 // Returns why these rows of orders are refused.
@@ -78,4 +83,40 @@ test "a claim that can't be understood is refused, with its line" {
     .starts_with("2: clicked_at must")
   expect conversion_problem("meta,7,,,1").starts_with("2: converted_at must")
   expect conversion_problem("meta,7,,2026-11-03T14:05:00Z,-1").starts_with("2: value must")
+}
+
+test "every row is read back as it was, however untidy the file" (seed: u64) {
+  world = varied_world(seed)
+  var rng = random.new(seed)
+  expect parse_orders(exports.untidy(exports.of_orders(world.orders), edit rng).text)
+    == world.orders
+  expect parse_conversions(exports.untidy(exports.of_claims(world.claims), edit rng).text)
+    == world.claims
+}
+
+type Hours = Int where 0 <= it <= 23
+type Minutes = Int where 0 <= it <= 59
+
+test "a time is read with its offset" (hours: Hours, minutes: Minutes) {
+  offset = hours * 1h + minutes * 1m
+  written = "2026-11-10 12:00:00{each("+", "-")}{hours.zero_pad(2)}:{minutes.zero_pad(2)}"
+  expected = if written.contains("+") { noon() - offset } else { noon() + offset }
+  expect parse_orders("{order_header}1,{written},1,,,")[0].placed_at == expected
+}
+
+test "a row with a cell too few or too many is refused, wherever it is" (seed: u64) {
+  var sheet = exports.of_claims(varied_world(seed).claims), rng = random.new(seed)
+  if sheet.size == 1 { return }
+  row = rng.between(1, sheet.size - 1)
+  if each(true, false) { sheet[row].push("") } else { _ = sheet[row].pop() }
+  expect parse_conversions(exports.text(sheet)) fails BadInput {
+    line: row + 1,
+    reason: "a row has a different number of cells than the header",
+  }
+}
+
+test "an unclosed quote or a repeated heading is refused" {
+  row = "meta,7,,2026-11-03T14:05:00Z,1\n"
+  expect conversion_problem("{row}\"{row}{row}").starts_with("3: ")
+  expect parse_conversions("Value,{conversion_header}2,{row}") fails BadInput { line: 1, .. }
 }

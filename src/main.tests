@@ -1,5 +1,6 @@
 // These tests run the real main on a simulated machine.
 import csv
+import random
 import time
 import server/scenarios { CommandResult, run_command, write_file }
 import ./exports
@@ -357,5 +358,33 @@ test "the printed click times are the plain model's" (seed: u64) with scenarios 
       expect printed.seconds(shown.cell("Median", platform)) == median
       expect printed.seconds(shown.cell("Longest", platform)) == waits.max()
     }
+  })
+}
+
+test "one bad cell in any file stops the report, and is pointed out" (seed: u64) with scenarios {
+  with_tool(() => {
+    world = varied_world(seed)
+    var rng = random.new(seed)
+    var sheets = [
+      exports.of_orders(world.orders),
+      exports.of_claims(world.claims),
+      exports.of_claims(world.claims),
+    ]
+    bad = rng.below(sheets.size)
+    if sheets[bad].size == 1 { return }
+    row = rng.between(1, sheets[bad].size - 1)
+    column = exports.spoil(edit sheets[bad], row, edit rng)
+
+    var files = List<exports.File>()
+    for at, sheet in sheets {
+      files.push(exports.untidy(sheet, edit rng))
+      write_file("./{at}.csv", files[at].text)
+    }
+
+    result = run_command("0.csv 1.csv 2.csv {each("", "--details")}")
+    expect (result.exit_code, result.stdout) == (2, "")
+    expect result.stderr.starts_with(
+      "claimed-twice: {bad}.csv: line {files[bad].lines[row]}: {column} "
+    )
   })
 }
