@@ -22,6 +22,7 @@
 
 - Platform names and column headings ignore case, and platforms are shown in lower case. References keep their case, but a leading `#` is dropped. Spaces around a cell are ignored.
 - These are refused: a negative amount, a fraction of a cent, an amount over 2^63 - 1 cents, two orders with one reference, and a refund of more than was paid.
+- A file of claims is refused if it's given twice, under any name. Rows that are repeated in different files are separate claims.
 - A `--window` is refused if it's set twice, or names a platform that has no claims.
 - The window runs from the click to the shop's time for the order, not the platform's. It includes both ends, as the tolerance does. An order placed before the click is outside it.
 - A reference that the shop doesn't have is treated like a missing one. A reference that it has wins, however far off the claim's time and value are.

@@ -38,9 +38,25 @@ fn load<T: Owned>(file: cli.File, parse: fn(Str) -> List<T> fails input.BadInput
   }
 }
 
+// Overlapping patterns in a shell can name a file twice, and its claims would then be reported as
+// the platform's duplicates.
+fn refuse_repeats(files: [cli.File]) {
+  var first_names = Map<(Int, Int), Text>()
+  for file in files {
+    found = io.stat(file.path()) catch e { fail Refusal { message: e.unquoted() } }
+    stat = found else continue  // Reading it will say that it's missing.
+    if first_names.get((stat.device, stat.inode)) is some(name) {
+      fail Refusal { message: "{file}: that file is already given, as {name}" }
+    }
+
+    first_names[(stat.device, stat.inode)] = "{file}"
+  }
+}
+
 fn run(options: Options) -> Text {
   tolerance = spans.parse(options.tolerance)
     else fail Refusal { message: "--tolerance {options.tolerance}: expected a time like 10m or 2h" }
+  refuse_repeats(options.claims)
   placed = load(options.orders, input.parse_orders)
   var claimed = List<Conversion>()
   for file in options.claims { claimed.append(load(file, input.parse_conversions)) }

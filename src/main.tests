@@ -98,6 +98,19 @@ test "a file that's missing or wrong gives no report" with scenarios {
   })
 }
 
+test "a file that's named twice is refused, so that its claims don't count twice" with scenarios {
+  with_tool(() => {
+    again = each("meta.csv", "./meta.csv")
+    expect run_command("orders.csv meta.csv google.csv {again}")
+      == refused("{again}: that file is already given, as meta.csv")
+
+    // Two exports may well hold the same rows, and those are the platform's duplicates.
+    write_file("other.csv", meta_csv)
+    expect line_of("orders.csv meta.csv other.csv", "Claimed")
+      == "Claimed revenue 2,690.00 2,690.00"
+  })
+}
+
 // The report's line with this label, with single spaces.
 fn line_of(arguments: Str, label: Str) -> Text {
   lines = run_command(arguments).stdout.lines().map(line => line.words().list().join(" "))

@@ -33,6 +33,13 @@ if [ -w /dev/full ]; then
   expect_exit 3 sh -c '"$PROGRAM" in claims > /dev/full'
 fi
 
+# A link is the same file, and two pipes aren't.
+ln -s claims linked
+expect_exit 2 "$PROGRAM" in claims linked
+expect_text err 'linked: that file is already given, as claims'
+expect_exit 0 bash -c '"$PROGRAM" in <(cat claims) <(cat claims)'
+expect_text out 'claim 26.00'
+
 expect_exit 2 "$PROGRAM" missing claims
 expect_text err 'no such file or folder'
 
