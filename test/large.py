@@ -3,6 +3,7 @@
 
 Takes the number of ordinary orders as an optional argument.
 """
+import csv
 import os
 import random
 import subprocess
@@ -13,6 +14,22 @@ from datetime import datetime, timezone
 ORDERS = int(sys.argv[1]) if len(sys.argv) > 1 else 100_000
 START = 1_794_312_000
 DAY = 86_400
+
+# The report's lines, and what the details call them.
+AMOUNT_COLUMNS = {
+    "Claimed revenue": "claimed",
+    "Duplicates": "duplicates",
+    "Claims with no order": "no_order",
+    "Claims with no click": "no_click",
+    "Outside the click window": "outside_window",
+    "Tax and shipping": "tax_and_shipping",
+    "Values overstated": "overstated",
+    "Values understated": "understated",
+    "Credit shared with other platforms": "shared",
+    "Refunds": "refunds",
+    "Earned by the platforms": "earned",
+}
+PAIRINGS = {"By order reference": "reference", "By time and value": "time_and_value", "With no order": ""}
 
 rng = random.Random(1)
 orders, claims, expected = [], [], Counter()
@@ -93,6 +110,16 @@ def run(*options):
     return subprocess.run(command, check=True, stdout=subprocess.PIPE, text=True).stdout.splitlines()
 
 
+def cells_of(report, label):
+    [line] = [line for line in report if line.startswith(label)]
+    return line[len(label):].split()
+
+
+# A count, or an amount in cents.
+def number_in(cell):
+    return int(cell.replace(",", "").replace(".", ""))
+
+
 for number in range(ORDERS):
     add_ordinary_order(number)
 add_rush(ORDERS // 2)
@@ -101,8 +128,18 @@ write("claims.csv", "platform,order_ref,clicked_at,converted_at,value", claims)
 
 report = [line.strip() for line in run()]
 for label, cents in expected.items():
-    [line] = [line for line in report if line.startswith(label)]
-    total = int(line.split()[-1].replace(",", "").replace(".", ""))
+    total = number_in(cells_of(report, label)[-1])
     assert total == cents, f"{label}: expected {cents}, but got {total}"
 
-assert len(run("--details")) == len(claims) + 1
+details = list(csv.DictReader(run("--details")))
+assert len(details) == len(claims)
+
+for at, platform in enumerate(cells_of(report, "How the claims were paired")):
+    rows = [row for row in details if row["platform"] == platform]
+    for label, column in AMOUNT_COLUMNS.items():
+        total = sum(number_in(row[column]) for row in rows)
+        assert total == number_in(cells_of(report, label)[at]), f"{label}: {platform}'s rows add up to {total}"
+
+    for label, way in PAIRINGS.items():
+        count = sum(row["paired_by"] == way for row in rows)
+        assert count == number_in(cells_of(report, label)[at]), f"{label}: {platform} has {count} rows"
