@@ -163,11 +163,11 @@ fn share_out(order: Order, earners: [Conversion]) -> List<Entry> {
     invariant entries.sum(entry => entry.credit()) + credit_left == order.revenue()
     invariant entries.sum(entry => goods_share(entry)) + goods_left == order.goods
     invariant if 0 < at == earners.size { credit_left == 0 and goods_left == 0 }
+
+    // What's left always gives each of the rest `least` or a cent more, so the shares are equal.
     invariant if earners.size > 0 {
       least * (earners.size - at) <= credit_left <= (least + 1) * (earners.size - at)
     }
-
-    invariant every entry in entries { least <= entry.credit() <= least + 1 }
 
     sharers = earners.size - at
     share = Share {

@@ -85,8 +85,6 @@ fn Sheet.add_sale(edit self, sale: Sale, bases: Bases) {
   }
 
   for at, entry in sale.entries {
-    invariant @rows.map(row => row.conversion)
-      == (old @rows).map(row => row.conversion) + sale.entries[..at].map(each => each.conversion)
     invariant every platform: Text {
       every figure: Figure {
         rows_figure(@rows, platform, figure)

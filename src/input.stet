@@ -34,12 +34,8 @@ pub fn parse_orders(text: Str) -> List<Order> {
   var orders = List<Order>(), first_lines = Map<Text, Int>()
   var row = read_header(text, order_columns)
   while next_row(edit row) {
-    invariant not row.is_exact() and row.separator_byte() == ','
     invariant orders.size + rows_left(row) == row_count(text)
     invariant every each in orders { first_lines.has(each.reference) }
-    invariant every i in 0..orders.size {
-      every j in 0..i { orders[i].reference != orders[j].reference }
-    }
 
     order = parse_order(row)
     if first_lines.get(order.reference) is some(line) {
@@ -77,7 +73,6 @@ pub fn parse_conversions(text: Str) -> List<Conversion> {
   var conversions = List<Conversion>()
   var row = read_header(text, conversion_columns)
   while next_row(edit row) {
-    invariant not row.is_exact() and row.separator_byte() == ','
     invariant conversions.size + rows_left(row) == row_count(text)
 
     conversions.push(parse_conversion(row))

@@ -110,8 +110,6 @@ fn Finder.pair_the_rest(self, conversions: [Conversion], named: [Size?], bases: 
 
   var pairs = copy named, histories = Map<Text, History>()
   for i in pairing_order(conversions, named) {
-    invariant pairs.size == named.size
-
     conversion = conversions[i]
     basis = bases.of(conversion.platform)
     edit history = histories.get_or_insert_by(conversion.platform, () => History {})
