@@ -31,7 +31,11 @@ pub type Bridge {
 pub fn Bridge.empty() -> Bridge { Bridge {} }
 
 // What the step adds to the claimed revenue, which is usually negative.
-pub fn Bridge.change(self, step: Step) -> Cents { @changes[Int(step)] }
+pub fn Bridge.change(self, step: Step) -> Cents {
+  claim result == @figure(:change(step))
+
+  @changes[Int(step)]
+}
 
 // One of the amounts in a column of the report, or in a row of the details.
 pub type Figure = claimed | change(Step) | earned
