@@ -7,6 +7,7 @@
 - **How long is the allowed time after a click?** Seven days, unless the user gives another, for all platforms or for one.
 - **Does a claim with no click earn anything?** No. A view isn't a click, so such a claim is never inside the allowed time. It has its own step in the report.
 - **How is credit shared?** Equally among the platforms with a valid claim on the order, whatever values they claimed.
+- **Should `1.000` or `1.2E+3` be refused as an amount?** We read them as 1.00 and 1,200.00, since each is an exact number of cents. But the first may come from an export that groups thousands with a point, and the second from a spreadsheet that rounded it.
 
 ## What must always hold
 
@@ -21,6 +22,8 @@
 ## Other rules that a user would notice
 
 - Platform names and column headings ignore case, and platforms are shown in lower case. References keep their case, but a leading `#` is dropped. Spaces around a cell are ignored.
+- Blank lines are passed over. A heading that appears twice is refused, even if its column isn't used.
+- Times are kept to the microsecond, and finer digits are dropped.
 - These are refused: a negative amount, a fraction of a cent, an amount over 2^63 - 1 cents, two orders with one reference, and a refund of more than was paid.
 - A file of claims is refused if it's given twice, under any name. Rows that are repeated in different files are separate claims.
 - A `--window` is refused if it's set twice, or names a platform that has no claims.

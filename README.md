@@ -81,15 +81,31 @@ NOTES.md has the finer rules, and the open questions.
 
 ## What's proved, and what's tested
 
+Proved of the files:
+
+- A file that's accepted gives as many orders or claims as it has rows, and no two orders have one reference. Blank lines aren't rows.
+- Once a file has been refused, no report is printed.
+
 Proved, for any orders and claims once they've been read:
 
-- The credit shared for an order never exceeds its value after refunds. All of that value is shared out if any claim that's judged on the order is in time, and no platform earns twice from it.
-- A claim earns nothing if it has no click, if the order came before the click, or if the order came later than the allowed time.
+- Each order and each claim is counted once. A claim keeps its own platform, reference, times and value.
+- A claim that names one of the shop's orders is judged on that order. Any other is judged on no order, or on one that's within the tolerance and has exactly its value, given the habit that was inferred.
+- A claim earns nothing if it has no click, if the order came before the click, or if the order came later than its platform's allowed time.
+- A claim is written off for having no click, or for being outside the window, only if that's so. It's a duplicate only if it's in time and another from its platform earned the order.
+- The credit shared for an order never exceeds its value after refunds. All of that value is shared out if any claim that's judged on the order is in time. No platform earns twice from it, and the shares differ by a cent at most.
+- A claim's money goes in its own platform's column, in the steps that its verdict calls for.
 - The steps add up exactly in cents, from the sum of all the claims to the sum of all the orders after refunds. So do each platform's steps, from what it claimed to what it earned, and the platforms' columns add up to the total.
-- Pairing gives a claim the order that it names, if the shop has it.
+- `--details` works out one row for each claim, and each platform's rows add up to its column.
 
-Tested against a plain model on random shops, and on a large shop with known answers: which step and which platform each amount goes to, that shares are equal, the inference of tax and shipping, pairing by time and value, and that each claim is judged on the order that it was paired with.
+The proofs assume what Stet's own libraries claim, and say nothing of a run that crashes or runs out of memory. They stop short of the jobs below, which are only tested.
 
-Tested by examples: reading the files and options, the counts and click times, and printing the report and the details.
+| Only tested | How |
+|-|-|
+| Reading each cell as the right value, and refusing one that can't be understood | Examples, and random untidy files, read back whole or with one cell spoiled |
+| Reading the options, passing every file's claims on, and refusing a file that's given twice | Examples. Random shops also go through the whole command, in several files |
+| Inferring tax and shipping. Finding an order by time and value whenever one fits, and choosing among several | A plain model on random shops, and a large shop with known answers |
+| Which of a platform's claims is kept, who gets the odd cents, and how a refund is divided | The plain model |
+| Laying the figures out as the report and the details | The output for random shops is read back, added up and compared with the model. The large shop's is added up too |
+| The counts, the answers on tax and shipping, and the click times | The printed ones are compared with the model |
 
 It holds everything in memory. 1.5 million orders with 2.4 million claims took about 25 seconds and 1.4 GB.
