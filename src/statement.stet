@@ -103,6 +103,12 @@ pub fn of(ledger: Ledger, bases: Bases) -> Statement {
 
   var statement = Statement {}
   for at, sale in ledger.sales {
+    // The prover can find these by itself, but only by a long search.
+    invariant statement.total.claimed == ledger.sales[..at].sum(each => claimed_on(each))
+      and statement.real == ledger.sales[..at].sum(each => each.order.revenue())
+      and statement.total.earned
+        == ledger.sales[..at].sum(each => each.entries.sum(entry => entry.credit()))
+      and statement.total.earned + statement.unearned == statement.real
     invariant every platform: Text {
       every figure: Figure {
         statement.figure(platform, figure)
@@ -113,7 +119,12 @@ pub fn of(ledger: Ledger, bases: Bases) -> Statement {
     statement.add_sale(sale, bases)
   }
 
+  spec on_sales = statement.total
   for at, orphan in ledger.orphans {
+    // An orphan adds to what was claimed, and earns nothing.
+    invariant statement.total.claimed
+        == on_sales.claimed + ledger.orphans[..at].sum(each => each.value)
+      and statement.total.earned == on_sales.earned
     invariant every platform: Text {
       every figure: Figure {
         statement.figure(platform, figure)
