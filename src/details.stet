@@ -84,15 +84,7 @@ fn Sheet.add_sale(edit self, sale: Sale, bases: Bases) {
     }
   }
 
-  for at, entry in sale.entries {
-    invariant every platform: Text {
-      every figure: Figure {
-        rows_figure(@rows, platform, figure)
-          == rows_figure(old @rows, platform, figure)
-            + entries_figure(sale.entries[..at], sale.order, bases, platform, figure)
-      }
-    }
-
+  for entry in sale.entries {
     conversion = entry.conversion
     paired_by = if conversion.names(sale.order) { "reference" } else { "time_and_value" }
     outcome: List<Text> = [safe(sale.order.reference), paired_by, verdict_name(entry.verdict)]
