@@ -59,3 +59,10 @@ test "one click can lead to the same purchase again later" {
   again = Conversion { ..clicked("x", 100), converted_at: noon() + 5h }
   expect paired(orders, [clicked("x", 100), again]) == [0, 1]
 }
+
+test "a repeat is recognized even if its click led to another purchase too" {
+  orders = [order("a", 100), order("b", 100, after: 5h), order("another's", 100, after: 5m)]
+  again = Conversion { ..clicked("x", 100), converted_at: noon() + 5h }
+  expect paired(orders, [naming("a", clicked("x", 100)), naming("b", again), clicked("x", 100)])
+    == [0, 1, 0]
+}
