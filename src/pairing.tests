@@ -1,4 +1,5 @@
 import ./samples { clicked, noon, order }
+import ./worlds { crowded_world }
 
 fn naming(reference: Str, conversion: Conversion) -> Conversion {
   Conversion { ..conversion, reference }
@@ -65,4 +66,31 @@ test "a repeat is recognized even if its click led to another purchase too" {
   again = Conversion { ..clicked("x", 100), converted_at: noon() + 5h }
   expect paired(orders, [naming("a", clicked("x", 100)), naming("b", again), clicked("x", 100)])
     == [0, 1, 0]
+}
+
+fn are_alike(one: Conversion, other: Conversion) -> Bool {
+  same_reference = one.reference is not none and one.reference == other.reference
+  same_click = one.clicked_at is not none and one.clicked_at == other.clicked_at
+  same_reference or same_click
+}
+
+test "a repeat never wins its platform another order" (seed: u64) {
+  // With one platform and one price, most claims repeat several others.
+  world = crowded_world(seed)
+  orders = world.orders.map(each => order(each.reference, 100, after: each.placed_at - noon()))
+  claims = world.claims.map(each => Conversion { ..each, platform: "x", value: 100 })
+  pairs = pair(orders, claims, world.tolerance).pairs
+  is_named = claims.map(each => orders.any(sold => each.names(sold)))
+
+  for i, repeat in claims {
+    if is_named[i] { continue }
+    alike = List.filled_by(claims.size, j => j).filter(j => j != i and are_alike(claims[j], repeat))
+    for j in alike {
+      at = pairs[j] else continue
+      came_first = is_named[j] or claims[j].converted_at < repeat.converted_at
+      if came_first and (orders[at].placed_at - repeat.converted_at).abs() <= world.tolerance {
+        expect alike.any(other => pairs[other] == pairs[i])
+      }
+    }
+  }
 }
