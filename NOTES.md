@@ -30,7 +30,7 @@
 - The window runs from the click to the shop's time for the order, not the platform's. It includes both ends, as the tolerance does. An order placed before the click is outside it.
 - A reference that the shop doesn't have is treated like a missing one. A reference that it has wins, however far off the claim's time and value are.
 - Claims that name an order are paired first, and then the rest, earliest first. Each prefers an order that its platform hasn't claimed yet, so that two customers who pay the same price aren't taken for a duplicate.
-- But a claim with the same value as one that its platform has already had paired, and the same reference or click time, goes with that one's order if it fits. Click times that are rounded can therefore cause false duplicates in a rush.
+- But a claim with the same value as one that its platform has already had paired, and the same reference or click time, goes with that one's order if it fits. Among several, the same reference wins, then the nearest order, then the earlier, then the last to be paired. Click times that are rounded can therefore cause false duplicates in a rush.
 - Of two orders that are equally near, a claim goes with the earlier, and then the one whose reference sorts first.
 - If habits on tax and shipping fit equally well, the first of these is used: neither, tax, shipping, both.
 - Of a platform's good claims on one order, the one with the latest click is kept. Odd cents also go to the latest clicks. Ties go to the earliest claim, then the lowest value, then the platform's name, then the reference. The order of the rows changes no figure.

@@ -192,15 +192,22 @@ fn by_time_and_value(world: World, new: Conversion, paired: [Paired]) -> Order? 
   earlier =
     paired.filter(each => each.conversion.platform == new.platform and each.order is not none)
   alike = earlier.filter(each => each.conversion.value == new.value)
-  same_reference = alike.last_where(
-    each => new.reference is not none and each.conversion.reference == new.reference
-  )
-  same_click = alike.last_where(
+  same_reference =
+    alike.filter(each => new.reference is not none and each.conversion.reference == new.reference)
+  same_click = alike.filter(
     each => new.clicked_at is not none and each.conversion.clicked_at == new.clicked_at
   )
 
-  fitting.first_where(order => same_reference is some(each) and each.order == order)
-    else fitting.first_where(order => same_click is some(each) and each.order == order)
+  repeated_order(fitting, same_reference)
+    else repeated_order(fitting, same_click)
     else fitting.first_where(order => not earlier.any(each => each.order == order))
     else fitting.first()
+}
+
+// The nearest order that fits and that one of these claims has. Of several that were placed at
+// once, it's the last to have been paired.
+fn repeated_order(fitting: [Order], originals: [Paired]) -> Order? {
+  theirs = originals.filter_map(each => each.order).filter(order => fitting.has(order))
+  nearest = try fitting.first_where(order => theirs.has(order))
+  theirs.last_where(order => order.placed_at == nearest.placed_at)
 }

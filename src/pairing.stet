@@ -1,4 +1,5 @@
 // Finds the order that each claim is about.
+import sorted { SortedMap }
 import ./basis { Bases, Basis, extras }
 import ./conversions { Conversion }
 import ./money { Cents }
@@ -88,7 +89,32 @@ data Finder { orders: [Order], timelines: List<Timeline>, tolerance: Duration }
 type Clue = reference(Text, Cents) | click(Moment, Cents)
 
 // The orders that one platform's claims have been paired with so far.
-data History { taken: Taken = Taken.empty(), by_clue: Map<Clue, Size> = Map() }
+data History {
+  taken: Taken = Taken.empty(),
+  clue_ids: Map<Clue, Size> = Map(),
+  by_clue: SortedMap<(Size, Moment), Size> = SortedMap(),  // by a clue's id and the order's time
+}
+
+fn History.remember(edit self, clue: Clue, placed_at: Moment, position: Size) {
+  next_id = @clue_ids.size
+  id = @clue_ids.get_or_insert(clue, next_id)
+  _ = @by_clue.put((id, placed_at), position)
+}
+
+// Of the orders that claims with this clue were paired with, returns the nearest to this time. A
+// tie goes to the earlier.
+fn History.nearest_with(self, clue: Clue, time: Moment) -> Size? {
+  id = try @clue_ids.get(clue)
+  var earlier = @by_clue.iter().at_most((id, time)).descending()
+  var later = @by_clue.iter().greater_than((id, time))
+  neighbors = [earlier.next(), later.next()].filter_map(found => {
+    entry = try found
+    if entry.key.0 == id { ((entry.key.1 - time).abs(), entry.value) } else { none }
+  })
+
+  (_, at) = try neighbors.min_by(((gap, _)) => gap)
+  at
+}
 
 // A claim that names no order counts too, since some platforms never send a reference.
 fn Finder.infer_bases(self, conversions: [Conversion], named: [Size?]) -> Bases {
@@ -116,7 +142,11 @@ fn Finder.pair_the_rest(self, conversions: [Conversion], named: [Size?], bases: 
     at = named[i] else @find(conversion, basis, edit history) else continue
     pairs[i] = at
     @timelines[Int(basis)].mark_taken(at, edit history.taken)
-    for clue in clues(conversion) { history.by_clue[clue] = at }
+
+    // A claim may name an order of another value, which its repeats wouldn't fit.
+    if basis.value_of(@orders[at]) == conversion.value {
+      for clue in clues(conversion) { history.remember(clue, @orders[at].placed_at, at) }
+    }
   }
 
   pairs
@@ -151,7 +181,7 @@ fn Finder.find(self, conversion: Conversion, basis: Basis, edit history: History
   }
 
   for clue in clues(conversion) {
-    at = history.by_clue.get(clue) else continue
+    at = history.nearest_with(clue, conversion.converted_at) else continue
     if fits(conversion, @orders[at], basis, @tolerance) { return at }
   }
 

@@ -94,3 +94,9 @@ test "a repeat never wins its platform another order" (seed: u64) {
     }
   }
 }
+
+test "a claim that could repeat several goes with the nearest of their orders that fits" {
+  orders = [order("a", 100, after: -2m), order("b", 100, after: 5m), order("c", 999)]
+  claims = ["a", "b", "c"].map(reference => naming(reference, clicked("x", 100)))
+  expect paired(orders, claims + [clicked("x", 100)]) == [0, 1, 2, 0]
+}
