@@ -401,3 +401,22 @@ test "one bad cell in any file stops the report, and is pointed out" (seed: u64)
     )
   })
 }
+
+test "a character that can't be seen doesn't make a second platform" with scenarios {
+  with_tool(() => {
+    name = each("google\u{a0}ads", "google ads\u{200e}", "\u{feff}google ads")
+    rest = "1,2026-11-10T09:00:00Z,2026-11-10T12:00:00Z,1000.00"
+    write_file("ads.csv", "{meta_csv}\ngoogle ads,{rest}\n{name},{rest}")
+    expect line_of("orders.csv ads.csv", "Earned")
+      == "Earned by the platforms 500.00 500.00 1,000.00"
+  })
+}
+
+test "a character that can't be seen doesn't make a second order" with scenarios {
+  with_tool(() => {
+    reference = each("\u{feff}#3", "3\u{200b}", "# 3")
+    write_file("twice.csv", "{orders_csv}\n{reference},2026-11-12T12:00:00Z,30.00,,,")
+    expect run_command("twice.csv meta.csv")
+      == refused("twice.csv: line 5: order_ref is the same as on line 4")
+  })
+}
