@@ -76,6 +76,35 @@ fn dressed(cell: Str, edit rng: random.Rng) -> Text {
   if needs_quotes or rng.below(3) == 0 { "\"{padded.replace("\"", "\"\"")}\"" } else { padded }
 }
 
+const invisible = [
+  "\u{ad}",
+  "\u{61c}",
+  "\u{200b}",
+  "\u{200d}",
+  "\u{200e}",
+  "\u{202a}",
+  "\u{2060}",
+  "\u{fe0f}",
+  "\u{feff}",
+]
+
+const spaces = [" ", "  ", "\t", "\u{a0}", "\u{202f}", " \u{200b} "]
+
+// Spells a name in another way that a person would read as the same.
+pub fn disguised(name: Str, edit rng: random.Rng) -> Text {
+  var written = ""
+  for letter in " {name} ".replace("é", ["é", "e\u{301}"][rng.below(2)]).chars {
+    if rng.below(4) == 0 { written += invisible[rng.below(invisible.size)] }
+    if letter == ' ' {
+      written += spaces[rng.below(spaces.size)]
+    } else {
+      written.push_char(letter)
+    }
+  }
+
+  written
+}
+
 // Puts something that can't be understood in one cell of this row, and returns its column.
 pub fn spoil(edit sheet: Sheet, row: Int, edit rng: random.Rng) -> Text {
   columns = sheet[0].filter(column => not bad_cells(column, sheet[0]).is_empty())

@@ -94,6 +94,23 @@ test "every row is read back as it was, however untidy the file" (seed: u64) {
     == world.claims
 }
 
+test "names that read the same are the same, and no others are" (seed: u64) {
+  var rng = random.new(seed)
+  name = each("1001", "a b", "ab", "a-b", "café", "cafe", "微信")
+  platform = exports.disguised(name, edit rng)
+  written = exports.disguised("{each("", "#", "# ")}{name}", edit rng)
+  expect parse_orders("{order_header}{written},2026-11-10T12:00:00Z,1,,,")[0].reference == name
+  expect parse_conversions("{conversion_header}{platform},{written},,2026-11-10T12:00:00Z,1")
+    == [Conversion { platform: name, reference: name, converted_at: noon(), value: 100 }]
+}
+
+test "a name that shows nothing is empty" (seed: u64) {
+  var rng = random.new(seed)
+  blank = exports.disguised("", edit rng)
+  expect order_problem("{blank},2026-11-03T14:05:00Z,1,,,") == "2: order_ref is empty"
+  expect conversion_problem("{blank},7,,2026-11-03T14:05:00Z,1") == "2: platform is empty"
+}
+
 type Hours = Int where 0 <= it <= 23
 type Minutes = Int where 0 <= it <= 59
 
