@@ -21,7 +21,8 @@
 
 ## Other rules that a user would notice
 
-- Platform names and column headings ignore case, and platforms are shown in lower case. References keep their case, but a leading `#` is dropped. Spaces around a cell are ignored.
+- Platform names and column headings ignore case, and platforms are shown in lower case. References keep their case, but a leading `#` is dropped, with any space after it. Spaces around a cell are ignored.
+- In a platform's name or a reference, invisible characters such as direction marks are dropped, any run of spaces is one space, and an accent is the same however it was typed.
 - Blank lines are passed over. A heading that appears twice is refused, even if its column isn't used.
 - Times are kept to the microsecond, and finer digits are dropped.
 - These are refused: a negative amount, a fraction of a cent, an amount over 2^63 - 1 cents, two orders with one reference, and a refund of more than was paid.

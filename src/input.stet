@@ -5,6 +5,7 @@ import time
 import unicode
 import ./conversions { Conversion }
 import ./money { Amount }
+import ./names
 import ./orders { Order }
 
 pub data BadInput { line: Int, reason: Text }
@@ -82,7 +83,7 @@ pub fn parse_conversions(text: Str) -> List<Conversion> {
 }
 
 fn parse_conversion(row: csv.Reader) -> Conversion {
-  platform = unicode.name_key(cell(row, "platform"))
+  platform = names.platform(cell(row, "platform"))
   if platform.is_empty() { fail problem(row, "platform is empty") }
 
   Conversion {
@@ -124,10 +125,8 @@ fn cell(row: csv.Reader, column: Str) -> Text {
   unicode.trim(row.get(column) else panic("the header was checked for each column"))
 }
 
-// Shops write #1001 where their tracking tags send 1001.
 fn reference(row: csv.Reader) -> Text? {
-  written = cell(row, "order_ref")
-  bare = written.trim_prefix("#")
+  bare = names.reference(cell(row, "order_ref"))
   if bare.is_empty() { none } else { bare }
 }
 

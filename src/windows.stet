@@ -1,5 +1,5 @@
 // How long after a click each platform may take credit for an order.
-import unicode
+import ./names
 import ./spans
 
 const default_window = 168h
@@ -33,7 +33,7 @@ pub fn parse(settings: [Text], platforms: Set<Text>) -> Windows {
       continue
     }
 
-    platform = unicode.name_key(name)
+    platform = names.platform(name)
     if not platforms.has(platform) { fail BadWindow { setting, fault: :unknown_platform } }
     if by_platform.has(platform) { fail BadWindow { setting, fault: :repeated } }
     by_platform[platform] = length

@@ -1,0 +1,16 @@
+// Gives each platform and each reference one spelling, so that what reads the same is the same.
+import unicode
+
+pub fn platform(written: Str) -> Text { unicode.name_key(as_seen(written)) }
+
+// Shops write #1001 where their tracking tags send 1001.
+pub fn reference(written: Str) -> Text {
+  seen = as_seen(written)
+  seen.trim_prefix("#").trim_start()
+}
+
+// Text that's been through a web page or a spreadsheet picks up characters that nobody can see.
+fn as_seen(written: Str) -> Text {
+  visible = unicode.split_where(written, unicode.is_default_ignorable).join("")
+  unicode.nfc(unicode.words(visible).join(" "))
+}
