@@ -137,3 +137,9 @@ test "an unclosed quote or a repeated heading is refused" {
   expect conversion_problem("{row}\"{row}{row}").starts_with("3: ")
   expect parse_conversions("Value,{conversion_header}2,{row}") fails BadInput { line: 1, .. }
 }
+
+test "two stray quotes don't swallow the orders between them" {
+  rest = ",2026-11-03T14:05:00Z,500,,,\n"
+  expect order_problem("\"1{rest}2{rest}3\"{rest}")
+    == "2: order_ref runs on into another row, so look for a stray quote"
+}
