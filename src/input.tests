@@ -143,3 +143,34 @@ test "two stray quotes don't swallow the orders between them" {
   expect order_problem("\"1{rest}2{rest}3\"{rest}")
     == "2: order_ref runs on into another row, so look for a stray quote"
 }
+
+test "stray quotes in any two cells lose no row unnoticed" (seed: u64) {
+  world = varied_world(seed)
+  is_shop = each(true, false)
+  var sheet = if is_shop {
+    exports.of_orders(world.orders)
+  } else {
+    exports.of_claims(world.claims)
+  }
+
+  var rng = random.new(seed)
+  if each(true, false) {
+    for edit row in sheet { row.reverse() }
+  }
+
+  first = rng.below(sheet.size)
+  last = rng.between(first, sheet.size - 1)
+  opened = rng.below(sheet[0].size)
+  closed = each(0..sheet[0].size)
+  is_ditto = rng.below(2) == 0
+  sheet[first][opened] = if is_ditto { "\"" } else { "\"{sheet[first][opened]}" }
+  sheet[last][closed] = if is_ditto { "\"" } else { "{sheet[last][closed]}\"" }
+
+  text = exports.text(sheet)
+  count = (if is_shop { parse_orders(text).size } else { parse_conversions(text).size }) catch e {
+    expect first + 1 <= e.line <= last + 1
+    return
+  }
+
+  expect count == sheet.size - 1
+}
