@@ -122,7 +122,14 @@ fn malformed(error: csv.ParseError) -> BadInput {
 fn problem(row: csv.Reader, reason: Str) -> BadInput { BadInput { line: row.line, reason } }
 
 fn cell(row: csv.Reader, column: Str) -> Text {
-  unicode.trim(row.get(column) else panic("the header was checked for each column"))
+  written = row.get(column) else panic("the header was checked for each column")
+
+  // Two stray quotes make one valid cell of all the rows between them.
+  if written.has('\n') and written.has(',') {
+    fail problem(row, "{column} runs on into another row, so look for a stray quote")
+  }
+
+  unicode.trim(written)
 }
 
 fn reference(row: csv.Reader) -> Text? {
