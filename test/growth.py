@@ -3,6 +3,7 @@
 import os
 import resource
 import subprocess
+from itertools import product
 
 ROWS = 100_000
 
@@ -14,7 +15,8 @@ def stamp(hour, micros):
     return f"2026-11-10T{hour}:00:00.{micros:06}Z"
 
 
-# Each row has values of its own, apart from those that are named in `shared`.
+# Each row has values of its own, apart from those that are named in `shared`. With "unknown", the
+# shop has none of the references, so the claims are paired by time and value.
 def write_shop(shared):
     with open("orders.csv", "w") as orders, open("claims.csv", "w") as claims:
         orders.write("order_ref,placed_at,subtotal,tax,shipping,refunded\n")
@@ -22,11 +24,12 @@ def write_shop(shared):
         for row in range(ROWS):
             platform = 0 if "platform" in shared else row
             reference = 0 if "reference" in shared else row
+            prefix = "unknown" if "unknown" in shared else ""
             clicked = stamp(11, 0 if "click" in shared else row)
             placed = stamp(12, 0 if "time" in shared else row)
             price = 0 if "price" in shared else row
             orders.write(f"{row},{placed},{price},,,\n")
-            claims.write(f"p{platform},{reference},{clicked},{placed},{price}\n")
+            claims.write(f"p{platform},{prefix}{reference},{clicked},{placed},{price}\n")
 
 
 # This counts the processor's time, which a busy machine changes less than the clock's.
@@ -39,5 +42,8 @@ def seconds_for(shared):
 
 
 ordinary = seconds_for(["platform"])
-slowdown = seconds_for(["reference"]) / ordinary
-assert slowdown <= MAX_SLOWDOWN, f"many platforms on one order take {slowdown:.0f} times as long"
+choices = ["platform", "reference", "unknown", "click price", "time"]
+for chosen in product(*[["", choice] for choice in choices]):
+    shared = " ".join(chosen).split()
+    slowdown = seconds_for(shared) / ordinary
+    assert slowdown <= MAX_SLOWDOWN, f"rows that share {shared} take {slowdown:.0f} times as long"
