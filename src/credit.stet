@@ -105,7 +105,7 @@ pub fn settle(take order: Order, conversions: [Conversion], windows: Windows) ->
   claim every entry in result.entries { has_true_verdict(entry, result.order, windows) }
 
   ranked = latest_click_first(conversions)
-  var earners = List<Conversion>(), rejected = List<Entry>()
+  var earners = List<Conversion>(), rejected = List<Entry>(), have_earned = Set<Text>()
   for at, conversion in ranked {
     invariant earners.sum(each => each.value) + rejected.sum(entry => entry.conversion.value)
       == ranked[..at].sum(each => each.value)
@@ -126,12 +126,17 @@ pub fn settle(take order: Order, conversions: [Conversion], windows: Windows) ->
       every j in 0..i { earners[i].platform != earners[j].platform }
     }
 
+    invariant every platform: Text {
+      have_earned.has(platform) == earners.any(earner => earner.platform == platform)
+    }
+
     if timing_fault(conversion, order, windows) is some(verdict) {
       rejected.push(Entry { conversion, verdict })
-    } else if earners.any(earner => earner.platform == conversion.platform) {
+    } else if have_earned.has(conversion.platform) {
       rejected.push(Entry { conversion, verdict: :duplicate })
     } else {
       earners.push(conversion)
+      have_earned.add(conversion.platform)
     }
   }
 
