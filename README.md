@@ -84,7 +84,7 @@ NOTES.md has the finer rules, and the open questions.
 Proved of the files:
 
 - A file that's accepted gives as many orders or claims as it has rows, and no two orders have one reference. Blank lines aren't rows.
-- Once a file has been refused, no report is printed.
+- Once a file has been refused, as unreadable, wrong or given twice, no report is printed.
 
 Proved, for any orders and claims once they've been read:
 
@@ -92,7 +92,7 @@ Proved, for any orders and claims once they've been read:
 - A claim that names one of the shop's orders is judged on that order. Any other is judged on no order, or on one that's within the tolerance and has exactly its value, given the habit that was inferred.
 - A claim earns nothing if it has no click, if the order came before the click, or if the order came later than its platform's allowed time.
 - A claim is written off for having no click, or for being outside the window, only if that's so. It's a duplicate only if it's in time and another from its platform earned the order.
-- The credit shared for an order never exceeds its value after refunds. All of that value is shared out if any claim that's judged on the order is in time. No platform earns twice from it, and the shares differ by a cent at most.
+- The credit shared for an order never exceeds its value after refunds. All of that value is shared out if any claim that's judged on the order is in time. No platform earns twice from it, and the shares differ by a cent at most. A refund never adds to a platform's credit.
 - A claim's money goes in its own platform's column, in the steps that its verdict calls for.
 - The steps add up exactly in cents, from the sum of all the claims to the sum of all the orders after refunds. So do each platform's steps, from what it claimed to what it earned, and the platforms' columns add up to the total.
 - `--details` works out one row for each claim, and each platform's rows add up to its column.

@@ -29,6 +29,8 @@ pub type Sale { pub readonly order: Order, pub readonly entries: List<Entry> }
   // So are its goods before refunds, so the Refunds step is just what the refund took off them.
   claim @entries.sum(entry => goods_share(entry))
     == if @entries.any(entry => entry.verdict is :earned(_)) { @order.goods } else { 0 }
+  // A refund never adds to a platform's credit, so with no refund, each one's Refunds step is 0.
+  claim every entry in @entries { entry.credit() <= goods_share(entry) }
   // No platform earns twice from it.
   claim every i in 0..@entries.size {
     every j in 0..i {
@@ -158,6 +160,7 @@ fn share_out(order: Order, earners: [Conversion]) -> List<Entry> {
   claim every entry in result { entry.verdict is :earned(_) }
   claim result.sum(entry => entry.credit()) == if earners.is_empty() { 0 } else { order.revenue() }
   claim result.sum(entry => goods_share(entry)) == if earners.is_empty() { 0 } else { order.goods }
+  claim every entry in result { entry.credit() <= goods_share(entry) }
   claim every entry in result {
     order.revenue() / earners.size <= entry.credit() <= order.revenue() / earners.size + 1
   }
@@ -168,6 +171,7 @@ fn share_out(order: Order, earners: [Conversion]) -> List<Entry> {
     invariant entries.sum(entry => entry.credit()) + credit_left == order.revenue()
     invariant entries.sum(entry => goods_share(entry)) + goods_left == order.goods
     invariant if 0 < at == earners.size { credit_left == 0 and goods_left == 0 }
+    invariant credit_left <= goods_left
 
     // What's left always gives each of the rest `least` or a cent more, so the shares are equal.
     invariant if earners.size > 0 {
@@ -181,6 +185,7 @@ fn share_out(order: Order, earners: [Conversion]) -> List<Entry> {
     }
 
     proof stays_even(credit_left, sharers, least)
+    proof stays_below(credit_left, goods_left, sharers)
     goods_left -= share.goods
     credit_left -= share.credit
     entries.push(Entry { conversion, verdict: :earned(share) })
@@ -202,4 +207,14 @@ proof fn stays_even(left: Int, sharers: Int, least: Int) {
   spec share = (left + sharers - 1) / sharers
   claim least <= share <= least + 1
   claim least * (sharers - 1) <= left - share <= (least + 1) * (sharers - 1)
+}
+
+// The smaller of two amounts gives no larger a share, and leaves no more behind.
+proof fn stays_below(small: Int, large: Int, sharers: Int) {
+  require sharers >= 1, 0 <= small <= large
+
+  spec small_share = (small + sharers - 1) / sharers
+  spec large_share = (large + sharers - 1) / sharers
+  claim small_share <= large_share
+  claim small - small_share <= large - large_share
 }

@@ -76,7 +76,11 @@ fn main() -> u8 {
     io.read_text never failed
       and input.parse_orders never failed
       and input.parse_conversions never failed
+      and refuse_repeats never failed
   }
+
+  // That's the only way to print, apart from --help.
+  claim never uses Console except [io.write_stdout, cli.read, cli.report]
 
   options = cli.read<Options>("claimed-twice") catch e { return cli.report(e) }
   output = run(options) catch e {
