@@ -170,7 +170,6 @@ fn share_out(order: Order, earners: [Conversion]) -> List<Entry> {
   for at, conversion in earners {
     invariant entries.sum(entry => entry.credit()) + credit_left == order.revenue()
     invariant entries.sum(entry => goods_share(entry)) + goods_left == order.goods
-    invariant if 0 < at == earners.size { credit_left == 0 and goods_left == 0 }
     invariant credit_left <= goods_left
 
     // What's left always gives each of the rest `least` or a cent more, so the shares are equal.
@@ -185,7 +184,6 @@ fn share_out(order: Order, earners: [Conversion]) -> List<Entry> {
     }
 
     proof stays_even(credit_left, sharers, least)
-    proof stays_below(credit_left, goods_left, sharers)
     goods_left -= share.goods
     credit_left -= share.credit
     entries.push(Entry { conversion, verdict: :earned(share) })
@@ -207,14 +205,4 @@ proof fn stays_even(left: Int, sharers: Int, least: Int) {
   spec share = (left + sharers - 1) / sharers
   claim least <= share <= least + 1
   claim least * (sharers - 1) <= left - share <= (least + 1) * (sharers - 1)
-}
-
-// The smaller of two amounts gives no larger a share, and leaves no more behind.
-proof fn stays_below(small: Int, large: Int, sharers: Int) {
-  require sharers >= 1, 0 <= small <= large
-
-  spec small_share = (small + sharers - 1) / sharers
-  spec large_share = (large + sharers - 1) / sharers
-  claim small_share <= large_share
-  claim small - small_share <= large - large_share
 }

@@ -125,6 +125,8 @@ pub fn of(ledger: Ledger, bases: Bases) -> Statement {
     invariant statement.total.claimed
         == on_sales.claimed + ledger.orphans[..at].sum(each => each.value)
       and statement.total.earned == on_sales.earned
+
+    // Each column holds its platform's sales, and its orphans so far.
     invariant every platform: Text {
       every figure: Figure {
         statement.figure(platform, figure)
