@@ -174,3 +174,8 @@ test "stray quotes in any two cells lose no row unnoticed" (seed: u64) {
 
   expect count == sheet.size - 1
 }
+
+test "two stray quotes don't make a row part of the header" {
+  text = "refunded,shipping,tax,subtotal,placed_at,\"order_ref\n\",5,2,10,2026-11-03T14:05:00Z,1"
+  expect parse_orders(text) fails BadInput { line: 1, reason: "the header lacks order_ref" }
+}
