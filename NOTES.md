@@ -24,7 +24,7 @@
 - Platform names and column headings ignore case, and platforms are shown in lower case. References keep their case, but a leading `#` is dropped, with any space after it. Spaces around a cell are ignored.
 - In a platform's name or a reference, invisible characters such as direction marks are dropped, any run of spaces is one space, and an accent is the same however it was typed.
 - Blank lines are passed over. A heading that appears twice is refused, even if its column isn't used.
-- A cell that has both a line break and a comma is refused, as rows that stray quotes ran together, unless its column is ignored.
+- A cell that has both a line break and a comma is refused, as rows that stray quotes ran together, unless its column is ignored. A heading with a line break names no column.
 - Times are kept to the microsecond, and finer digits are dropped.
 - These are refused: a negative amount, a fraction of a cent, an amount over 2^63 - 1 cents, two orders with one reference, and a refund of more than was paid.
 - A file of claims is refused if it's given twice, under any name. Rows that are repeated in different files are separate claims.

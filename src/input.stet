@@ -102,13 +102,19 @@ fn read_header(text: Str, columns: [Text]) -> csv.Reader {
   claim if succeeds and columns.size > 0 { rows_left(result) == row_count(text) }
 
   var reader = csv.named_reader(text, ',') catch e { fail malformed(e) }
-  reader.rename_columns(name => unicode.trim(name).lower_ascii()) catch e { fail malformed(e) }
+  reader.rename_columns(column_name) catch e { fail malformed(e) }
   missing = columns.filter(column => not reader.names.has(column))
   if not missing.is_empty() {
     fail problem(reader, "the header lacks {missing.join(", ")}")
   }
 
   reader
+}
+
+// A line break is kept, since it may be all that shows that stray quotes joined a row to the
+// header.
+fn column_name(heading: Str) -> Text {
+  unicode.trim_where(heading, letter => letter.is_space() and letter != '\n').lower_ascii()
 }
 
 fn next_row(edit reader: csv.Reader) -> Bool {
