@@ -2,12 +2,18 @@
 
 ## Open questions about the spec
 
+- **When is a claim that names no order a repeat?** We say so if it shares its value, and its reference or click time, with an earlier claim whose order fits. That misleads if a platform rounds its click times, or sends a placeholder such as `(not set)`. In a simulated shop with one price and 48 orders a day, either made 10 to 17% of honest claims into duplicates, and 38 to 54% at 288 a day. The alternative is to prefer an unclaimed order that's nearer in time, which would let some true repeats earn twice.
+- **Should claims be paired one at a time?** Each takes the nearest order that's free, even one placed before its click, or the only one that a later claim fits. In that shop, a platform that reported four minutes late had 2 to 4% of its honest claims written off. The alternative is to pair so that as many claims earn as can, which favors the platforms.
+- **Is a repeat that comes after the tolerance a duplicate?** Only if it names one of the shop's orders. Otherwise it has no order, or earns someone else's that fits. The alternative is to trust the platform's own reference at any distance, which a placeholder would defeat.
+- **Should duplicates have a say on tax and shipping?** Every claim counts, so one order that's claimed three times outweighs two that are claimed once. The alternative is to count each order once.
 - **What is real revenue?** We count an order's goods, after discounts and refunds, and leave out tax and shipping. So credit is on that footing for every platform, whatever it includes in its claims.
-- **How much of a refund was for goods?** A shop gives one refunded amount, which may include tax and shipping. We take it all off the goods, down to zero. That can understate a partly refunded order, but never lets credit exceed what the shop kept.
+- **How much of a refund was for goods?** A shop gives one refunded amount, which may include tax and shipping. We take it all off the goods, down to zero. That can understate a partly refunded order, but never lets credit exceed what the shop kept. Half refunded, an order of 100.00 with 20.00 tax counts as 40.00. Dividing the refund in proportion would give 50.00.
 - **How long is the allowed time after a click?** Seven days, unless the user gives another, for all platforms or for one.
 - **Does a claim with no click earn anything?** No. A view isn't a click, so such a claim is never inside the allowed time. It has its own step in the report.
 - **How is credit shared?** Equally among the platforms with a valid claim on the order, whatever values they claimed.
-- **Should `1.000` or `1.2E+3` be refused as an amount?** We read them as 1.00 and 1,200.00, since each is an exact number of cents. But the first may come from an export that groups thousands with a point, and the second from a spreadsheet that rounded it.
+- **Should `1.000` or `1.2E+3` be refused as an amount?** We read them as 1.00 and 1,200.00, since each is an exact number of cents. But the first may come from an export that groups thousands with a point, and the second from a spreadsheet that rounded it. So 19.990 pesos is read as 19.99. Refusing them would also refuse exports that always write three places.
+- **Should a copy of a file of claims be refused?** We can't tell it from a second export with the same rows, so its claims count again, mostly as the platform's duplicates. The alternative is to refuse files whose contents are equal.
+- **May a cell in an ignored column span lines?** Yes, since notes and addresses do. But then two stray quotes in such a column, such as ditto marks, hide the rows after the first, up to the second. The alternative is to refuse every line break in a cell.
 
 ## What must always hold
 
@@ -30,13 +36,13 @@
 - A file of claims is refused if it's given twice, under any name. Rows that are repeated in different files are separate claims.
 - A `--window` is refused if it's set twice, or names a platform that has no claims.
 - The window runs from the click to the shop's time for the order, not the platform's. It includes both ends, as the tolerance does. An order placed before the click is outside it.
-- A reference that the shop doesn't have is treated like a missing one. A reference that it has wins, however far off the claim's time and value are.
+- A reference that the shop doesn't have is treated like a missing one, except in finding repeats. A reference that it has wins, however far off the claim's time and value are.
 - Claims that name an order are paired first, and then the rest, earliest first. Each prefers an order that its platform hasn't claimed yet, so that two customers who pay the same price aren't taken for a duplicate.
-- But a claim with the same value as one that its platform has already had paired, and the same reference or click time, goes with that one's order if it fits. Among several, the same reference wins, then the nearest order, then the earlier, then the last to be paired. Click times that are rounded can therefore cause false duplicates in a rush.
+- But a claim with the same value as one that its platform has already had paired, and the same reference or click time, goes with that one's order if it fits. Among several, the same reference wins, then the nearest order, then the earlier, then the last to be paired.
 - Of two orders that are equally near, a claim goes with the earlier, and then the one whose reference sorts first.
 - If habits on tax and shipping fit equally well, the first of these is used: neither, tax, shipping, both.
 - Of a platform's good claims on one order, the one with the latest click is kept. Odd cents also go to the latest clicks. Ties go to the earliest claim, then the lowest value, then the platform's name, then the reference. The order of the rows changes no figure.
 - A claim's value doesn't limit its credit. Its difference from the order's shows as overstated or understated.
 - The Refunds step covers only orders that a platform earned. The other orders are shown after refunds.
 - The median and longest times cover every paired claim whose click wasn't after the order, including duplicates. They're rounded up to a second, and of two middle times the median is the shorter.
-- `--details` puts a `'` before a cell that a spreadsheet would run as a formula. Control characters in names and references are printed as U+FFFD.
+- `--details` puts a `'` before a cell that a spreadsheet would run as a formula. Control characters that remain in names and references are printed as U+FFFD.

@@ -73,7 +73,7 @@ Give one file of orders, and then one or more of claims, all for the same period
 ## How it decides
 
 1. **Tax and shipping.** A platform may claim an order's goods alone, or with tax, shipping or both. Whichever fits most of its claims to the cent is taken as its habit. The report says `unclear` where the orders can't settle it.
-2. **Pairing.** A claim goes with the order that it names. Failing that, it goes with the nearest order within the tolerance that has exactly its value, given that habit. That's a good guess and no more: among orders of one price in the same few minutes, it can pick the wrong one.
+2. **Pairing.** A claim goes with the order that it names. Failing that, it goes with the nearest order within the tolerance that has exactly its value, given that habit. It prefers one that its platform hasn't claimed, unless it shares a reference or a click time with an earlier claim, and so looks like a repeat. That's a good guess and no more: among orders of one price in the same few minutes, it can pick the wrong one. If a platform rounds its click times, or sends a placeholder for a reference, many of its claims can be taken for duplicates. So give the shortest `--tolerance` that covers the platforms' delay in reporting a sale.
 3. **Verdicts.** A claim earns nothing if it has no order, has no click, is outside the window, or is its platform's second good claim on the order. It's written off whole, for the first of those reasons that applies.
 4. **Credit.** The platforms that are left share the order's goods equally, after refunds. Real revenue is the goods of all the orders, after refunds.
 
@@ -83,7 +83,7 @@ NOTES.md has the finer rules, and the open questions.
 
 Proved of the files:
 
-- A file that's accepted gives as many orders or claims as it has rows, and no two orders have one reference. Blank lines aren't rows.
+- A file that's accepted gives as many orders or claims as it has rows, and no two orders have one reference. Blank lines aren't rows, and nor are the further lines of a quoted cell.
 - Once a file has been refused, as unreadable, wrong or given twice, no report is printed.
 
 Proved, for any orders and claims once they've been read:
@@ -102,7 +102,8 @@ The proofs assume what Stet's own libraries claim, and say nothing of a run that
 | Only tested | How |
 |-|-|
 | Reading each cell as the right value, and refusing one that can't be understood | Examples, and random untidy files, read back whole or with one cell spoiled |
-| Reading the options, passing every file's claims on, and refusing a file that's given twice | Examples. Random shops also go through the whole command, in several files |
+| Giving names that read the same one spelling, and noticing stray quotes in the columns that are read | Names spelled at random, and random files with two stray quotes |
+| Reading the options, passing every file's claims on, and noticing that a file is given twice | Examples. Random shops also go through the whole command, in several files |
 | Inferring tax and shipping. Finding an order by time and value whenever one fits, and choosing among several | A plain model on random shops, and a large shop with known answers |
 | Which of a platform's claims is kept, who gets the odd cents, and how a refund is divided | The plain model |
 | Laying the figures out as the report and the details | The output for random shops is read back, added up and compared with the model. The large shop's is added up too |
