@@ -420,3 +420,53 @@ test "a character that can't be seen doesn't make a second order" with scenarios
       == refused("twice.csv: line 5: order_ref is the same as on line 4")
   })
 }
+
+fn write_orders(rows: [Text]) {
+  header: List<Text> = ["order_ref,placed_at,subtotal,tax,shipping,refunded"]
+  write_file("orders.csv", (header + rows).join("\n") + "\n")
+}
+
+fn write_claims(name: Str, rows: [Text]) {
+  header: List<Text> = ["platform,order_ref,clicked_at,converted_at,value"]
+  write_file("./{name}", (header + rows).join("\n") + "\n")
+}
+
+// These columns of each row of the details.
+fn details_of(files: Str, columns: [Text]) -> List<Text> {
+  result = run_command("--details {files}")
+  expect (result.exit_code, result.stderr) == (0, "")
+  printed.details(result.stdout).map(row => columns.map(column => row[column]).join(" "))
+}
+
+test "a placeholder or a rounded click doesn't make an honest claim a duplicate" with scenarios {
+  with_tool(() => {
+    (first, second) = each(
+      ("(not set),2026-11-03T10:10:00Z", "(not set),2026-11-03T11:20:00Z"),
+      (",2026-11-03T11:00:00Z", ",2026-11-03T11:00:00Z"),
+    )
+    write_orders(["1,2026-11-03T12:00:00Z,29.99,,,", "2,2026-11-03T12:05:00Z,29.99,,,"])
+    write_claims("meta.csv", [
+      "meta,{first},2026-11-03T12:00:05Z,29.99",
+      "meta,{second},2026-11-03T12:05:05Z,29.99",
+    ])
+    expect details_of("orders.csv meta.csv", ["paired_with", "paired_by", "verdict", "earned"])
+      == ["1 time_and_value earned 29.99", "2 time_and_value earned 29.99"]
+  })
+}
+
+test "a claim stays a repeat if an unclaimed order is only as near" with scenarios {
+  with_tool(() => {
+    write_orders([
+      "1,2026-11-03T12:00:00Z,29.99,,,",
+      "2,2026-11-03T12:04:00Z,29.99,,,",
+      "3,2026-11-03T12:08:00Z,29.99,,,",
+    ])
+    write_claims("meta.csv", [
+      "meta,,2026-11-03T11:00:00Z,2026-11-03T12:00:05Z,29.99",
+      "meta,,2026-11-03T11:00:00Z,2026-11-03T12:02:00Z,29.99",
+      "meta,,2026-11-03T11:00:00Z,2026-11-03T12:08:05Z,29.99",
+    ])
+    expect details_of("orders.csv meta.csv", ["paired_with", "verdict", "duplicates", "earned"])
+      == ["1 earned 0.00 29.99", "1 duplicate -29.99 0.00", "3 earned 0.00 29.99"]
+  })
+}
