@@ -1,5 +1,7 @@
+import random
+import ./model { World }
 import ./samples { clicked, noon, order }
-import ./worlds { crowded_world }
+import ./worlds { one_price_world, varied_world }
 
 fn naming(reference: Str, conversion: Conversion) -> Conversion {
   Conversion { ..conversion, reference }
@@ -75,10 +77,8 @@ fn are_alike(one: Conversion, other: Conversion) -> Bool {
 }
 
 test "a repeat never wins its platform another order" (seed: u64) {
-  // With one platform and one price, most claims repeat several others.
-  world = crowded_world(seed)
-  orders = world.orders.map(each => order(each.reference, 100, after: each.placed_at - noon()))
-  claims = world.claims.map(each => Conversion { ..each, platform: "x", value: 100 })
+  world = one_price_world(seed)
+  World { orders, claims, .. } = world
   pairs = pair(orders, claims, world.tolerance).pairs
   is_named = claims.map(each => orders.any(sold => each.names(sold)))
 
@@ -99,4 +99,52 @@ test "a claim that could repeat several goes with the nearest of their orders th
   orders = [order("a", 100, after: -2m), order("b", 100, after: 5m), order("c", 999)]
   claims = ["a", "b", "c"].map(reference => naming(reference, clicked("x", 100)))
   expect paired(orders, claims + [clicked("x", 100)]) == [0, 1, 2, 0]
+}
+
+fn distance(conversion: Conversion, sold: Order) -> Duration {
+  (sold.placed_at - conversion.converted_at).abs()
+}
+
+test "no claim passes over a nearer order that its platform hasn't claimed" (seed: u64) {
+  world = if each(true, false) { one_price_world(seed) } else { varied_world(seed) }
+  World { orders, claims, .. } = world
+  Pairing { pairs, bases } = pair(orders, claims, world.tolerance)
+  is_named = claims.map(each => orders.any(sold => each.names(sold)))
+
+  for i, conversion in claims {
+    if is_named[i] { continue }
+    at = pairs[i] else continue
+    earlier = List.filled_by(claims.size, j => j).filter(j => {
+      claims[j].platform == conversion.platform
+        and (is_named[j] or claims[j].sort_key() <= conversion.sort_key())
+    })
+
+    for other, sold in orders {
+      is_nearer = distance(conversion, sold) < distance(conversion, orders[at])
+      if is_nearer and bases.of(conversion.platform).value_of(sold) == conversion.value {
+        expect earlier.any(j => pairs[j] == other)
+      }
+    }
+  }
+}
+
+test "prompt and honest claims get their own orders, whatever they have in common" (seed: u64) {
+  var rng = random.new(seed), orders = List<Order>(), claims = List<Conversion>(), after = 0s
+  for number in 0..rng.below(30) {
+    // The orders are more than twice as far apart as any claim is late.
+    after += rng.between(11, 600) * 1s
+    sold = order("{number}", 2999, after)
+    orders.push(sold)
+    claims.push(Conversion {
+      ..clicked("x", 2999, lag: rng.below(3) * 1h),
+      reference: match rng.below(3) {
+        0 => none
+        1 => "(not set)"
+        else => sold.reference
+      },
+      converted_at: sold.placed_at + rng.below(6) * 1s,
+    })
+  }
+
+  for i, at in paired(orders, claims) { expect at == i }
 }

@@ -35,6 +35,16 @@ pub fn crowded_world(seed: u64) -> World {
   World { orders, claims, window_of_a: 3m, window_of_others: 7m, tolerance: rng.below(4) * 1m }
 }
 
+// A crowded world with one platform and one price, so that most claims repeat several others.
+pub fn one_price_world(seed: u64) -> World {
+  world = crowded_world(seed)
+  World {
+    ..world,
+    orders: world.orders.map(each => samples.order(each.reference, 100, each.placed_at - noon())),
+    claims: world.claims.map(each => Conversion { ..each, platform: "x", value: 100 }),
+  }
+}
+
 // A crowded world on any scale, so that amounts need commas, totals can pass 64 bits, and times run
 // to days or fall between seconds.
 pub fn varied_world(seed: u64) -> World {
