@@ -2,7 +2,6 @@
 
 ## Open questions about the spec
 
-- **When is a claim that names no order a repeat?** We say so if it shares its value, and its reference or click time, with an earlier claim whose order fits. That misleads if a platform rounds its click times, or sends a placeholder such as `(not set)`. In a simulated shop with one price and 48 orders a day, either made 10 to 17% of honest claims into duplicates, and 38 to 54% at 288 a day. The alternative is to prefer an unclaimed order that's nearer in time, which would let some true repeats earn twice.
 - **Should claims be paired one at a time?** Each takes the nearest order that's free, even one placed before its click, or the only one that a later claim fits. In that shop, a platform that reported four minutes late had 2 to 4% of its honest claims written off. The alternative is to pair so that as many claims earn as can, which favors the platforms.
 - **Is a repeat that comes after the tolerance a duplicate?** Only if it names one of the shop's orders. Otherwise it has no order, or earns someone else's that fits. The alternative is to trust the platform's own reference at any distance, which a placeholder would defeat.
 - **Should duplicates have a say on tax and shipping?** Every claim counts, so one order that's claimed three times outweighs two that are claimed once. The alternative is to count each order once.
@@ -23,7 +22,8 @@
 4. Every claim and every order is counted once: none is lost, and none is counted twice.
 5. No platform earns twice from one order.
 6. A claim that names one of the shop's orders is paired with that order. Any other is paired only with an order that fits its time and value.
-7. A row that can't be understood stops the report, and is never skipped or guessed at.
+7. A claim is never paired by time and value with an order that its platform has already claimed, while an unclaimed one that fits is nearer.
+8. A row that can't be understood stops the report, and is never skipped or guessed at.
 
 ## Other rules that a user would notice
 
@@ -38,7 +38,7 @@
 - The window runs from the click to the shop's time for the order, not the platform's. It includes both ends, as the tolerance does. An order placed before the click is outside it.
 - A reference that the shop doesn't have is treated like a missing one, except in finding repeats. A reference that it has wins, however far off the claim's time and value are.
 - Claims that name an order are paired first, and then the rest, earliest first. Each prefers an order that its platform hasn't claimed yet, so that two customers who pay the same price aren't taken for a duplicate.
-- But a claim with the same value as one that its platform has already had paired, and the same reference or click time, goes with that one's order if it fits. Among several, the same reference wins, then the nearest order, then the earlier, then the last to be paired.
+- But a claim with the same value as one that its platform has already had paired, and the same reference or click time, goes with that one's order if it fits. Among several, the same reference wins, then the nearest order, then the earlier, then the last to be paired. If an order that fits, and that the platform hasn't claimed, is strictly nearer to its `converted_at` than that one, it goes with the nearest such order instead.
 - Of two orders that are equally near, a claim goes with the earlier, and then the one whose reference sorts first.
 - If habits on tax and shipping fit equally well, the first of these is used: neither, tax, shipping, both.
 - Of a platform's good claims on one order, the one with the latest click is kept. Odd cents also go to the latest clicks. Ties go to the earliest claim, then the lowest value, then the platform's name, then the reference. The order of the rows changes no figure.

@@ -73,7 +73,7 @@ Give one file of orders, and then one or more of claims, all for the same period
 ## How it decides
 
 1. **Tax and shipping.** A platform may claim an order's goods alone, or with tax, shipping or both. Whichever fits most of its claims to the cent is taken as its habit. The report says `unclear` where the orders can't settle it.
-2. **Pairing.** A claim goes with the order that it names. Failing that, it goes with the nearest order within the tolerance that has exactly its value, given that habit. It prefers one that its platform hasn't claimed, unless it shares a reference or a click time with an earlier claim, and so looks like a repeat. That's a good guess and no more: among orders of one price in the same few minutes, it can pick the wrong one. If a platform rounds its click times, or sends a placeholder for a reference, many of its claims can be taken for duplicates. So give the shortest `--tolerance` that covers the platforms' delay in reporting a sale.
+2. **Pairing.** A claim goes with the order that it names. Failing that, it goes with the nearest order within the tolerance that has exactly its value, given that habit, and prefers one that its platform hasn't claimed. If it shares a reference or a click time with an earlier claim, it looks like a repeat, and goes with that claim's order unless an unclaimed one is strictly nearer. That's a good guess and no more, among orders of one price in the same few minutes. A true repeat can earn, if it's nearer to another customer's order. And a platform that reports late is still misjudged at times: its claim can go with the wrong order, or be called a duplicate. So give the shortest `--tolerance` that covers the platforms' delay in reporting a sale.
 3. **Verdicts.** A claim earns nothing if it has no order, has no click, is outside the window, or is its platform's second good claim on the order. It's written off whole, for the first of those reasons that applies.
 4. **Credit.** The platforms that are left share the order's goods equally, after refunds. Real revenue is the goods of all the orders, after refunds.
 
@@ -105,6 +105,7 @@ The proofs assume what Stet's own libraries claim, and say nothing of a run that
 | Giving names that read the same one spelling, and noticing stray quotes in the columns that are read | Names spelled at random, and random files with two stray quotes |
 | Reading the options, passing every file's claims on, and noticing that a file is given twice | Examples. Random shops also go through the whole command, in several files |
 | Inferring tax and shipping. Finding an order by time and value whenever one fits, and choosing among several | A plain model on random shops, and a large shop with known answers |
+| Never pairing a claim by time and value with a claimed order, while an unclaimed one that fits is nearer | Random shops, without the model |
 | Which of a platform's claims is kept, who gets the odd cents, and how a refund is divided | The plain model |
 | Laying the figures out as the report and the details | The output for random shops is read back, added up and compared with the model. The large shop's is added up too |
 | The counts, the answers on tax and shipping, and the click times | The printed ones are compared with the model |

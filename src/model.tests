@@ -198,10 +198,11 @@ fn by_time_and_value(world: World, new: Conversion, paired: [Paired]) -> Order? 
     each => new.clicked_at is not none and each.conversion.clicked_at == new.clicked_at
   )
 
-  repeated_order(fitting, same_reference)
-    else repeated_order(fitting, same_click)
-    else fitting.first_where(order => not earlier.any(each => each.order == order))
-    else fitting.first()
+  unclaimed = fitting.filter(order => not earlier.any(each => each.order == order))
+  repeated = repeated_order(fitting, same_reference) else repeated_order(fitting, same_click)
+  original = repeated else return unclaimed.first() else fitting.first()
+  gap = (original.placed_at - new.converted_at).abs()
+  unclaimed.first_where(order => (order.placed_at - new.converted_at).abs() < gap) else original
 }
 
 // The nearest order that fits and that one of these claims has. Of several that were placed at

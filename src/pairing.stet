@@ -50,8 +50,11 @@ pub spec fn is_match(
 fn fits(conversion: Conversion, order: Order, basis: Basis, tolerance: Duration) -> Bool {
   claim result == is_match(conversion, order, basis, tolerance)
 
-  basis.value_of(order) == conversion.value
-    and (order.placed_at - conversion.converted_at).abs() <= tolerance
+  basis.value_of(order) == conversion.value and time_apart(conversion, order) <= tolerance
+}
+
+fn time_apart(conversion: Conversion, order: Order) -> Duration {
+  (order.placed_at - conversion.converted_at).abs()
 }
 
 fn by_reference(orders: [Order], conversions: [Conversion]) -> Pairs {
@@ -174,18 +177,31 @@ fn pairing_order(conversions: [Conversion], named: [Size?]) -> List<Int> {
 }
 
 // Two customers can pay the same price at nearly the same time, so a claim gets an order of its
-// own where there is one, unless it plainly repeats an earlier claim.
+// own where there is one, unless it repeats an earlier claim whose order is at least as near. A
+// clue alone doesn't settle that, since it may be a placeholder or a rounded click time.
 fn Finder.find(self, conversion: Conversion, basis: Basis, edit history: History) -> Size? {
   claim if result is some(at) {
     at < @orders.size and fits(conversion, @orders[at], basis, @tolerance)
   }
 
+  repeated = @repeated_order(conversion, basis, history)
+  unclaimed = @nearest(conversion, basis, edit history.taken) else {
+    return repeated else @nearest_of_all(conversion, basis)
+  }
+
+  original = repeated else return unclaimed
+  is_nearer = time_apart(conversion, @orders[unclaimed]) < time_apart(conversion, @orders[original])
+  if is_nearer { unclaimed } else { original }
+}
+
+// The order of an earlier claim that this one looks like a repeat of, if it fits this one too.
+fn Finder.repeated_order(self, conversion: Conversion, basis: Basis, history: History) -> Size? {
   for clue in clues(conversion) {
     at = history.nearest_with(clue, conversion.converted_at) else continue
     if fits(conversion, @orders[at], basis, @tolerance) { return at }
   }
 
-  @nearest(conversion, basis, edit history.taken) else @nearest_of_all(conversion, basis)
+  none
 }
 
 fn clues(conversion: Conversion) -> List<Clue> {

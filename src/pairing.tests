@@ -49,12 +49,27 @@ test "customers who pay the same price at once aren't taken for duplicates" {
   expect paired(orders, [claims[0], naming("a", claims[1])]) == [1, 0]
 }
 
-test "a repeated claim doesn't take another customer's order" {
+test "a repeated claim doesn't take another customer's order that's no nearer" {
   orders = [order("a", 100), order("b", 100, after: 1m)]
+  halfway = Conversion { ..clicked("x", 100), converted_at: noon() + 30s }
   expect paired(orders, [clicked("x", 100), clicked("x", 100)]) == [0, 0]
-  expect paired(orders, [clicked("x", 100), naming("b", clicked("x", 100))]) == [1, 1]
+  expect paired(orders, [halfway, naming("b", clicked("x", 100))]) == [1, 1]
   expect paired(orders, [naming("?", clicked("x", 100, lag: 2h)), naming("?", clicked("x", 100))])
     == [0, 0]
+}
+
+test "what looks like a repeat goes with the nearest unclaimed order, if that's strictly nearer" {
+  side = each(-1, 1)
+  claims = [naming("a", clicked("x", 100)), clicked("x", 100)]
+  original = order("a", 100, after: each(-2m, 2m))
+  nearer = order("b", 100, after: (2m - 1us) * side)
+  expect paired([original, order("b", 100, after: 2m * side)], claims) == [0, 0]
+  expect paired([original, nearer], claims) == [0, 1]
+  expect paired([original, nearer, order("c", 100)], claims) == [0, 2]
+
+  // Only its own platform's claims make an order claimed.
+  expect paired([original, nearer], claims + [naming("b", clicked("y", 100, lag: 2h))])[1] == 1
+  expect paired([original, nearer], claims + [naming("b", clicked("x", 100, lag: 2h))])[1] == 0
 }
 
 test "one click can lead to the same purchase again later" {
@@ -70,13 +85,17 @@ test "a repeat is recognized even if its click led to another purchase too" {
     == [0, 1, 0]
 }
 
+fn distance(conversion: Conversion, sold: Order) -> Duration {
+  (sold.placed_at - conversion.converted_at).abs()
+}
+
 fn are_alike(one: Conversion, other: Conversion) -> Bool {
   same_reference = one.reference is not none and one.reference == other.reference
   same_click = one.clicked_at is not none and one.clicked_at == other.clicked_at
   same_reference or same_click
 }
 
-test "a repeat never wins its platform another order" (seed: u64) {
+test "a repeat wins its platform another order only if that's unclaimed and nearer" (seed: u64) {
   world = one_price_world(seed)
   World { orders, claims, .. } = world
   pairs = pair(orders, claims, world.tolerance).pairs
@@ -85,13 +104,20 @@ test "a repeat never wins its platform another order" (seed: u64) {
   for i, repeat in claims {
     if is_named[i] { continue }
     alike = List.filled_by(claims.size, j => j).filter(j => j != i and are_alike(claims[j], repeat))
-    for j in alike {
-      at = pairs[j] else continue
-      came_first = is_named[j] or claims[j].converted_at < repeat.converted_at
-      if came_first and (orders[at].placed_at - repeat.converted_at).abs() <= world.tolerance {
-        expect alike.any(other => pairs[other] == pairs[i])
-      }
+    came_first = List
+      .filled_by(claims.size, j => j)
+      .filter(j => is_named[j] or claims[j].converted_at < repeat.converted_at)
+    originals =
+      alike.filter(j => pairs[j] is some(at) and distance(repeat, orders[at]) <= world.tolerance)
+    if not originals.any(j => came_first.has(j)) or alike.any(j => pairs[j] == pairs[i]) {
+      continue
     }
+
+    won = pairs[i] else panic("an order fits it")
+    expect not came_first.any(j => pairs[j] == won)
+    expect originals.any(
+      j => pairs[j] is some(at) and distance(repeat, orders[won]) < distance(repeat, orders[at])
+    )
   }
 }
 
@@ -99,10 +125,6 @@ test "a claim that could repeat several goes with the nearest of their orders th
   orders = [order("a", 100, after: -2m), order("b", 100, after: 5m), order("c", 999)]
   claims = ["a", "b", "c"].map(reference => naming(reference, clicked("x", 100)))
   expect paired(orders, claims + [clicked("x", 100)]) == [0, 1, 2, 0]
-}
-
-fn distance(conversion: Conversion, sold: Order) -> Duration {
-  (sold.placed_at - conversion.converted_at).abs()
 }
 
 test "no claim passes over a nearer order that its platform hasn't claimed" (seed: u64) {
