@@ -470,3 +470,54 @@ test "a claim stays a repeat if an unclaimed order is only as near" with scenari
       == ["1 earned 0.00 29.99", "1 duplicate -29.99 0.00", "3 earned 0.00 29.99"]
   })
 }
+
+test "a refund falls on goods and tax in proportion, and on shipping last" with scenarios {
+  with_tool(() => {
+    write_orders([
+      "1,2026-11-03T12:00:00Z,100.00,20.00,5.00,60.00",
+      "2,2026-11-03T13:00:00Z,100.00,20.00,5.00,120.00",
+      "3,2026-11-03T14:00:00Z,10.00,2.00,,1.03",
+      "4,2026-11-03T15:00:00Z,100.00,,5.00,30.00",
+      "5,2026-11-03T16:00:00Z,0.00,,5.00,5.00",
+      "6,2026-11-03T17:00:00Z,10.00,2.00,,1.01",
+    ])
+    write_claims("google.csv", [
+      "google,1,2026-11-03T11:00:00Z,2026-11-03T12:00:05Z,100.00",
+      "google,2,2026-11-03T11:00:00Z,2026-11-03T13:00:05Z,100.00",
+      "google,3,2026-11-03T11:00:00Z,2026-11-03T14:00:05Z,10.00",
+      "google,4,2026-11-03T11:00:00Z,2026-11-03T15:00:05Z,100.00",
+      "google,5,2026-11-03T11:00:00Z,2026-11-03T16:00:05Z,0.00",
+      "google,6,2026-11-03T11:00:00Z,2026-11-03T17:00:05Z,10.00",
+    ])
+    write_claims("meta.csv", ["meta,6,2026-11-03T11:30:00Z,2026-11-03T17:00:09Z,12.00"])
+    columns: List<Text> = ["paired_with", "tax_and_shipping", "shared", "refunds", "earned"]
+    expect details_of("orders.csv google.csv meta.csv", columns) == [
+      "1 0.00 0.00 -50.00 50.00",
+      "2 0.00 0.00 -100.00 0.00",
+      "3 0.00 0.00 -0.86 9.14",
+      "4 0.00 0.00 -30.00 70.00",
+      "5 0.00 0.00 0.00 0.00",
+      "6 -2.00 -5.00 -0.42 4.58",
+      "6 0.00 -5.00 -0.43 4.57",
+    ]
+
+    // The orders are worth the same whether or not a platform earned them.
+    write_claims("empty.csv", [])
+    expect line_of("orders.csv empty.csv", "Orders") == "Orders that no platform earned +138.29"
+    expect line_of("orders.csv {each("empty.csv", "google.csv")}", "Real") == "Real revenue 138.29"
+  })
+}
+
+test "a refund is divided exactly, even for the largest amounts" with scenarios {
+  with_tool(() => {
+    most = "92233720368547758.07"
+    (refunded, expected) = each(
+      (most, "-46116860184273879.04 46116860184273879.03"),
+      ("0.01", "-0.01 92233720368547758.06"),
+      ("0", "0.00 92233720368547758.07"),
+    )
+    write_orders(["1,2026-11-03T12:00:00Z,{most},{most},,{refunded}"])
+    write_claims("meta.csv", ["meta,1,2026-11-03T11:00:00Z,2026-11-03T12:00:05Z,{most}"])
+    expect details_of("orders.csv meta.csv", ["refunds", "earned"]) == [expected]
+  })
+}
