@@ -6,7 +6,6 @@
 - **Is a repeat that comes after the tolerance a duplicate?** Only if it names one of the shop's orders. Otherwise it has no order, or earns someone else's that fits. The alternative is to trust the platform's own reference at any distance, which a placeholder would defeat.
 - **Should duplicates have a say on tax and shipping?** Every claim counts, so one order that's claimed three times outweighs two that are claimed once. The alternative is to count each order once.
 - **What is real revenue?** We count an order's goods, after discounts and refunds, and leave out tax and shipping. So credit is on that footing for every platform, whatever it includes in its claims.
-- **How much of a refund was for goods?** A shop gives one refunded amount, which may include tax and shipping. We take it all off the goods, down to zero. That can understate a partly refunded order, but never lets credit exceed what the shop kept. Half refunded, an order of 100.00 with 20.00 tax counts as 40.00. Dividing the refund in proportion would give 50.00.
 - **How long is the allowed time after a click?** Seven days, unless the user gives another, for all platforms or for one.
 - **Does a claim with no click earn anything?** No. A view isn't a click, so such a claim is never inside the allowed time. It has its own step in the report.
 - **How is credit shared?** Equally among the platforms with a valid claim on the order, whatever values they claimed.
@@ -16,7 +15,7 @@
 
 ## What must always hold
 
-1. The credit shared among platforms never exceeds an order's value after refunds.
+1. The credit shared for an order never exceeds its value after refunds, which never exceeds its subtotal, and never rises when more is refunded.
 2. A claim outside the allowed time after a click earns nothing.
 3. The steps from claimed to real revenue add up exactly, in cents.
 4. Every claim and every order is counted once: none is lost, and none is counted twice.

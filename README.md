@@ -7,7 +7,7 @@ Build it with `stet release -o out/claimed-twice`, and try it on the sample:
     out/claimed-twice sample/orders.csv sample/google.csv sample/meta.csv
 
 ```text
-The platforms claim 1,589.39, which is 1,056.90 more than the 532.49 really sold.
+The platforms claim 1,589.39, which is 1,043.57 more than the 545.82 really sold.
 
 From claimed to real revenue           google     meta     Total
 Claimed revenue                        848.99   740.40  1,589.39
@@ -19,10 +19,10 @@ Claimed revenue                        848.99   740.40  1,589.39
   Values overstated                    -15.00     0.00    -15.00
   Values understated                     0.00     0.00      0.00
   Credit shared with other platforms  -160.00  -160.00   -320.00
-  Refunds                              -40.00  -129.00   -169.00
-Earned by the platforms                270.00   165.50    435.50
+  Refunds                              -33.33  -122.34   -155.67
+Earned by the platforms                276.67   172.16    448.83
   Orders that no platform earned                          +96.99
-Real revenue                                              532.49
+Real revenue                                              545.82
 
 How the claims were paired  google  meta
   By order reference             5     3
@@ -75,7 +75,8 @@ Give one file of orders, and then one or more of claims, all for the same period
 1. **Tax and shipping.** A platform may claim an order's goods alone, or with tax, shipping or both. Whichever fits most of its claims to the cent is taken as its habit. The report says `unclear` where the orders can't settle it.
 2. **Pairing.** A claim goes with the order that it names. Failing that, it goes with the nearest order within the tolerance that has exactly its value, given that habit, and prefers one that its platform hasn't claimed. If it shares a reference or a click time with an earlier claim, it looks like a repeat, and goes with that claim's order unless an unclaimed one is strictly nearer. That's a good guess and no more, among orders of one price in the same few minutes. A true repeat can earn, if it's nearer to another customer's order. And a platform that reports late is still misjudged at times: its claim can go with the wrong order, or be called a duplicate. So give the shortest `--tolerance` that covers the platforms' delay in reporting a sale.
 3. **Verdicts.** A claim earns nothing if it has no order, has no click, is outside the window, or is its platform's second good claim on the order. It's written off whole, for the first of those reasons that applies.
-4. **Credit.** The platforms that are left share the order's goods equally, after refunds. Real revenue is the goods of all the orders, after refunds.
+4. **Refunds.** A refund falls on goods and tax in proportion, and on shipping last. So an order's value after refunds is subtotal × (subtotal + tax − refunded) ÷ (subtotal + tax), rounded down to a cent, and never below 0. With a subtotal of 0 it's 0. A refund of shipping alone can't be told from one of goods, so it lowers that value too.
+5. **Credit.** The platforms that are left share the order's value after refunds equally. Real revenue is that value for all the orders, whether or not a platform earned them.
 
 NOTES.md has the finer rules, and the open questions.
 
@@ -92,6 +93,7 @@ Proved, for any orders and claims once they've been read:
 - A claim that names one of the shop's orders is judged on that order. Any other is judged on no order, or on one that's within the tolerance and has exactly its value, given the habit that was inferred.
 - A claim earns nothing if it has no click, if the order came before the click, or if the order came later than its platform's allowed time.
 - A claim is written off for having no click, or for being outside the window, only if that's so. It's a duplicate only if it's in time and another from its platform earned the order.
+- An order's value after refunds is exactly what the formula above gives, even for the largest amounts. It never exceeds the subtotal, and never rises when more is refunded.
 - The credit shared for an order never exceeds its value after refunds. All of that value is shared out if any claim that's judged on the order is in time. No platform earns twice from it, and the shares differ by a cent at most. A refund never adds to a platform's credit.
 - A claim's money goes in its own platform's column, in the steps that its verdict calls for.
 - The steps add up exactly in cents, from the sum of all the claims to the sum of all the orders after refunds. So do each platform's steps, from what it claimed to what it earned, and the platforms' columns add up to the total.

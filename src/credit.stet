@@ -22,7 +22,7 @@ spec fn goods_share(entry: Entry) -> Int {
 // An order, with a verdict for each claim on it. Only `settle` makes one.
 pub type Sale { pub readonly order: Order, pub readonly entries: List<Entry> }
   // The credit shared among platforms never exceeds the order's value after refunds.
-  claim @entries.sum(entry => entry.credit()) <= max(@order.goods - @order.refunded, 0)
+  claim @entries.sum(entry => entry.credit()) <= @order.revenue() <= @order.goods
   // If any platform earns it, all of it is shared out.
   claim @entries.sum(entry => entry.credit())
     == if @entries.any(entry => entry.verdict is :earned(_)) { @order.revenue() } else { 0 }

@@ -46,7 +46,7 @@ test "the claims in all the files are compared with the orders" with scenarios {
   with_tool(() => {
     expect run_command("orders.csv google.csv meta.csv") == CommandResult {
       stdout: """
-        The platforms claim 3,395.00, which is 2,365.00 more than the 1,030.00 really sold.
+        The platforms claim 3,395.00, which is 2,361.67 more than the 1,033.33 really sold.
 
         From claimed to real revenue             google      meta      Total
         Claimed revenue                        2,050.00  1,345.00   3,395.00
@@ -60,8 +60,8 @@ test "the claims in all the files are compared with the orders" with scenarios {
           Credit shared with other platforms    -500.00   -500.00  -1,000.00
           Refunds                                  0.00    -30.00     -30.00
         Earned by the platforms                  500.00    500.00   1,000.00
-          Orders that no platform earned                              +30.00
-        Real revenue                                                1,030.00
+          Orders that no platform earned                              +33.33
+        Real revenue                                                1,033.33
 
         How the claims were paired  google  meta
           By order reference             3     1
@@ -121,7 +121,7 @@ test "the windows decide what's earned" with scenarios {
   with_tool(() => {
     files = "orders.csv google.csv meta.csv"
     expect line_of("{files} --window 10d", "Earned")
-      == "Earned by the platforms 530.00 500.00 1,030.00"
+      == "Earned by the platforms 533.33 500.00 1,033.33"
     expect line_of("{files} --window meta=1h", "Earned")
       == "Earned by the platforms 1,000.00 0.00 1,000.00"
     expect run_command("{files} --window bing=1d")
@@ -150,7 +150,7 @@ test "the tolerance is ten minutes unless it's given" with scenarios {
 test "with no claims, every order is unearned" with scenarios {
   with_tool(() => {
     write_file("empty.csv", "platform,order_ref,clicked_at,converted_at,value\n")
-    expect line_of("orders.csv empty.csv", "Orders") == "Orders that no platform earned +1,030.00"
+    expect line_of("orders.csv empty.csv", "Orders") == "Orders that no platform earned +1,033.33"
   })
 }
 
@@ -236,7 +236,7 @@ test "the printed amounts are the plain model's" (seed: u64) with scenarios {
     }
 
     claimed = world.claims.sum(each => i128(each.value))
-    real = world.orders.sum(order => max(order.goods - order.refunded, 0))
+    real = world.orders.sum(model.after_refunds)
     expect steps.amounts("Real revenue") == [real]
 
     headline = report.lines()[0].replace(",", "").words().filter(word => word[0].is_digit())
@@ -306,7 +306,7 @@ test "the details credit no order with more than was kept, or for a late click" 
       expect click <= order.placed_at <= click + world.window(row["platform"])
 
       sharers = paid.filter(other => other["paired_with"] == order.reference)
-      expect sharers.sum(other => printed.cents(other["earned"])) <= order.goods - order.refunded
+      expect sharers.sum(other => printed.cents(other["earned"])) <= model.after_refunds(order)
       expect sharers.count(other => other["platform"] == row["platform"]) == 1
     }
   })

@@ -115,7 +115,7 @@ fn add_order(edit all: Figures, world: World, order: Order, claims: [Conversion]
   for rank, each in earners {
     expected = values(order)[basis(world, each.platform)]
     goods = dealt(order.goods, earners.size, rank)
-    kept = dealt(max(order.goods - order.refunded, 0), earners.size, rank)
+    kept = dealt(after_refunds(order), earners.size, rank)
     add(edit all, each, "overstated", min(expected - each.value, 0))
     add(edit all, each, "understated", max(expected - each.value, 0))
     add(edit all, each, "tax_and_shipping", order.goods - expected)
@@ -123,6 +123,11 @@ fn add_order(edit all: Figures, world: World, order: Order, claims: [Conversion]
     add(edit all, each, "refunds", kept - goods)
     add(edit all, each, "earned", kept)
   }
+}
+
+pub fn after_refunds(order: Order) -> i128 {
+  if order.goods == 0 { return 0 }
+  max(order.goods * (order.goods + order.tax - order.refunded) / (order.goods + order.tax), 0)
 }
 
 // What one player gets when the cents are dealt like cards.

@@ -12,14 +12,16 @@ fn pick(edit rng: random.Rng, amounts: [Amount]) -> Amount { amounts[rng.below(a
 pub fn crowded_world(seed: u64) -> World {
   var rng = random.new(seed), orders = List<Order>(), claims = List<Conversion>()
   for number in 0..rng.below(8) {
-    orders.push(Order {
+    order = Order {
       reference: "{number}",
       placed_at: noon() + rng.below(6) * 1m,
       goods: pick(edit rng, [100, 100, 111]),
       tax: pick(edit rng, [0, 11]),
       shipping: pick(edit rng, [0, 0, 5]),
-      refunded: pick(edit rng, [0, 0, 33, 100]),
-    })
+    }
+
+    paid = order.goods + order.tax + order.shipping
+    orders.push(Order { ..order, refunded: pick(edit rng, [0, 0, 0, 33, 100, paid - 3, paid]) })
   }
 
   for _ in 0..rng.below(20) {

@@ -43,10 +43,14 @@ def amount(cents):
     return f"{cents // 100}.{cents % 100:02}"
 
 
+def after_refunds(goods, tax, refunded):
+    return max(goods * (goods + tax - refunded) // (goods + tax), 0)
+
+
 def add_order(reference, placed, goods, tax, shipping, refunded):
     amounts = ",".join(amount(cents) for cents in (goods, tax, shipping, refunded))
     orders.append(f"#{reference},{stamp(placed)},{amounts}\n")
-    expected["Real revenue"] += goods - refunded
+    expected["Real revenue"] += after_refunds(goods, tax, refunded)
 
 
 def add_claim(platform, reference, clicked, converted, value, written_off=None):
@@ -81,12 +85,13 @@ def add_ordinary_order(number):
         if story == "made up":
             add_claim(platform, "", clicked, converted, 999, "Claims with no order")
 
+    kept = after_refunds(goods, tax, refunded)
     if earners:
         expected["Credit shared with other platforms"] -= goods * (earners - 1)
-        expected["Refunds"] -= refunded
-        expected["Earned by the platforms"] += goods - refunded
+        expected["Refunds"] -= goods - kept
+        expected["Earned by the platforms"] += kept
     else:
-        expected["Orders that no platform earned"] += goods - refunded
+        expected["Orders that no platform earned"] += kept
 
 
 # Tickets at one price in one second, claimed with no references. A search that walked past the

@@ -21,7 +21,7 @@ expect_text() {
 printf 'order_ref,placed_at,subtotal,tax,shipping,refunded\n1,2026-11-10T12:00:00Z,10,2,1,4\n' > in
 printf 'platform,order_ref,clicked_at,converted_at,value\nmeta,1,,2026-11-10T12:00:00Z,13\n' > claims
 expect_exit 0 "$PROGRAM" in claims
-expect_text out '7.00 more than the 6.00 really sold'
+expect_text out '6.34 more than the 6.66 really sold'
 
 # The report in README.md is the one that the sample gives.
 project=$(dirname "$0")/..
