@@ -521,3 +521,17 @@ test "a refund is divided exactly, even for the largest amounts" with scenarios 
     expect details_of("orders.csv meta.csv", ["refunds", "earned"]) == [expected]
   })
 }
+
+test "an amount that may mean something else is refused, and pointed out" with scenarios {
+  with_tool(() => {
+    (subtotal, value, place) = each(
+      ("19.990", "19990", "orders.csv: line 2: subtotal"),
+      ("1234.50", "1.2E+3", "meta.csv: line 2: value"),
+    )
+    write_orders(["1,2026-11-03T12:00:00Z,{subtotal},,,"])
+    write_claims("meta.csv", ["meta,1,2026-11-03T11:00:00Z,2026-11-03T12:00:05Z,{value}"])
+    result = run_command("orders.csv meta.csv")
+    expect (result.exit_code, result.stdout) == (2, "")
+    expect result.stderr.starts_with("claimed-twice: {place} ")
+  })
+}
