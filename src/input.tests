@@ -111,6 +111,42 @@ test "a name that shows nothing is empty" (seed: u64) {
   expect conversion_problem("{blank},7,,2026-11-03T14:05:00Z,1") == "2: platform is empty"
 }
 
+// Reads a row that has this cell in one of the columns of amounts. It's none if that's refused.
+fn amount_in(column: Str, written: Str) -> Amount? {
+  time = "2026-11-03T14:05:00Z"
+  match column {
+    "subtotal" => parse_orders("{order_header}1,{time},{written},,,")[0].goods
+    "tax" => parse_orders("{order_header}1,{time},1,{written},,")[0].tax
+    "shipping" => parse_orders("{order_header}1,{time},1,,{written},")[0].shipping
+    "refunded" => parse_orders("{order_header}1,{time},999999999,,,{written}")[0].refunded
+    else => parse_conversions("{conversion_header}meta,,,{time},{written}")[0].value
+  } catch e {
+    expect e.line == 2 and e.reason.starts_with("{column} ")
+    return none
+  }
+}
+
+test "an amount is read exactly, unless it has an exponent or three places" (seed: u64) {
+  var rng = random.new(seed)
+  whole = rng.below([1, 1000, 100_000][rng.below(3)])
+  digits = [rng.below(10), rng.below(10), 0, 0, 0, 0]
+  for column in ["subtotal", "tax", "shipping", "refunded", "value"] {
+    for places in 0..=digits.size {
+      var written: Text = ["", "+", "0"][rng.below(3)], cents = whole * 100
+      if whole > 0 or places == 0 { written += "{whole}" }
+      if places > 0 or rng.below(2) == 0 { written += "." }
+      for at, digit in digits[..places] {
+        written += "{digit}"
+        cents += digit * 10 / 10.pow(at)
+      }
+
+      expect amount_in(column, written) == if places == 3 { none } else { some(cents) }
+      exponent = "{["e", "E"][rng.below(2)]}{["", "+", "-"][rng.below(3)]}{rng.below(4)}"
+      expect amount_in(column, written + exponent) is none
+    }
+  }
+}
+
 type Hours = Int where 0 <= it <= 23
 type Minutes = Int where 0 <= it <= 59
 
