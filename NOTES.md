@@ -9,7 +9,6 @@
 - **How long is the allowed time after a click?** Seven days, unless the user gives another, for all platforms or for one.
 - **Does a claim with no click earn anything?** No. A view isn't a click, so such a claim is never inside the allowed time. It has its own step in the report.
 - **How is credit shared?** Equally among the platforms with a valid claim on the order, whatever values they claimed.
-- **Should `1.000` or `1.2E+3` be refused as an amount?** We read them as 1.00 and 1,200.00, since each is an exact number of cents. But the first may come from an export that groups thousands with a point, and the second from a spreadsheet that rounded it. So 19.990 pesos is read as 19.99. Refusing them would also refuse exports that always write three places.
 - **Should a copy of a file of claims be refused?** We can't tell it from a second export with the same rows, so its claims count again, mostly as the platform's duplicates. The alternative is to refuse files whose contents are equal.
 - **May a cell in an ignored column span lines?** Yes, since notes and addresses do. But then two stray quotes in such a column, such as ditto marks, hide the rows after the first, up to the second. The alternative is to refuse every line break in a cell.
 

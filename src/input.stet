@@ -150,8 +150,8 @@ fn moment(row: csv.Reader, column: Str) -> Moment {
 }
 
 fn amount(row: csv.Reader, column: Str) -> Amount {
-  money.parse(cell(row, column))
-    else fail problem(row, "{column} must be an amount in whole cents, 0 or more, like 1234.50")
+  written = cell(row, column)
+  money.parse(written) catch fault { fail problem(row, "{column} {fault.reason}") }
 }
 
 fn amount_or_zero(row: csv.Reader, column: Str) -> Amount {

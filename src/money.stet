@@ -8,14 +8,25 @@ pub type Amount = Cents where 0 <= it <= 0x7fff_ffff_ffff_ffff
 
 type Written = Decimal(2)
 
-// Returns none for a negative amount, and for a fraction of a cent, which is never rounded.
-pub fn parse(text: Str) -> Amount? {
+pub table Fault | reason: Str {
+  malformed     | "must be an amount in whole cents, 0 or more, like 1234.50"
+  exponent      | "has an exponent and may have been rounded, so write it in full, like 1234.50"
+  three_places  | "has three digits after a point that may mark thousands, so write it like 1234.50"
+}
+
+// Refuses a negative amount, a fraction of a cent, which is never rounded, and a spelling that may
+// stand for another amount.
+pub fn parse(text: Str) -> Amount {
   claim every amount: Amount {
-    if text == fixed_point_text(amount, 2) { result == amount }
+    if text == fixed_point_text(amount, 2) { succeeds and result == amount }
   }
 
-  written = try Written.read(text)
-  Amount.of(written.units)
+  written = Written.read(text) else fail Fault.malformed
+  cents = Amount.of(written.units) else fail Fault.malformed
+  if text.has('e') or text.has('E') { fail Fault.exponent }
+  if text.cut('.').1?.size == 3 { fail Fault.three_places }
+
+  cents
 }
 
 // Writes an amount as -1234.50.
