@@ -535,3 +535,27 @@ test "an amount that may mean something else is refused, and pointed out" with s
     expect result.stderr.starts_with("claimed-twice: {place} ")
   })
 }
+
+test "a second download of a claims file is refused" with scenarios {
+  with_tool(() => {
+    write_orders(["1,2026-11-03T12:00:00Z,29.99,,,"])
+    for name in ["meta.csv", "download.csv"] {
+      write_claims(name, ["meta,1,2026-11-03T11:00:00Z,2026-11-03T12:00:05Z,29.99"])
+    }
+
+    expect run_command("orders.csv meta.csv download.csv")
+      == refused("download.csv: that file is a copy of meta.csv")
+  })
+}
+
+test "separate files may hold the same header alone" with scenarios {
+  with_tool(() => {
+    write_orders(["1,2026-11-03T12:00:00Z,120.0000,24.0,5,"])
+    write_claims("meta.csv", ["meta,1,2026-11-03T11:00:00Z,2026-11-03T12:00:05Z,149"])
+    write_claims("google.csv", [])
+    write_claims("tiktok.csv", [])
+    columns: List<Text> = ["claimed", "tax_and_shipping", "earned"]
+    expect details_of("orders.csv meta.csv google.csv tiktok.csv", columns)
+      == ["149.00 -29.00 120.00"]
+  })
+}
