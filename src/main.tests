@@ -559,3 +559,29 @@ test "separate files may hold the same header alone" with scenarios {
       == ["149.00 -29.00 120.00"]
   })
 }
+
+test "every file's claims are counted, unless two files are copies" (seed: u64) with scenarios {
+  with_tool(() => {
+    claims = varied_world(seed).claims
+    var rng = random.new(seed), files = List<(Text, List<Conversion>)>(), names = ""
+    for at in 0..rng.between(2, 5) {
+      // The files are often empty, equal, overlapping or only a byte apart.
+      rows = copy claims.first_items(rng.below(4)).last_items(2)
+      text = exports.text(exports.of_claims(rows)) + "\n".repeat(rng.below(2))
+      write_file("./{at}.csv", text)
+      files.push((text, rows))
+      names += " {at}.csv"
+    }
+
+    for at, (text, rows) in files {
+      if not rows.is_empty() and files[..at].find_where(file => file.0 == text) is some(first) {
+        expect run_command("orders.csv{names} {each("", "--details")}")
+          == refused("{at}.csv: that file is a copy of {first}.csv")
+        return
+      }
+    }
+
+    claimed = steps_in(run_command("orders.csv{names}").stdout).amounts("Claimed revenue")
+    expect claimed.last() == files.flat_map(file => file.1).sum(each => i128(each.value))
+  })
+}
