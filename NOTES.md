@@ -9,7 +9,6 @@
 - **How long is the allowed time after a click?** Seven days, unless the user gives another, for all platforms or for one.
 - **Does a claim with no click earn anything?** No. A view isn't a click, so such a claim is never inside the allowed time. It has its own step in the report.
 - **How is credit shared?** Equally among the platforms with a valid claim on the order, whatever values they claimed.
-- **Should a copy of a file of claims be refused?** We can't tell it from a second export with the same rows, so its claims count again, mostly as the platform's duplicates. The alternative is to refuse files whose contents are equal.
 - **May a cell in an ignored column span lines?** Yes, since notes and addresses do. But then two stray quotes in such a column, such as ditto marks, hide the rows after the first, up to the second. The alternative is to refuse every line break in a cell.
 
 ## What must always hold
@@ -31,7 +30,7 @@
 - A cell that has both a line break and a comma is refused, as rows that stray quotes ran together, unless its column is ignored. A heading with a line break names no column.
 - Times are kept to the microsecond, and finer digits are dropped.
 - These are refused: a negative amount, a fraction of a cent, an amount over 2^63 - 1 cents, two orders with one reference, and a refund of more than was paid.
-- A file of claims is refused if it's given twice, under any name. Rows that are repeated in different files are separate claims.
+- A file of claims is refused if it's given twice, under any name, even if it has no claims.
 - A `--window` is refused if it's set twice, or names a platform that has no claims.
 - The window runs from the click to the shop's time for the order, not the platform's. It includes both ends, as the tolerance does. An order placed before the click is outside it.
 - A reference that the shop doesn't have is treated like a missing one, except in finding repeats. A reference that it has wins, however far off the claim's time and value are.

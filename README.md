@@ -55,6 +55,8 @@ It exits with 0 after a report, 2 for a wrong option or file, and 3 if its outpu
 
 Give one file of orders, and then one or more of claims, all for the same period and in one currency. They're UTF-8 CSV with a header, which must have every column below. Other columns are ignored. Amounts look like `1234.50`, and times need an offset, as in `2026-11-03T14:05:00Z` or `2026-11-03 15:05:00+01:00`. A row that can't be understood stops the run, with its file and line. So does an amount that has an exponent, such as `1.2E+3`, which a spreadsheet may have rounded, or exactly three digits after its point, such as `19.990`, where the point may mark thousands. `120.0000` is fine.
 
+Two claims files that have the same bytes and at least one claim are refused. Files that merely overlap aren't noticed, so export periods that don't: a row that's in two files counts as two claims, which inflates what its platform claimed, mostly as duplicates.
+
 | Orders | |
 |-|-|
 | `order_ref` | The order's unique reference |
@@ -85,7 +87,7 @@ NOTES.md has the finer rules, and the open questions.
 Proved of the files:
 
 - A file that's accepted gives as many orders or claims as it has rows, and no two orders have one reference. Blank lines aren't rows, and nor are the further lines of a quoted cell.
-- Once a file has been refused, as unreadable, wrong or given twice, no report is printed.
+- Once a file has been refused, as unreadable, wrong, given twice or a copy, no report is printed.
 
 Proved, for any orders and claims once they've been read:
 
@@ -105,7 +107,7 @@ The proofs assume what Stet's own libraries claim, and say nothing of a run that
 |-|-|
 | Reading each cell as the right value, and refusing one that can't be understood | Examples, and random untidy files, read back whole or with one cell spoiled |
 | Giving names that read the same one spelling, and noticing stray quotes in the columns that are read | Names spelled at random, and random files with two stray quotes |
-| Reading the options, passing every file's claims on, and noticing that a file is given twice | Examples. Random shops also go through the whole command, in several files |
+| Reading the options, passing every file's claims on, and noticing that a file is given twice or is a copy | Examples, and random sets of files. Random shops also go through the whole command, in several files |
 | Inferring tax and shipping. Finding an order by time and value whenever one fits, and choosing among several | A plain model on random shops, and a large shop with known answers |
 | Never pairing a claim by time and value with a claimed order, while an unclaimed one that fits is nearer | Random shops, without the model |
 | Which of a platform's claims is kept, who gets the odd cents, and how a refund is divided | The plain model |

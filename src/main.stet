@@ -8,6 +8,7 @@ import ./audit
 import ./conversions { Conversion }
 import ./details
 import ./input
+import ./orders { Order }
 import ./report
 import ./spans
 import ./windows
@@ -31,11 +32,39 @@ Options is cli.Cli {
 // Why there's no report, in words for the user.
 data Refusal { message: Text }
 
-fn load<T: Owned>(file: cli.File, parse: fn(Str) -> List<T> fails input.BadInput) -> List<T> {
-  text = io.read_text(file.path()) catch e { fail Refusal { message: e.unquoted() } }
-  parse(text) catch e {
-    fail Refusal { message: "{file}: line {e.line}: {e.reason}" }
+fn text_of(file: cli.File) -> Text {
+  io.read_text(file.path()) catch e { fail Refusal { message: e.unquoted() } }
+}
+
+fn bad_file(file: cli.File, problem: input.BadInput) -> Refusal {
+  Refusal { message: "{file}: line {problem.line}: {problem.reason}" }
+}
+
+fn load_orders(file: cli.File) -> List<Order> {
+  text = text_of(file)
+  input.parse_orders(text) catch e { fail bad_file(file, e) }
+}
+
+// Each file is read only once, since it may be a pipe.
+fn load_claims(files: [cli.File]) -> List<Conversion> {
+  var claimed = List<Conversion>(), names_by_text = Map<Text, Text>()
+  for file in files {
+    text = text_of(file)
+    rows = input.parse_conversions(text) catch e { fail bad_file(file, e) }
+    if not rows.is_empty() { refuse_copy(file, text, edit names_by_text) }
+    claimed.append(rows)
   }
+
+  claimed
+}
+
+// A second download of a file would double what its platform claimed.
+fn refuse_copy(file: cli.File, take text: Text, edit names_by_text: Map<Text, Text>) {
+  if names_by_text.get(text) is some(name) {
+    fail Refusal { message: "{file}: that file is a copy of {name}" }
+  }
+
+  names_by_text[text] = "{file}"
 }
 
 // Overlapping patterns in a shell can name a file twice, and its claims would then be reported as
@@ -57,9 +86,8 @@ fn run(options: Options) -> Text {
   tolerance = spans.parse(options.tolerance)
     else fail Refusal { message: "--tolerance {options.tolerance}: expected a time like 10m or 2h" }
   refuse_repeats(options.claims)
-  placed = load(options.orders, input.parse_orders)
-  var claimed = List<Conversion>()
-  for file in options.claims { claimed.append(load(file, input.parse_conversions)) }
+  placed = load_orders(options.orders)
+  claimed = load_claims(options.claims)
 
   platforms = Set.of(claimed.map(conversion => conversion.platform))
   allowed = windows.parse(options.window, platforms) catch e {
@@ -77,6 +105,7 @@ fn main() -> u8 {
       and input.parse_orders never failed
       and input.parse_conversions never failed
       and refuse_repeats never failed
+      and refuse_copy never failed
   }
 
   // That's the only way to print, apart from --help.

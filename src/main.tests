@@ -104,8 +104,8 @@ test "a file that's named twice is refused, so that its claims don't count twice
     expect run_command("orders.csv meta.csv google.csv {again}")
       == refused("{again}: that file is already given, as meta.csv")
 
-    // Two exports may well hold the same rows, and those are the platform's duplicates.
-    write_file("other.csv", meta_csv)
+    // Exports that differ at all may hold the same rows, and those are the platform's duplicates.
+    write_file("other.csv", "{meta_csv}\n")
     expect line_of("orders.csv meta.csv other.csv", "Claimed")
       == "Claimed revenue 2,690.00 2,690.00"
   })
@@ -190,7 +190,9 @@ fn output_for(world: World, options: Str = "") -> Text {
   half = world.claims.size / 2
   write_file("shop.csv", exports.text(exports.of_orders(world.orders)))
   write_file("one.csv", exports.text(exports.of_claims(world.claims[..half])))
-  write_file("two.csv", exports.text(exports.of_claims(world.claims[half..])))
+
+  // The line break keeps this from being a copy, if the halves happen to be equal.
+  write_file("two.csv", exports.text(exports.of_claims(world.claims[half..])) + "\n")
 
   var arguments = "shop.csv one.csv two.csv {options} --tolerance {world.tolerance.seconds()}s"
   arguments += " --window {world.window_of_others.seconds()}s"

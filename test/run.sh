@@ -37,8 +37,14 @@ fi
 ln -s claims linked
 expect_exit 2 "$PROGRAM" in claims linked
 expect_text err 'linked: that file is already given, as claims'
-expect_exit 0 bash -c '"$PROGRAM" in <(cat claims) <(cat claims)'
+expect_exit 0 bash -c '"$PROGRAM" in <(cat claims) <(sed s/meta/google/ claims)'
 expect_text out 'claim 26.00'
+
+# A copy is noticed even if it can be read only once.
+expect_exit 2 bash -c '"$PROGRAM" in claims <(cat claims)'
+expect_text err 'that file is a copy of claims'
+expect_exit 2 bash -c '"$PROGRAM" in <(cat claims) <(cat claims)'
+expect_text err 'that file is a copy of'
 
 expect_exit 2 "$PROGRAM" missing claims
 expect_text err 'no such file or folder'
