@@ -2,14 +2,7 @@
 
 ## Open questions about the spec
 
-- **Should claims be paired one at a time?** Each takes the nearest order that's free, even one placed before its click, or the only one that a later claim fits. In that shop, a platform that reported four minutes late had 2 to 4% of its honest claims written off. The alternative is to pair so that as many claims earn as can, which favors the platforms.
-- **Is a repeat that comes after the tolerance a duplicate?** Only if it names one of the shop's orders. Otherwise it has no order, or earns someone else's that fits. The alternative is to trust the platform's own reference at any distance, which a placeholder would defeat.
-- **Should duplicates have a say on tax and shipping?** Every claim counts, so one order that's claimed three times outweighs two that are claimed once. The alternative is to count each order once.
-- **What is real revenue?** We count an order's goods, after discounts and refunds, and leave out tax and shipping. So credit is on that footing for every platform, whatever it includes in its claims.
-- **How long is the allowed time after a click?** Seven days, unless the user gives another, for all platforms or for one.
-- **Does a claim with no click earn anything?** No. A view isn't a click, so such a claim is never inside the allowed time. It has its own step in the report.
-- **How is credit shared?** Equally among the platforms with a valid claim on the order, whatever values they claimed.
-- **May a cell in an ignored column span lines?** Yes, since notes and addresses do. But then two stray quotes in such a column, such as ditto marks, hide the rows after the first, up to the second. The alternative is to refuse every line break in a cell.
+None.
 
 ## What must always hold
 
@@ -24,20 +17,24 @@
 
 ## Other rules that a user would notice
 
+- Real revenue is goods only, after discounts and refunds. So is every platform's credit, whatever it includes in its claims.
+- The default window is seven days. A claim with no click earns nothing.
+- Shares are equal among the platforms with a good claim on an order, whatever values they claimed.
 - Platform names and column headings ignore case, and platforms are shown in lower case. References keep their case, but a leading `#` is dropped, with any space after it. Spaces around a cell are ignored.
 - In a platform's name or a reference, invisible characters such as direction marks are dropped, any run of spaces is one space, and an accent is the same however it was typed.
 - Blank lines are passed over. A heading that appears twice is refused, even if its column isn't used.
-- A cell that has both a line break and a comma is refused, as rows that stray quotes ran together, unless its column is ignored. A heading with a line break names no column.
+- A cell in an ignored column may span lines. Any other that has both a line break and a comma is refused, as rows that stray quotes ran together. A heading with a line break names no column.
 - Times are kept to the microsecond, and finer digits are dropped.
 - These are refused: a negative amount, a fraction of a cent, an amount over 2^63 - 1 cents, two orders with one reference, and a refund of more than was paid.
 - A file of claims is refused if it's given twice, under any name, even if it has no claims.
 - A `--window` is refused if it's set twice, or names a platform that has no claims.
 - The window runs from the click to the shop's time for the order, not the platform's. It includes both ends, as the tolerance does. An order placed before the click is outside it.
 - A reference that the shop doesn't have is treated like a missing one, except in finding repeats. A reference that it has wins, however far off the claim's time and value are.
-- Claims that name an order are paired first, and then the rest, earliest first. Each prefers an order that its platform hasn't claimed yet, so that two customers who pay the same price aren't taken for a duplicate.
+- Claims are paired one at a time: those that name an order first, and then the rest, earliest first. So one may take an order that was placed before its click, or the only one that a later claim fits. Each prefers an order that its platform hasn't claimed yet, so that two customers who pay the same price aren't taken for a duplicate.
 - But a claim with the same value as one that its platform has already had paired, and the same reference or click time, goes with that one's order if it fits. Among several, the same reference wins, then the nearest order, then the earlier, then the last to be paired. If an order that fits, and that the platform hasn't claimed, is strictly nearer to its `converted_at` than that one, it goes with the nearest such order instead.
-- Of two orders that are equally near, a claim goes with the earlier, and then the one whose reference sorts first.
-- If habits on tax and shipping fit equally well, the first of these is used: neither, tax, shipping, both.
+- Otherwise, of two orders that are equally near, a claim goes with the earlier, and then the one whose reference sorts first.
+- A repeat after the tolerance is a duplicate only if it names the order. If it doesn't, it has no order, or goes with another that fits.
+- Every claim has a say on tax and shipping, even a duplicate. If habits on tax and shipping fit equally well, the first of these is used: neither, tax, shipping, both.
 - Of a platform's good claims on one order, the one with the latest click is kept. Odd cents also go to the latest clicks. Ties go to the earliest claim, then the lowest value, then the platform's name, then the reference. The order of the rows changes no figure.
 - A claim's value doesn't limit its credit. Its difference from the order's shows as overstated or understated.
 - The Refunds step covers only orders that a platform earned. The other orders are shown after refunds.

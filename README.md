@@ -55,6 +55,8 @@ It exits with 0 after a report, 2 for a wrong option or file, and 3 if its outpu
 
 Give one file of orders, and then one or more of claims, all for the same period and in one currency. They're UTF-8 CSV with a header, which must have every column below. Other columns are ignored. Amounts look like `1234.50`, and times need an offset, as in `2026-11-03T14:05:00Z` or `2026-11-03 15:05:00+01:00`. A row that can't be understood stops the run, with its file and line. So does an amount that has an exponent, such as `1.2E+3`, which a spreadsheet may have rounded, or exactly three digits after its point, such as `19.990`, where the point may mark thousands. `120.0000` is fine.
 
+A cell in an ignored column may span lines, as notes and addresses do. So stray quotes there, such as two ditto marks, can hide the rows between them, with no warning.
+
 Two claims files that have the same bytes and at least one claim are refused. Files that merely overlap aren't noticed, so export periods that don't: a row that's in two files counts as two claims, which inflates what its platform claimed, mostly as duplicates.
 
 | Orders | |
@@ -80,7 +82,7 @@ Two claims files that have the same bytes and at least one claim are refused. Fi
 4. **Refunds.** A refund falls on goods and tax in proportion, and on shipping last. So an order's value after refunds is subtotal × (subtotal + tax − refunded) ÷ (subtotal + tax), rounded down to a cent, and never below 0. With a subtotal of 0 it's 0. A refund of shipping alone can't be told from one of goods, so it lowers that value too.
 5. **Credit.** The platforms that are left share the order's value after refunds equally. Real revenue is that value for all the orders, whether or not a platform earned them.
 
-NOTES.md has the finer rules, and the open questions.
+NOTES.md has the finer rules.
 
 ## What's proved, and what's tested
 
@@ -110,7 +112,7 @@ The proofs assume what Stet's own libraries claim, and say nothing of a run that
 | Reading the options, passing every file's claims on, and noticing that a file is given twice or is a copy | Examples, and random sets of files. Random shops also go through the whole command, in several files |
 | Inferring tax and shipping. Finding an order by time and value whenever one fits, and choosing among several | A plain model on random shops, and a large shop with known answers |
 | Never pairing a claim by time and value with a claimed order, while an unclaimed one that fits is nearer | Random shops, without the model |
-| Which of a platform's claims is kept, who gets the odd cents, and how a refund is divided | The plain model |
+| Which of a platform's claims is kept, who gets the odd cents, and how a refund is divided among platforms | The plain model |
 | Laying the figures out as the report and the details | The output for random shops is read back, added up and compared with the model. The large shop's is added up too |
 | The counts, the answers on tax and shipping, and the click times | The printed ones are compared with the model |
 
