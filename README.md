@@ -95,6 +95,7 @@ Proved, for any orders and claims once they've been read:
 
 - Each order and each claim is counted once. A claim keeps its own platform, reference, times and value.
 - A claim that names one of the shop's orders is judged on that order. Any other is judged on no order, or on one that's within the tolerance and has exactly its value, given the habit that was inferred.
+- A claim that's paired by time and value passes over a nearer order that fits only if its platform has claimed that one too, by naming it or in a claim whose `converted_at` is no later.
 - A claim earns nothing if it has no click, if the order came before the click, or if the order came later than its platform's allowed time.
 - A claim is written off for having no click, or for being outside the window, only if that's so. It's a duplicate only if it's in time and another from its platform earned the order.
 - An order's value after refunds is exactly what the formula above gives, even for the largest amounts. It never exceeds the subtotal, and never rises when more is refunded.
@@ -110,8 +111,7 @@ The proofs assume what Stet's own libraries claim, and say nothing of a run that
 | Reading each cell as the right value, and refusing one that can't be understood | Examples, and random untidy files, read back whole or with one cell spoiled |
 | Giving names that read the same one spelling, and noticing stray quotes in the columns that are read | Names spelled at random, and random files with two stray quotes |
 | Reading the options, passing every file's claims on, and noticing that a file is given twice or is a copy | Examples, and random sets of files. Random shops also go through the whole command, in several files |
-| Inferring tax and shipping. Finding an order by time and value whenever one fits, and choosing among several | A plain model on random shops, and a large shop with known answers |
-| Never pairing a claim by time and value with a claimed order, while an unclaimed one that fits is nearer | Random shops, without the model |
+| Inferring tax and shipping. Finding an order by time and value whenever one fits, recognizing a repeat, otherwise preferring an unclaimed order, and breaking ties | A plain model on random shops, and a large shop with known answers |
 | Which of a platform's claims is kept, who gets the odd cents, and how a refund is divided among platforms | The plain model |
 | Laying the figures out as the report and the details | The output for random shops is read back, added up and compared with the model. The large shop's is added up too |
 | The counts, the answers on tax and shipping, and the click times | The printed ones are compared with the model |

@@ -4,7 +4,7 @@ import ./conversions { Conversion }
 import ./credit { claims_on, has_true_verdict, is_in_time }
 import ./ledger { Ledger }
 import ./orders { Order }
-import ./pairing { Pairing, is_match }
+import ./pairing { Pairing, is_better, is_match }
 import ./statement { Statement, claimed_by }
 import ./windows { Windows }
 
@@ -72,8 +72,26 @@ pub fn run(
 
   claim every orphan in result.ledger.orphans { not names_any(orphan, orders) }
 
+  // A claim that's paired by time and value passes over a nearer order only if its platform has
+  // claimed that one too, by naming it or in a claim that's no later.
+  claim every sale in result.ledger.sales {
+    every each in claims_on(sale) {
+      every other in result.ledger.sales {
+        if each.reference != sale.order.reference
+            and is_better(each, other.order, sale.order, result.bases.of(each.platform)) {
+          any earlier in claims_on(other) {
+            earlier.platform == each.platform
+              and (earlier.reference == other.order.reference
+                or earlier.converted_at <= each.converted_at)
+          }
+        }
+      }
+    }
+  }
+
   Pairing { pairs, bases } = pairing.pair(orders, conversions, tolerance)
   settled = ledger.build(orders, conversions, pairs, windows)
+  proof ledger.holds_the_paired(settled, conversions, pairs)
   figures = statement.of(settled, bases)
   Audit { bases, ledger: settled, statement: figures }
 }

@@ -23,6 +23,26 @@ pub spec fn paired_with(position: Int?, conversions: [Conversion], pairs: [Size?
     .map(i => conversions[i])
 }
 
+// The claims on an order are just those that were paired with it.
+pub proof fn holds_the_paired(ledger: Ledger, conversions: [Conversion], pairs: [Size?]) {
+  require pairs.size == conversions.size
+  require every at, sale in ledger.sales {
+    is_permutation(claims_on(sale), paired_with(at, conversions, pairs))
+  }
+
+  claim every at, sale in ledger.sales {
+    every i, conversion in conversions {
+      if pairs[i] == at { claims_on(sale).has(conversion) }
+    }
+  }
+
+  claim every at, sale in ledger.sales {
+    every each in claims_on(sale) {
+      any i, conversion in conversions { pairs[i] == at and conversion == each }
+    }
+  }
+}
+
 pub fn build(
   orders: [Order],
   conversions: [Conversion],

@@ -4,7 +4,7 @@ import ./basis { Bases, Basis, extras }
 import ./conversions { Conversion }
 import ./money { Cents }
 import ./orders { Order }
-import ./timeline { Taken, Timeline }
+import ./timeline { Taken, Timeline, micros_apart }
 
 // For each claim, the position of its order, or none if it has no order.
 pub type Pairs = List<Size?>
@@ -28,6 +28,23 @@ pub fn pair(orders: [Order], conversions: [Conversion], tolerance: Duration) -> 
     }
   }
 
+  // It passes over a nearer order that fits only if its platform has already claimed that one, by
+  // naming it or in a claim that's no later.
+  claim every i, conversion in conversions {
+    if result.pairs[i] is some(at) and conversion.reference != orders[at].reference {
+      every other, order in orders {
+        if is_better(conversion, order, orders[at], result.bases.of(conversion.platform)) {
+          any j, earlier in conversions {
+            result.pairs[j] == other
+              and earlier.platform == conversion.platform
+              and (earlier.reference == order.reference
+                or earlier.converted_at <= conversion.converted_at)
+          }
+        }
+      }
+    }
+  }
+
   named = by_reference(orders, conversions)
   finder = Finder { orders, timelines: Basis.all.map(basis => Timeline(orders, basis)), tolerance }
   bases = finder.infer_bases(conversions, named)
@@ -45,6 +62,13 @@ pub spec fn is_match(
   gap = order.placed_at.micros() - conversion.converted_at.micros()
   conversion.value == order.goods + extras(basis, order)
     and -tolerance.micros() <= gap <= tolerance.micros()
+}
+
+// Whether an order has a claim's value on this basis, and is strictly nearer than the chosen one.
+pub spec fn is_better(conversion: Conversion, order: Order, chosen: Order, basis: Basis) -> Bool {
+  time = conversion.converted_at
+  conversion.value == order.goods + extras(basis, order)
+    and micros_apart(order.placed_at, time) < micros_apart(chosen.placed_at, time)
 }
 
 fn fits(conversion: Conversion, order: Order, basis: Basis, tolerance: Duration) -> Bool {
@@ -88,6 +112,11 @@ fn by_reference(orders: [Order], conversions: [Conversion]) -> Pairs {
 // `timelines` has one for each basis.
 data Finder { orders: [Order], timelines: List<Timeline>, tolerance: Duration }
 
+spec fn Finder.is_indexed(self) -> Bool {
+  @timelines.size == Basis.all.size
+    and every basis: Basis { @timelines[Int(basis)].is_of(@orders, basis) }
+}
+
 // Something that two claims of one platform have in common if they report the same sale.
 type Clue = reference(Text, Cents) | click(Moment, Cents)
 
@@ -98,10 +127,12 @@ data History {
   by_clue: SortedMap<(Size, Moment), Size> = SortedMap(),  // by a clue's id and the order's time
 }
 
-fn History.remember(edit self, clue: Clue, placed_at: Moment, position: Size) {
-  next_id = @clue_ids.size
-  id = @clue_ids.get_or_insert(clue, next_id)
-  _ = @by_clue.put((id, placed_at), position)
+fn History.remember(edit self, conversion: Conversion, placed_at: Moment, position: Size) {
+  for clue in clues(conversion) {
+    next_id = @clue_ids.size
+    id = @clue_ids.get_or_insert(clue, next_id)
+    _ = @by_clue.put((id, placed_at), position)
+  }
 }
 
 // Of the orders that claims with this clue were paired with, returns the nearest to this time. A
@@ -134,11 +165,28 @@ fn Finder.infer_bases(self, conversions: [Conversion], named: [Size?]) -> Bases 
 
 fn Finder.pair_the_rest(self, conversions: [Conversion], named: [Size?], bases: Bases) -> Pairs {
   require named.size == conversions.size
+  proved require @is_indexed()
   claim result.size == named.size
   claim every i in 0..named.size { @may_pair(conversions[i], named[i], bases, result[i]) }
+  claim every i in 0..named.size { @passes_over_none(conversions, named, bases, result, i) }
 
   var pairs = copy named, histories = Map<Text, History>()
-  for i in pairing_order(conversions, named) {
+  turns = pairing_order(conversions, named)
+  for turn, i in turns {
+    invariant pairs.size == named.size
+    invariant every j in 0..named.size { @may_pair(conversions[j], named[j], bases, pairs[j]) }
+    invariant every j in 0..named.size { pairs[j] == named[j] or turns[..turn].has(j) }
+    invariant every j in 0..named.size { @passes_over_none(conversions, named, bases, pairs, j) }
+
+    // An order is marked as taken only if one of that platform's claims has it.
+    invariant every platform, known in histories {
+      every position in 0..@orders.size {
+        if @timelines[Int(bases.of(platform))].is_taken(position, known.taken) {
+          any j, earlier in conversions { pairs[j] == position and earlier.platform == platform }
+        }
+      }
+    }
+
     conversion = conversions[i]
     basis = bases.of(conversion.platform)
     edit history = histories.get_or_insert_by(conversion.platform, () => History {})
@@ -148,7 +196,7 @@ fn Finder.pair_the_rest(self, conversions: [Conversion], named: [Size?], bases: 
 
     // A claim may name an order of another value, which its repeats wouldn't fit.
     if basis.value_of(@orders[at]) == conversion.value {
-      for clue in clues(conversion) { history.remember(clue, @orders[at].placed_at, at) }
+      history.remember(conversion, @orders[at].placed_at, at)
     }
   }
 
@@ -169,8 +217,40 @@ spec fn Finder.may_pair(
     and fits(conversion, @orders[at], bases.of(conversion.platform), @tolerance)
 }
 
+// Whether claim i has passed over no nearer order that was still unclaimed.
+spec fn Finder.passes_over_none(
+  self,
+  conversions: [Conversion],
+  named: [Size?],
+  bases: Bases,
+  pairs: [Size?],
+  i: Int,
+) -> Bool {
+  conversion = conversions[i]
+  if named[i] is not none { return true }
+  at = pairs[i] else return true
+  every other, order in @orders {
+    if is_better(conversion, order, @orders[at], bases.of(conversion.platform)) {
+      any j, earlier in conversions {
+        pairs[j] == other
+          and earlier.platform == conversion.platform
+          and (named[j] == other or earlier.converted_at <= conversion.converted_at)
+      }
+    }
+  }
+}
+
 // The claims that name an order go first, and then the earliest.
 fn pairing_order(conversions: [Conversion], named: [Size?]) -> List<Int> {
+  require named.size == conversions.size
+  claim every i in result { 0 <= i < conversions.size }
+  claim every turn, i in result {
+    every j in result[..turn] {
+      j != i
+        and (named[j] is not none or conversions[j].converted_at <= conversions[i].converted_at)
+    }
+  }
+
   List
     .filled_by(conversions.size, i => i)
     .sorted_by(i => (named[i] is none, conversions[i].sort_key()))
@@ -180,8 +260,22 @@ fn pairing_order(conversions: [Conversion], named: [Size?]) -> List<Int> {
 // own where there is one, unless it repeats an earlier claim whose order is at least as near. A
 // clue alone doesn't settle that, since it may be a placeholder or a rounded click time.
 fn Finder.find(self, conversion: Conversion, basis: Basis, edit history: History) -> Size? {
+  proved require @is_indexed()
   claim if result is some(at) {
     at < @orders.size and fits(conversion, @orders[at], basis, @tolerance)
+  }
+
+  claim if result is some(at) {
+    every other, order in @orders {
+      if is_better(conversion, order, @orders[at], basis) {
+        @timelines[Int(basis)].is_taken(other, (old history).taken)
+      }
+    }
+  }
+
+  claim every position: Int {
+    @timelines[Int(basis)].is_taken(position, history.taken)
+      == @timelines[Int(basis)].is_taken(position, (old history).taken)
   }
 
   repeated = @repeated_order(conversion, basis, history)
