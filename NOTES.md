@@ -39,4 +39,4 @@ None.
 - A claim's value doesn't limit its credit. Its difference from the order's shows as overstated or understated.
 - The Refunds step covers only orders that a platform earned. The other orders are shown after refunds.
 - The median and longest times cover every paired claim whose click wasn't after the order, including duplicates. They're rounded up to a second, and of two middle times the median is the shorter.
-- `--details` puts a `'` before a cell that a spreadsheet would run as a formula. Control characters that remain in names and references are printed as U+FFFD.
+- `--details` puts a `'` before a cell that a spreadsheet would run as a formula. It may quote every cell of a row, but not just for a placeholder such as `(not set)`. Control characters that remain in names and references are printed as U+FFFD.

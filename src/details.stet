@@ -14,12 +14,12 @@ import ./statement { entries_figure, orphans_figure, sales_figure }
 spec data Row { conversion: Conversion, steps: Bridge }
 
 // `rows` is what has been written so far. Only the proofs keep it.
-type Sheet { writer: csv.Writer, rows: ProofOnly<List<Row>> = proof_only([]) }
+type Sheet { text: Text, rows: ProofOnly<List<Row>> = proof_only([]) }
 
 fn Sheet.add(edit self, conversion: Conversion, outcome: [Text], steps: Bridge) {
   claim @rows == old @rows + [Row { conversion, steps }]
 
-  @writer.write_row(claim_cells(conversion) + outcome + amount_cells(steps))
+  @text += line_of(claim_cells(conversion) + outcome + amount_cells(steps))
   @rows = proof_only(@rows + [Row { conversion, steps }])
 }
 
@@ -28,8 +28,8 @@ spec fn rows_figure(rows: [Row], platform: Str, figure: Figure) -> Int {
 }
 
 pub fn text(audit: Audit) -> Text {
-  var sheet = sheet_of(audit)
-  sheet.writer.take_text()
+  sheet = sheet_of(audit)
+  take sheet.text
 }
 
 // The claims on one order are next to each other, and those with no order come last.
@@ -43,8 +43,7 @@ fn sheet_of(audit: Audit) -> Sheet {
   }
 
   Ledger { sales, orphans } = audit.ledger
-  var sheet = Sheet { writer: csv.Writer.for_people(',', line_ending: :lf) }
-  sheet.writer.write_row(header())
+  var sheet = Sheet { text: line_of(header()) }
   for at, sale in sales {
     invariant sheet.rows.map(row => row.conversion) == sales[..at].flat_map(each => claims_on(each))
     invariant every platform: Text {
@@ -120,6 +119,32 @@ fn claim_cells(conversion: Conversion) -> List<Text> {
 fn amount_cells(steps: Bridge) -> List<Text> {
   changes = Step.all.map(step => money.plain(steps.change(step)))
   [money.plain(steps.claimed)] + changes + [money.plain(steps.earned)]
+}
+
+// The library quotes a whole row for a cell that starts with a bracket. A placeholder is harmless,
+// so a row is left bare if its other cells would be.
+fn line_of(cells: [Text]) -> Text {
+  if cells.any(is_placeholder) {
+    others = cells.filter(cell => not is_placeholder(cell))
+    if escaped_line(others) == bare_line(others) { return bare_line(cells) }
+  }
+
+  escaped_line(cells)
+}
+
+// Words in brackets, such as (not set).
+fn is_placeholder(cell: Str) -> Bool {
+  opened = cell.strip_prefix("(") else return false
+  words = opened.strip_suffix(")") else return false
+  words.bytes.all(byte => byte.is_letter() or byte == ' ')
+}
+
+fn bare_line(cells: [Text]) -> Text { "{cells.join(",")}\n" }
+
+fn escaped_line(cells: [Text]) -> Text {
+  var writer = csv.Writer.for_people(',', line_ending: :lf)
+  writer.write_row(cells)
+  writer.take_text()
 }
 
 // Anyone can send a platform a reference, and this may be printed on a terminal.

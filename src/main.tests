@@ -456,6 +456,21 @@ test "a placeholder or a rounded click doesn't make an honest claim a duplicate"
   })
 }
 
+test "the details give a placeholder's row without quotes" with scenarios {
+  with_tool(() => {
+    write_orders(["1,2026-11-03T12:00:00Z,29.99,,,", "2,2026-11-03T12:05:00Z,29.99,,,"])
+    write_claims("meta.csv", [
+      "meta,(not set),2026-11-03T10:10:00Z,2026-11-03T12:00:05Z,29.99",
+      "meta,(not set),2026-11-03T11:20:00Z,2026-11-03T12:05:05Z,29.99",
+    ])
+    rest = "time_and_value,earned,29.99,0.00,0.00,0.00,0.00,0.00,0.00,0.00,0.00,0.00,29.99"
+    expect run_command("--details orders.csv meta.csv").stdout.lines()[1..] == [
+      "meta,(not set),2026-11-03T10:10:00.000Z,2026-11-03T12:00:05.000Z,1,{rest}",
+      "meta,(not set),2026-11-03T11:20:00.000Z,2026-11-03T12:05:05.000Z,2,{rest}",
+    ]
+  })
+}
+
 test "a claim stays a repeat if an unclaimed order is only as near" with scenarios {
   with_tool(() => {
     write_orders([
