@@ -14,6 +14,9 @@ None.
 6. A claim that names one of the shop's orders is paired with that order. Any other is paired only with an order that fits its time and value.
 7. A claim is never paired by time and value with an order that its platform has already claimed, while an unclaimed one that fits is nearer.
 8. A row that can't be understood stops the report, and is never skipped or guessed at.
+9. In each of the four columns of money under Return on spend, campaigns add up to their platform, and platforms to the total, exactly in cents. Every row of spend is counted once, in its own campaign.
+10. Each platform's Claimed and Earned there are the same as in the steps, and neither campaigns nor spend change any figure in the other tables.
+11. A campaign earns only through its own good claims, and its Earned alone never exceeds its Earned.
 
 ## Other rules that a user would notice
 
@@ -26,7 +29,8 @@ None.
 - A cell in an ignored column may span lines. Any other that has both a line break and a comma is refused, as rows that stray quotes ran together. A heading with a line break names no column.
 - Times are kept to the microsecond, and finer digits are dropped.
 - These are refused: a negative amount, a fraction of a cent, an amount over 2^63 - 1 cents, two orders with one reference, and a refund of more than was paid.
-- A file of claims is refused if it's given twice, under any name, even if it has no claims.
+- A file of claims or of spend is refused if it's given twice, under any name, even if it has no rows. Files are compared only with their own kind, so one that has the columns of both may be given once as each.
+- If several platforms have claims but no row of spend, the refusal names them all, in order.
 - A `--window` is refused if it's set twice, or names a platform that has no claims.
 - The window runs from the click to the shop's time for the order, not the platform's. It includes both ends, as the tolerance does. An order placed before the click is outside it.
 - A reference that the shop doesn't have is treated like a missing one, except in finding repeats. A reference that it has wins, however far off the claim's time and value are.
@@ -35,8 +39,11 @@ None.
 - Otherwise, of two orders that are equally near, a claim goes with the earlier, and then the one whose reference sorts first.
 - A repeat after the tolerance is a duplicate only if it names the order. If it doesn't, it has no order, or goes with another that fits.
 - Every claim has a say on tax and shipping, even a duplicate. If habits on tax and shipping fit equally well, the first of these is used: neither, tax, shipping, both.
-- Of a platform's good claims on one order, the one with the latest click is kept. Odd cents also go to the latest clicks. Ties go to the earliest claim, then the lowest value, then the platform's name, then the reference. The order of the rows changes no figure.
+- Of a platform's good claims on one order, the one with the latest click is kept. Odd cents also go to the latest clicks. Ties go to the earliest claim, then the lowest value, then the platform's name, then the reference, then the campaign. The order of the rows changes no figure.
 - A claim's value doesn't limit its credit. Its difference from the order's shows as overstated or understated.
 - The Refunds step covers only orders that a platform earned. The other orders are shown after refunds.
+- Names sort by their characters' codes, so `sale 10` comes before `sale 9`. `(no campaign)` sorts as it's spelled, and a campaign that's really called that is the same one.
+- An order isn't earned alone if another platform has a good claim on it, even one whose share comes to 0.00.
+- With `--spend`, the report has its Return on spend even if there are no claims.
 - The median and longest times cover every paired claim whose click wasn't after the order, including duplicates. They're rounded up to a second, and of two middle times the median is the shorter.
 - `--details` puts a `'` before a cell that a spreadsheet would run as a formula. It may quote every cell of a row, but not just for a placeholder such as `(not set)`. Control characters that remain in names and references are printed as U+FFFD.
