@@ -7,6 +7,7 @@ import ./conversions { Conversion }
 import ./money { Amount }
 import ./names
 import ./orders { Order }
+import ./spending { Spend }
 
 pub data BadInput { line: Int, reason: Text }
 
@@ -17,6 +18,8 @@ const order_columns: List<Text> = [
 const conversion_columns: List<Text> = [
   "platform", "order_ref", "clicked_at", "converted_at", "value",
 ]
+
+const spend_columns: List<Text> = ["platform", "spend"]
 
 // How many rows follow the header. A blank line isn't a row.
 spec fn row_count(text: Str) -> Int { csv.table_of(csv.without_bom(text, true), ',').size - 1 }
@@ -83,11 +86,8 @@ pub fn parse_conversions(text: Str) -> List<Conversion> {
 }
 
 fn parse_conversion(row: csv.Reader) -> Conversion {
-  platform = names.platform(cell(row, "platform"))
-  if platform.is_empty() { fail problem(row, "platform is empty") }
-
   Conversion {
-    platform,
+    platform: platform(row),
     reference: reference(row),
     clicked_at: if cell(row, "clicked_at").is_empty() { none } else { moment(row, "clicked_at") },
     converted_at: moment(row, "converted_at"),
@@ -95,8 +95,27 @@ fn parse_conversion(row: csv.Reader) -> Conversion {
   }
 }
 
-// Every column is required, even one whose cells may be empty, so that a misspelled heading can't
-// make all the refunds vanish.
+pub fn parse_spend(text: Str) -> List<Spend> {
+  // No row is skipped.
+  claim if succeeds { result.size == row_count(text) }
+
+  var spent = List<Spend>()
+  var row = read_header(text, spend_columns)
+  while next_row(edit row) {
+    invariant spent.size + rows_left(row) == row_count(text)
+
+    spent.push(Spend {
+      platform: platform(row),
+      campaign: if row.names.has("campaign") { campaign(row) } else { names.no_campaign },
+      amount: amount(row, "spend"),
+    })
+  }
+
+  spent
+}
+
+// Each of these columns is required, even one whose cells may be empty, so that a misspelled
+// heading can't make all the refunds vanish.
 fn read_header(text: Str, columns: [Text]) -> csv.Reader {
   claim if succeeds { not result.is_exact() and result.separator_byte() == ',' }
   claim if succeeds and columns.size > 0 { rows_left(result) == row_count(text) }
@@ -137,6 +156,14 @@ fn cell(row: csv.Reader, column: Str) -> Text {
 
   unicode.trim(written)
 }
+
+fn platform(row: csv.Reader) -> Text {
+  name = names.platform(cell(row, "platform"))
+  if name.is_empty() { fail problem(row, "platform is empty") }
+  name
+}
+
+fn campaign(row: csv.Reader) -> Text { names.campaign(cell(row, "campaign")) }
 
 fn reference(row: csv.Reader) -> Text? {
   bare = names.reference(cell(row, "order_ref"))

@@ -119,6 +119,7 @@ fn amount_in(column: Str, written: Str) -> Amount? {
     "tax" => parse_orders("{order_header}1,{time},1,{written},,")[0].tax
     "shipping" => parse_orders("{order_header}1,{time},1,,{written},")[0].shipping
     "refunded" => parse_orders("{order_header}1,{time},999999999,,,{written}")[0].refunded
+    "spend" => parse_spend("platform,spend\nmeta,{written}")[0].amount
     else => parse_conversions("{conversion_header}meta,,,{time},{written}")[0].value
   } catch e {
     expect e.line == 2 and e.reason.starts_with("{column} ")
@@ -130,7 +131,7 @@ test "an amount is read exactly, unless it has an exponent or three places" (see
   var rng = random.new(seed)
   whole = rng.below([1, 1000, 100_000][rng.below(3)])
   digits = [rng.below(10), rng.below(10), 0, 0, 0, 0]
-  for column in ["subtotal", "tax", "shipping", "refunded", "value"] {
+  for column in ["subtotal", "tax", "shipping", "refunded", "value", "spend"] {
     for places in 0..=digits.size {
       var written: Text = ["", "+", "0"][rng.below(3)], cents = whole * 100
       if whole > 0 or places == 0 { written += "{whole}" }
@@ -214,4 +215,28 @@ test "stray quotes in any two cells lose no row unnoticed" (seed: u64) {
 test "two stray quotes don't make a row part of the header" {
   text = "refunded,shipping,tax,subtotal,placed_at,\"order_ref\n\",5,2,10,2026-11-03T14:05:00Z,1"
   expect parse_orders(text) fails BadInput { line: 1, reason: "the header lacks order_ref" }
+}
+
+test "a row of spend may lack a campaign, in its cell or in the header" {
+  expect parse_spend("Day,Spend,Campaign,Platform\nmon,4.5, Winter  SALE ,Meta\ntue,0,,meta") == [
+    Spend { platform: "meta", campaign: "winter sale", amount: 450 },
+    Spend { platform: "meta", campaign: "(no campaign)", amount: 0 },
+  ]
+
+  expect parse_spend("platform,spend\nmeta,1")
+    == [Spend { platform: "meta", campaign: "(no campaign)", amount: 100 }]
+}
+
+fn spend_problem(rows: Str) -> Text {
+  _ = parse_spend("platform,campaign,spend\n{rows}") catch e { return "{e.line}: {e.reason}" }
+  "accepted"
+}
+
+test "a row of spend that can't be understood is refused, with its line" {
+  expect spend_problem("meta,brand,1\n ,brand,1") == "3: platform is empty"
+  expect spend_problem("meta,brand,{each("", "-1", "0.001", "92233720368547758.08")}")
+    .starts_with("2: spend must be an amount")
+  expect spend_problem("meta,\",1\nmeta,\",2")
+    == "2: campaign runs on into another row, so look for a stray quote"
+  expect parse_spend("platform,cost\n") fails BadInput { line: 1, reason: "the header lacks spend" }
 }

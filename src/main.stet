@@ -11,6 +11,7 @@ import ./input
 import ./orders { Order }
 import ./report
 import ./spans
+import ./spending { Spend }
 import ./windows
 
 // Compares the sales that advertising platforms claim with a shop's real orders.
@@ -21,12 +22,17 @@ data Options {
   window: List<Text>,
   tolerance: Text = "10m",  // how far a claim may be from an order that it's paired with by time
   details: Bool,            // print a CSV row for each claim, in place of the report
+  spend: List<cli.File>,    // what each campaign cost, as CSV, to show its return
 }
 
 type Files = List<cli.File> where it.size > 0
 
 Options is cli.Cli {
-  orders as "ORDERS", claims as "CLAIMS", window as "--window TIME", tolerance as "--tolerance TIME"
+  orders as "ORDERS",
+  claims as "CLAIMS",
+  window as "--window TIME",
+  tolerance as "--tolerance TIME",
+  spend as "--spend FILE"
 }
 
 // Why there's no report, in words for the user.
@@ -46,19 +52,22 @@ fn load_orders(file: cli.File) -> List<Order> {
 }
 
 // Each file is read only once, since it may be a pipe.
-fn load_claims(files: [cli.File]) -> List<Conversion> {
-  var claimed = List<Conversion>(), names_by_text = Map<Text, Text>()
+fn load_rows<T: Owned>(
+  files: [cli.File],
+  parse: fn(Str) -> List<T> fails input.BadInput,
+) -> List<T> {
+  var loaded = List<T>(), names_by_text = Map<Text, Text>()
   for file in files {
     text = text_of(file)
-    rows = input.parse_conversions(text) catch e { fail bad_file(file, e) }
+    rows = parse(text) catch e { fail bad_file(file, e) }
     if not rows.is_empty() { refuse_copy(file, text, edit names_by_text) }
-    claimed.append(rows)
+    loaded.append(rows)
   }
 
-  claimed
+  loaded
 }
 
-// A second download of a file would double what its platform claimed.
+// A second download of a file would double what its platform claimed or spent.
 fn refuse_copy(file: cli.File, take text: Text, edit names_by_text: Map<Text, Text>) {
   if names_by_text.get(text) is some(name) {
     fail Refusal { message: "{file}: that file is a copy of {name}" }
@@ -67,8 +76,7 @@ fn refuse_copy(file: cli.File, take text: Text, edit names_by_text: Map<Text, Te
   names_by_text[text] = "{file}"
 }
 
-// Overlapping patterns in a shell can name a file twice, and its claims would then be reported as
-// the platform's duplicates.
+// Overlapping patterns in a shell can name a file twice, and its rows would then count twice.
 fn refuse_repeats(files: [cli.File]) {
   var first_names = Map<(Int, Int), Text>()
   for file in files {
@@ -82,17 +90,32 @@ fn refuse_repeats(files: [cli.File]) {
   }
 }
 
+// A platform that seemed to cost nothing would flatter the total return.
+fn refuse_missing_spend(platforms: Set<Text>, spent: [Spend]) {
+  missing = spending.unlisted(platforms, spent)
+  if not missing.is_empty() {
+    fail Refusal {
+      message: "--spend: there are claims but no row of spend for {missing.join(", ")}",
+    }
+  }
+}
+
 fn run(options: Options) -> Text {
   tolerance = spans.parse(options.tolerance)
     else fail Refusal { message: "--tolerance {options.tolerance}: expected a time like 10m or 2h" }
+  has_spend = not options.spend.is_empty()
   refuse_repeats(options.claims)
+  refuse_repeats(options.spend)
   placed = load_orders(options.orders)
-  claimed = load_claims(options.claims)
+  claimed = load_rows(options.claims, input.parse_conversions)
+  spent = load_rows(options.spend, input.parse_spend)
 
   platforms = Set.of(claimed.map(conversion => conversion.platform))
   allowed = windows.parse(options.window, platforms) catch e {
     fail Refusal { message: "--window {e.setting}: {e.fault.reason}" }
   }
+
+  if has_spend { refuse_missing_spend(platforms, spent) }
 
   findings = audit.run(placed, claimed, allowed, tolerance)
   if options.details { details.text(findings) } else { report.text(findings, allowed) }
@@ -104,8 +127,10 @@ fn main() -> u8 {
     io.read_text never failed
       and input.parse_orders never failed
       and input.parse_conversions never failed
+      and input.parse_spend never failed
       and refuse_repeats never failed
       and refuse_copy never failed
+      and refuse_missing_spend never failed
   }
 
   // That's the only way to print, apart from --help.

@@ -602,3 +602,52 @@ test "every file's claims are counted, unless two files are copies" (seed: u64) 
     expect claimed.last() == files.flat_map(file => file.1).sum(each => i128(each.value))
   })
 }
+
+fn write_spend(name: Str, rows: [Text]) {
+  header: List<Text> = ["platform,campaign,spend"]
+  write_file("./{name}", (header + rows).join("\n") + "\n")
+}
+
+test "a platform that has claims needs a row of spend, if only of 0" with scenarios {
+  with_tool(() => {
+    arguments = "--spend spend.csv orders.csv meta.csv {each("", "--details")}"
+    lacking = "--spend: there are claims but no row of spend for"
+    write_spend("spend.csv", each(["facebook,brand,20.00"], []))
+    expect run_command(arguments) == refused("{lacking} meta")
+    expect run_command("{arguments} google.csv") == refused("{lacking} google, meta")
+
+    write_spend("more.csv", ["META,,0"])
+    expect run_command("{arguments} --spend more.csv").exit_code == 0
+  })
+}
+
+test "a file of spend that's missing, wrong, given twice or a copy is refused" with scenarios {
+  with_tool(() => {
+    arguments = "orders.csv meta.csv {each("", "--details")} --spend spend.csv --spend"
+    for name in ["spend.csv", "download.csv"] {
+      write_spend(name, ["google,brand,10.00", "meta,,20.00"])
+    }
+
+    write_spend("costs.csv", ["meta,brand,20.00", "meta,video,19.990"])
+    expect run_command("{arguments} x.csv") == refused("x.csv: no such file or folder")
+    expect run_command("{arguments} costs.csv") == refused(
+      "costs.csv: line 3: spend has three digits after a point that may mark thousands, "
+        + "so write it like 1234.50"
+    )
+    expect run_command("{arguments} ./spend.csv")
+      == refused("./spend.csv: that file is already given, as spend.csv")
+    expect run_command("{arguments} download.csv")
+      == refused("download.csv: that file is a copy of spend.csv")
+
+    for name in ["bing.csv", "tiktok.csv"] { write_spend(name, []) }
+    expect run_command("{arguments} bing.csv --spend tiktok.csv").exit_code == 0
+  })
+}
+
+test "a platform that has only spend can't have a window" with scenarios {
+  with_tool(() => {
+    write_spend("spend.csv", ["meta,,1", "bing,,1"])
+    expect run_command("--spend spend.csv orders.csv meta.csv --window bing=1d")
+      == refused("--window bing=1d: no claim is from that platform")
+  })
+}

@@ -1,7 +1,15 @@
-// Gives each platform and each reference one spelling, so that what reads the same is the same.
+// Gives each platform, campaign and reference one spelling, so that what reads the same is the
+// same.
 import unicode
 
+pub const no_campaign = "(no campaign)"
+
 pub fn platform(written: Str) -> Text { unicode.name_key(as_seen(written)) }
+
+pub fn campaign(written: Str) -> Text {
+  name = platform(written)
+  if name.is_empty() { no_campaign } else { name }
+}
 
 // Shops write #1001 where their tracking tags send 1001.
 pub fn reference(written: Str) -> Text {
