@@ -1,6 +1,7 @@
 // The sales that platforms claim. The code calls one a conversion, as advertisers do, because
 // `claim` is a word of the language.
 import ./money { Amount, Cents }
+import ./names { no_campaign }
 import ./orders { Order }
 
 pub data Conversion {
@@ -9,12 +10,16 @@ pub data Conversion {
   clicked_at: Moment? = none,  // none if the ad was only seen
   converted_at: Moment,        // when the platform says that the sale was made
   value: Amount,
+  // It's shared, since a copy of the name in every claim takes a quarter more memory.
+  campaign: Frozen<Text> = Frozen.of(no_campaign),
 }
 
 pub fn Conversion.names(self, order: Order) -> Bool { @reference == order.reference }
 
 // Sorts the earliest first. It uses every field, so that the order of the rows never breaks a tie.
-pub fn Conversion.sort_key(self) -> (Moment, Cents, Str, Bool, Moment, Str) {
+// The campaign has to come last, or it could change a platform's figures.
+pub fn Conversion.sort_key(self) -> (Moment, Cents, Str, Bool, Moment, Str, Str) {
   reference: Str = if @reference is some(text) { text } else { "" }
-  (@converted_at, @value, @platform, @clicked_at is none, @clicked_at else @converted_at, reference)
+  click = @clicked_at else @converted_at
+  (@converted_at, @value, @platform, @clicked_at is none, click, reference, @campaign)
 }

@@ -14,12 +14,14 @@ import ./statement { entries_figure, orphans_figure, sales_figure }
 spec data Row { conversion: Conversion, steps: Bridge }
 
 // `rows` is what has been written so far. Only the proofs keep it.
-type Sheet { text: Text, rows: ProofOnly<List<Row>> = proof_only([]) }
+type Sheet { text: Text, with_campaigns: Bool, rows: ProofOnly<List<Row>> = proof_only([]) }
 
 fn Sheet.add(edit self, conversion: Conversion, outcome: [Text], steps: Bridge) {
   claim @rows == old @rows + [Row { conversion, steps }]
 
-  @text += line_of(claim_cells(conversion) + outcome + amount_cells(steps))
+  var cells = claim_cells(conversion) + outcome + amount_cells(steps)
+  if @with_campaigns { cells.push(safe(conversion.campaign)) }
+  @text += line_of(cells)
   @rows = proof_only(@rows + [Row { conversion, steps }])
 }
 
@@ -27,13 +29,13 @@ spec fn rows_figure(rows: [Row], platform: Str, figure: Figure) -> Int {
   rows.sum(row => if row.conversion.platform == platform { row.steps.figure(figure) } else { 0 })
 }
 
-pub fn text(audit: Audit) -> Text {
-  sheet = sheet_of(audit)
+pub fn text(audit: Audit, with_campaigns: Bool) -> Text {
+  sheet = sheet_of(audit, with_campaigns)
   take sheet.text
 }
 
 // The claims on one order are next to each other, and those with no order come last.
-fn sheet_of(audit: Audit) -> Sheet {
+fn sheet_of(audit: Audit, with_campaigns: Bool) -> Sheet {
   // Each claim has one row, and each platform's rows add up to its column in the report.
   claim result.rows.map(row => row.conversion) == claims_in(audit.ledger)
   claim every platform: Text {
@@ -43,7 +45,7 @@ fn sheet_of(audit: Audit) -> Sheet {
   }
 
   Ledger { sales, orphans } = audit.ledger
-  var sheet = Sheet { text: line_of(header()) }
+  var sheet = Sheet { text: line_of(header(with_campaigns)), with_campaigns }
   for at, sale in sales {
     invariant sheet.rows.map(row => row.conversion) == sales[..at].flat_map(each => claims_on(each))
     invariant every platform: Text {
@@ -91,13 +93,14 @@ fn Sheet.add_sale(edit self, sale: Sale, bases: Bases) {
   }
 }
 
-fn header() -> List<Text> {
+fn header(with_campaigns: Bool) -> List<Text> {
   first: List<Text> = [
     "platform", "order_ref", "clicked_at", "converted_at", "paired_with", "paired_by", "verdict",
     "claimed",
   ]
 
-  first + Step.all.map(step => "{step}") + ["earned"]
+  last: List<Text> = if with_campaigns { ["earned", "campaign"] } else { ["earned"] }
+  first + Step.all.map(step => "{step}") + last
 }
 
 table verdict_name(verdict: Verdict) -> Str {

@@ -70,28 +70,32 @@ fn parse_order(row: csv.Reader) -> Order {
   order
 }
 
-pub fn parse_conversions(text: Str) -> List<Conversion> {
+pub fn parse_conversions(text: Str, with_campaigns: Bool = false) -> List<Conversion> {
   // No row is skipped.
   claim if succeeds { result.size == row_count(text) }
 
   var conversions = List<Conversion>()
   var row = read_header(text, conversion_columns)
+  reads_campaign = with_campaigns and has_campaigns(row)
+  unnamed: Frozen<Text> = Frozen.of(names.no_campaign)
   while next_row(edit row) {
     invariant conversions.size + rows_left(row) == row_count(text)
 
-    conversions.push(parse_conversion(row))
+    campaign = if reads_campaign { Frozen.of(campaign_name(row)) } else { unnamed }
+    conversions.push(parse_conversion(row, campaign))
   }
 
   conversions
 }
 
-fn parse_conversion(row: csv.Reader) -> Conversion {
+fn parse_conversion(row: csv.Reader, take campaign: Frozen<Text>) -> Conversion {
   Conversion {
-    platform: platform(row),
+    platform: platform_name(row),
     reference: reference(row),
     clicked_at: if cell(row, "clicked_at").is_empty() { none } else { moment(row, "clicked_at") },
     converted_at: moment(row, "converted_at"),
     value: amount(row, "value"),
+    campaign,
   }
 }
 
@@ -101,12 +105,13 @@ pub fn parse_spend(text: Str) -> List<Spend> {
 
   var spent = List<Spend>()
   var row = read_header(text, spend_columns)
+  reads_campaign = has_campaigns(row)
   while next_row(edit row) {
     invariant spent.size + rows_left(row) == row_count(text)
 
     spent.push(Spend {
-      platform: platform(row),
-      campaign: if row.names.has("campaign") { campaign(row) } else { names.no_campaign },
+      platform: platform_name(row),
+      campaign: if reads_campaign { campaign_name(row) } else { names.no_campaign },
       amount: amount(row, "spend"),
     })
   }
@@ -130,6 +135,16 @@ fn read_header(text: Str, columns: [Text]) -> csv.Reader {
   reader
 }
 
+// The column is optional, so if stray quotes joined rows to its heading, nothing else would notice.
+fn has_campaigns(header: csv.Reader) -> Bool {
+  if header.names.has("campaign") { return true }
+  if header.names.any(name => name.starts_with("campaign") and runs_on(name)) {
+    fail stray_quote(header, "campaign")
+  }
+
+  false
+}
+
 // A line break is kept, since it may be all that shows that stray quotes joined a row to the
 // header.
 fn column_name(heading: Str) -> Text {
@@ -148,22 +163,24 @@ fn problem(row: csv.Reader, reason: Str) -> BadInput { BadInput { line: row.line
 
 fn cell(row: csv.Reader, column: Str) -> Text {
   written = row.get(column) else panic("the header was checked for each column")
-
-  // Two stray quotes make one valid cell of all the rows between them.
-  if written.has('\n') and written.has(',') {
-    fail problem(row, "{column} runs on into another row, so look for a stray quote")
-  }
-
+  if runs_on(written) { fail stray_quote(row, column) }
   unicode.trim(written)
 }
 
-fn platform(row: csv.Reader) -> Text {
+// Two stray quotes make one valid cell of all the rows between them.
+fn runs_on(written: Str) -> Bool { written.has('\n') and written.has(',') }
+
+fn stray_quote(row: csv.Reader, column: Str) -> BadInput {
+  problem(row, "{column} runs on into another row, so look for a stray quote")
+}
+
+fn platform_name(row: csv.Reader) -> Text {
   name = names.platform(cell(row, "platform"))
   if name.is_empty() { fail problem(row, "platform is empty") }
   name
 }
 
-fn campaign(row: csv.Reader) -> Text { names.campaign(cell(row, "campaign")) }
+fn campaign_name(row: csv.Reader) -> Text { names.campaign(cell(row, "campaign")) }
 
 fn reference(row: csv.Reader) -> Text? {
   bare = names.reference(cell(row, "order_ref"))

@@ -240,3 +240,37 @@ test "a row of spend that can't be understood is refused, with its line" {
     == "2: campaign runs on into another row, so look for a stray quote"
   expect parse_spend("platform,cost\n") fails BadInput { line: 1, reason: "the header lacks spend" }
 }
+
+test "a claim's campaign is read only if it's asked for" {
+  text = "Campaign,{conversion_header}Brand,meta,7,,2026-11-03T14:05:00Z,1"
+  expect parse_conversions(text, with_campaigns: true)[0].campaign.value == "brand"
+  expect parse_conversions(text)[0].campaign.value == "(no campaign)"
+
+  broken = text.replace("Brand", "\"a,\nb\"")
+  expect parse_conversions(broken, with_campaigns: true) fails BadInput { line: 2, .. }
+  expect parse_conversions(broken) == parse_conversions(text)
+}
+
+test "a campaign has one spelling in both kinds of file" (seed: u64) {
+  var rng = random.new(seed)
+  (written, name) = each(
+    ("Café Sale", "café sale"),
+    ("#1", "#1"),
+    ("", "(no campaign)"),
+    ("(No Campaign)", "(no campaign)"),
+  )
+  claims =
+    "campaign,{conversion_header}{exports.disguised(written, edit rng)},a,,,2026-11-10T12:00:00Z,1"
+  spend = "campaign,platform,spend\n{exports.disguised(written, edit rng)},a,1"
+  expect parse_conversions(claims, with_campaigns: true)[0].campaign.value == name
+  expect parse_spend(spend)[0].campaign == name
+}
+
+test "two stray quotes don't hide rows in the heading of the campaigns" {
+  expect parse_spend("platform,spend,\"Campaign\nmeta,500,brand\"\nmeta,1,video") fails BadInput {
+    line: 1,
+    reason: "campaign runs on into another row, so look for a stray quote",
+  }
+
+  expect parse_spend("platform,spend,\"Campaign\nID\"\nmeta,1,77")[0].campaign == "(no campaign)"
+}

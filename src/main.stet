@@ -107,7 +107,8 @@ fn run(options: Options) -> Text {
   refuse_repeats(options.claims)
   refuse_repeats(options.spend)
   placed = load_orders(options.orders)
-  claimed = load_rows(options.claims, input.parse_conversions)
+  claimed =
+    load_rows(options.claims, text => input.parse_conversions(text, with_campaigns: has_spend))
   spent = load_rows(options.spend, input.parse_spend)
 
   platforms = Set.of(claimed.map(conversion => conversion.platform))
@@ -118,7 +119,11 @@ fn run(options: Options) -> Text {
   if has_spend { refuse_missing_spend(platforms, spent) }
 
   findings = audit.run(placed, claimed, allowed, tolerance)
-  if options.details { details.text(findings) } else { report.text(findings, allowed) }
+  if options.details {
+    details.text(findings, with_campaigns: has_spend)
+  } else {
+    report.text(findings, allowed)
+  }
 }
 
 fn main() -> u8 {

@@ -603,6 +603,11 @@ test "every file's claims are counted, unless two files are copies" (seed: u64) 
   })
 }
 
+fn write_campaign_claims(name: Str, rows: [Text]) {
+  header: List<Text> = ["platform,campaign,order_ref,clicked_at,converted_at,value"]
+  write_file("./{name}", (header + rows).join("\n") + "\n")
+}
+
 fn write_spend(name: Str, rows: [Text]) {
   header: List<Text> = ["platform,campaign,spend"]
   write_file("./{name}", (header + rows).join("\n") + "\n")
@@ -649,5 +654,65 @@ test "a platform that has only spend can't have a window" with scenarios {
     write_spend("spend.csv", ["meta,,1", "bing,,1"])
     expect run_command("--spend spend.csv orders.csv meta.csv --window bing=1d")
       == refused("--window bing=1d: no claim is from that platform")
+  })
+}
+
+test "with spend, and only then, the details end with each claim's campaign" with scenarios {
+  with_tool(() => {
+    write_orders(["1,2026-11-10T12:00:00Z,100.01,,,", "2,2026-11-11T12:00:00Z,50.00,,,"])
+    write_campaign_claims("google.csv", [
+      "google,Shopping,1,2026-11-10T09:00:00Z,2026-11-10T12:00:00Z,100.01",
+      "google,Brand,1,2026-11-10T09:00:00Z,2026-11-10T12:00:00Z,100.01",
+    ])
+    write_claims("meta.csv", ["meta,,2026-11-11T09:00:00Z,2026-11-11T12:00:00Z,50.00"])
+    write_spend("spend.csv", ["google,brand,10.00", "meta,,20.00"])
+
+    header = "platform,order_ref,clicked_at,converted_at,paired_with,paired_by,verdict,claimed,"
+      + "duplicates,no_order,no_click,outside_window,tax_and_shipping,overstated,understated,"
+      + "shared,refunds,earned"
+    kept = "google,1,2026-11-10T09:00:00.000Z,2026-11-10T12:00:00.000Z,1,reference,earned,"
+      + "100.01,0.00,0.00,0.00,0.00,0.00,0.00,0.00,0.00,0.00,100.01"
+    duplicate = `"google","1","2026-11-10T09:00:00.000Z","2026-11-10T12:00:00.000Z","1",`
+      + `"reference","duplicate","100.01","-100.01","0.00","0.00","0.00","0.00","0.00","0.00",`
+      + `"0.00","0.00","0.00"`
+    unnamed = "meta,,2026-11-11T09:00:00.000Z,2026-11-11T12:00:00.000Z,2,time_and_value,earned,"
+      + "50.00,0.00,0.00,0.00,0.00,0.00,0.00,0.00,0.00,0.00,50.00"
+    arguments = "--details orders.csv google.csv meta.csv"
+    expect run_command(arguments)
+      == CommandResult { stdout: "{header}\n{kept}\n{duplicate}\n{unnamed}\n" }
+    expect run_command("--spend spend.csv {arguments}") == CommandResult {
+      stdout: "{header},campaign\n{kept},brand\n{duplicate},\"shopping\"\n{unnamed},(no campaign)\n",
+    }
+  })
+}
+
+test "of claims that differ only in campaign, the first by name is paired first" with scenarios {
+  with_tool(() => {
+    write_orders(["1,2026-11-10T12:00:00Z,50.00,,,", "2,2026-11-10T12:01:00Z,50.00,,,"])
+    campaigns = each(["Video", "brand"], ["brand", "Video"])
+    write_campaign_claims(
+      "meta.csv",
+      campaigns.map(name => "meta,{name},,2026-11-10T09:00:00Z,2026-11-10T12:00:00Z,50.00"),
+    )
+    write_campaign_claims(
+      "seen.csv",
+      campaigns.map(name => "meta,{name},,,2026-11-10T12:00:00Z,50.00"),
+    )
+    write_spend("spend.csv", ["meta,,0"])
+    columns: List<Text> = ["paired_with", "campaign", "verdict"]
+    expect details_of("--spend spend.csv orders.csv meta.csv", columns)
+      == ["1 brand earned", "1 video duplicate"]
+    expect details_of("--spend spend.csv orders.csv seen.csv", columns)
+      == ["1 brand no_click", "2 video no_click"]
+  })
+}
+
+test "a hostile campaign can't run as a formula or control the terminal" with scenarios {
+  with_tool(() => {
+    write_campaign_claims("odd.csv", ["meta,=cmd()\u{1b}[2j,,,2026-11-10T12:00:00Z,1"])
+    write_spend("spend.csv", ["meta,,0"])
+    arguments = "--spend spend.csv orders.csv odd.csv"
+    expect run_command("{arguments} --details").stdout.contains("'=cmd()")
+    expect not run_command("{arguments} {each("", "--details")}").stdout.contains("\u{1b}")
   })
 }
