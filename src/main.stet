@@ -10,6 +10,7 @@ import ./details
 import ./input
 import ./orders { Order }
 import ./report
+import ./returns
 import ./spans
 import ./spending { Spend }
 import ./windows
@@ -122,7 +123,7 @@ fn run(options: Options) -> Text {
   if options.details {
     details.text(findings, with_campaigns: has_spend)
   } else {
-    report.text(findings, allowed)
+    report.text(findings, allowed, if has_spend { returns.of(findings, spent) } else { none })
   }
 }
 

@@ -716,3 +716,152 @@ test "a hostile campaign can't run as a formula or control the terminal" with sc
     expect not run_command("{arguments} {each("", "--details")}").stdout.contains("\u{1b}")
   })
 }
+
+// What these options add to the end of the report, which must otherwise stay as it is.
+fn added_by(options: Str, files: Str) -> Text {
+  result = run_command("{options} {files}")
+  expect (result.exit_code, result.stderr) == (0, "")
+  result.stdout.strip_prefix(run_command(files).stdout) else panic("the other tables changed")
+}
+
+test "the report ends with each campaign's return on its spend" with scenarios {
+  with_tool(() => {
+    write_orders([
+      "1,2026-11-10T12:00:00Z,200.00,40.00,5.00,",
+      "2,2026-11-11T12:00:00Z,100.00,20.00,5.00,60.00",
+      "3,2026-11-12T12:00:00Z,300.00,60.00,,",
+      "4,2026-11-13T12:00:00Z,80.00,16.00,5.00,",
+    ])
+    write_campaign_claims("google.csv", [
+      "google,Brand,1,2026-11-10T11:00:00Z,2026-11-10T12:00:00Z,200.00",
+      "google,Shopping,1,2026-11-09T11:00:00Z,2026-11-10T12:00:00Z,200.00",
+      "google,Shopping,2,2026-11-11T09:00:00Z,2026-11-11T12:00:00Z,100.00",
+      "google,Shopping,4,2026-11-01T09:00:00Z,2026-11-13T12:00:00Z,80.00",
+    ])
+    write_campaign_claims("meta.csv", [
+      "meta,Retargeting,,2026-11-10T08:00:00Z,2026-11-10T12:00:05Z,245.00",
+      "meta,Retargeting,,,2026-11-11T12:00:05Z,125.00",
+      "meta,Brand,,2026-11-11T20:00:00Z,2026-11-12T12:00:05Z,360.00",
+    ])
+    write_file(
+      "google-spend.csv",
+      """
+        Day,Platform,Campaign,Spend
+        2026-11-09,Google,Shopping,45.00
+        2026-11-10,Google,Shopping,45.00
+        2026-11-10,Google, BRAND ,30.00
+        """,
+    )
+    write_spend("meta-spend.csv", ["meta,Brand,70.00", "meta,Retargeting,120.00"])
+    added =
+      added_by("--spend google-spend.csv --spend meta-spend.csv", "orders.csv google.csv meta.csv")
+    expect added == """
+
+      Return on spend   Spend   Claimed  Earned  Earned alone  Claimed return  Real return
+      google           120.00    580.00  150.00         50.00            4.83         1.25
+        shopping        90.00    380.00   50.00         50.00            4.22         0.55
+        brand           30.00    200.00  100.00          0.00            6.66         3.33
+      meta             190.00    730.00  400.00        300.00            3.84         2.10
+        retargeting    120.00    370.00  100.00          0.00            3.08         0.83
+        brand           70.00    360.00  300.00        300.00            5.14         4.28
+      Total            310.00  1,310.00  550.00        350.00            4.22         1.77
+
+      """
+  })
+}
+
+test "every campaign is listed, by spend and then name, and returns are rounded down"
+    with scenarios {
+  with_tool(() => {
+    write_orders([
+      "1,2026-11-10T12:00:00Z,999.99,,,",
+      "2,2026-11-11T12:00:00Z,50.00,,,",
+      "3,2026-11-12T12:00:00Z,20.00,,,",
+      "4,2026-11-13T12:00:00Z,10.00,,,",
+    ])
+    write_campaign_claims("claims.csv", [
+      "google,Winter  Sale,1,2026-11-10T11:00:00Z,2026-11-10T12:00:00Z,999.99",
+      "google,Test,2,2026-11-11T11:00:00Z,2026-11-11T12:00:00Z,50.00",
+      "google,Paused,3,2026-11-12T11:00:00Z,2026-11-12T12:00:00Z,20.00",
+      "google,,4,2026-11-13T11:00:00Z,2026-11-13T12:00:00Z,10.00",
+      "google,Paused,9,2026-11-14T11:00:00Z,2026-11-14T12:00:00Z,7.00",
+    ])
+    write_spend("spend.csv", [
+      "google,winter sale,500.00",
+      "google,winter sale,500.00",
+      "google,video,1000.00",
+      "google,test,0.01",
+      "bing,brand,25.00",
+    ])
+    added = added_by("--spend spend.csv", "orders.csv claims.csv")
+    expect added == """
+
+      Return on spend     Spend   Claimed    Earned  Earned alone  Claimed return  Real return
+      bing                25.00      0.00      0.00          0.00            0.00         0.00
+        brand             25.00      0.00      0.00          0.00            0.00         0.00
+      google           2,000.01  1,086.99  1,079.99      1,079.99            0.54         0.53
+        video          1,000.00      0.00      0.00          0.00            0.00         0.00
+        winter sale    1,000.00    999.99    999.99        999.99            0.99         0.99
+        test               0.01     50.00     50.00         50.00        5,000.00     5,000.00
+        (no campaign)      0.00     10.00     10.00         10.00               -            -
+        paused             0.00     27.00     20.00         20.00               -            -
+      Total            2,025.01  1,086.99  1,079.99      1,079.99            0.53         0.53
+
+      """
+  })
+}
+
+test "a platform that names no campaign has just its own row" with scenarios {
+  with_tool(() => {
+    write_orders([
+      "1,2026-11-10T12:00:00Z,100.01,,,",
+      "2,2026-11-11T12:00:00Z,50.00,,,",
+    ])
+    write_claims("claims.csv", [
+      "google,1,2026-11-10T09:00:00Z,2026-11-10T12:00:00Z,100.01",
+      "email,1,2026-11-10T11:00:00Z,2026-11-10T12:00:00Z,100.01",
+      "google,2,2026-11-11T09:00:00Z,2026-11-11T12:00:00Z,50.00",
+    ])
+    write_file("spend.csv", "platform,spend\ngoogle,40.00\nemail,0\n")
+    added = added_by("--spend spend.csv", "orders.csv claims.csv")
+    expect added == """
+
+      Return on spend  Spend  Claimed  Earned  Earned alone  Claimed return  Real return
+      email             0.00   100.01   50.01          0.00               -            -
+      google           40.00   150.01  100.00         50.00            3.75         2.50
+      Total            40.00   250.02  150.01         50.00            6.25         3.75
+
+      """
+  })
+}
+
+test "spend is shown even if nothing was claimed" with scenarios {
+  with_tool(() => {
+    write_claims("empty.csv", [])
+    arguments = "--spend spend.csv orders.csv empty.csv"
+    write_spend("spend.csv", ["bing,,5"])
+    expect line_of(arguments, "Total") == "Total 5.00 0.00 0.00 0.00 0.00 0.00"
+    write_spend("spend.csv", [])
+    expect line_of(arguments, "Total") == "Total 0.00 0.00 0.00 0.00 - -"
+  })
+}
+
+test "returns are exact for the largest amounts" with scenarios {
+  with_tool(() => {
+    most = "92233720368547758.07"
+    write_orders([1, 2].map(number => "{number},2026-11-03T12:00:00Z,{most},,,"))
+    write_claims(
+      "meta.csv",
+      [1, 2].map(number => "meta,{number},2026-11-03T11:00:00Z,2026-11-03T12:00:05Z,{most}"),
+    )
+    arguments = "--spend spend.csv orders.csv meta.csv"
+    revenues = " 184,467,440,737,095,516.14".repeat(3)
+
+    write_spend("spend.csv", ["meta,,0.01"])
+    expect line_of(arguments, "Total")
+      == "Total 0.01{revenues}{" 18,446,744,073,709,551,614.00".repeat(2)}"
+
+    write_spend("spend.csv", ["meta,,{most}", "meta,,{most}", "meta,,0.01"])
+    expect line_of(arguments, "Total") == "Total 184,467,440,737,095,516.15{revenues} 0.99 0.99"
+  })
+}

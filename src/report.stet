@@ -5,11 +5,13 @@ import ./basis { Bases }
 import ./bridge { Step }
 import ./habits { Habits }
 import ./money { Cents, grouped }
+import ./names { no_campaign }
+import ./returns { Account, Returns, Tally, ratio }
 import ./spans
 import ./statement { Statement }
 import ./windows { Windows }
 
-pub fn text(audit: Audit, windows: Windows) -> Text {
+pub fn text(audit: Audit, windows: Windows, on_spend: Returns?) -> Text {
   platforms = audit.statement.by_platform.keys().sorted()
   var sections: List<Text> = [
     headline(audit.statement.total.claimed, audit.statement.real),
@@ -23,6 +25,7 @@ pub fn text(audit: Audit, windows: Windows) -> Text {
     sections.push(lag_table(all_habits, windows, platforms))
   }
 
+  if on_spend is some(figures) { sections.push(returns_table(figures)) }
   sections.join("\n")
 }
 
@@ -89,6 +92,37 @@ fn lag_table(all_habits: Map<Text, Habits>, windows: Windows, platforms: [Text])
     row("  Claims that were too late", columns.map(column => column.too_late.with_commas())),
     row("  Clicks after the order", columns.map(column => column.before_click.with_commas())),
   ])
+}
+
+fn returns_table(figures: Returns) -> Text {
+  var rows: List<List<Text>> = [
+    [
+      "Return on spend", "Spend", "Claimed", "Earned", "Earned alone", "Claimed return",
+      "Real return",
+    ],
+  ]
+
+  for platform in figures.by_platform.keys().sorted() {
+    account = figures.by_platform[platform]
+    rows.push(tally_row(platform, account.total))
+    rows.append(campaign_rows(account))
+  }
+
+  rows.push(tally_row("Total", figures.total))
+  tabulate(rows)
+}
+
+fn campaign_rows(account: Account) -> List<List<Text>> {
+  if account.by_campaign.size == 1 and account.by_campaign.has(no_campaign) { return [] }
+  account.by_campaign.entry_list()
+    .sorted_by(entry => (-entry.value.spend, entry.key[..]))
+    .map(entry => tally_row("  {entry.key}", entry.value))
+}
+
+fn tally_row(label: Str, tally: Tally) -> List<Text> {
+  amounts = [tally.spend, tally.claimed, tally.earned, tally.earned_alone].map(grouped)
+  ratios = [tally.claimed, tally.earned].map(revenue => ratio(revenue, tally.spend))
+  row(label, amounts + ratios.map(hundredths => hundredths.map(grouped) else "-"))
 }
 
 fn signed(change: Cents) -> Text {
