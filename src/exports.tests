@@ -1,9 +1,10 @@
-// Writes orders and claims as a shop or a platform might export them.
+// Writes orders, claims and spend as a shop or a platform might export them.
 import random
 import time
 import ./conversions { Conversion }
 import ./money { Amount }
 import ./orders { Order }
+import ./spending { Spend }
 
 // The header, and then the rows.
 pub type Sheet = List<List<Text>>
@@ -37,6 +38,26 @@ pub fn of_claims(claims: [Conversion]) -> Sheet {
   }
 
   sheet
+}
+
+pub fn of_campaign_claims(claims: [Conversion]) -> Sheet {
+  var sheet = of_claims(claims)
+  sheet[0].push("campaign")
+  for at, each in claims { sheet[at + 1].push(campaign(each.campaign)) }
+  sheet
+}
+
+pub fn of_spend(spent: [Spend]) -> Sheet {
+  var sheet: Sheet = [["platform", "campaign", "spend"]]
+  for row in spent {
+    sheet.push([row.platform, campaign(row.campaign), amount(row.amount)])
+  }
+
+  sheet
+}
+
+fn campaign(name: Str) -> Text {
+  if name == "(no campaign)" { "" } else { name }
 }
 
 pub fn text(sheet: Sheet) -> Text { sheet.map(cells => cells.join(",")).join("\n") }
@@ -133,10 +154,11 @@ fn bad_cells(column: Str, header: [Text]) -> List<Text> {
 
   match column {
     "platform" => [""]
+    "campaign" => []
     "order_ref" => if header.has("platform") { [] } else { ["", "#"] }
     "clicked_at" => times
     "placed_at" | "converted_at" => times + [""]
-    "subtotal" | "value" => amounts + [""]
+    "subtotal" | "value" | "spend" => amounts + [""]
     else => amounts
   }
 }

@@ -1,7 +1,7 @@
 import random
 import ./exports
 import ./samples { noon }
-import ./worlds { varied_world }
+import ./worlds { campaign_world, varied_world }
 
 const order_header = "order_ref,placed_at,subtotal,tax,shipping,refunded\n"
 
@@ -273,4 +273,21 @@ test "two stray quotes don't hide rows in the heading of the campaigns" {
   }
 
   expect parse_spend("platform,spend,\"Campaign\nID\"\nmeta,1,77")[0].campaign == "(no campaign)"
+}
+
+test "campaigns and spend are read back as they were, however untidy the file" (seed: u64) {
+  world = campaign_world(seed)
+  var rng = random.new(seed)
+  claims = exports.untidy(exports.of_campaign_claims(world.claims), edit rng).text
+  expect parse_conversions(claims, with_campaigns: true) == world.claims
+  expect parse_spend(exports.untidy(exports.of_spend(world.spent), edit rng).text) == world.spent
+}
+
+test "one bad cell of spend is refused, and pointed out" (seed: u64) {
+  var sheet = exports.of_spend(campaign_world(seed).spent), rng = random.new(seed)
+  row = rng.between(1, sheet.size - 1)
+  column = exports.spoil(edit sheet, row, edit rng)
+  file = exports.untidy(sheet, edit rng)
+  refusal = "{parse_spend(file.text).size} rows" catch e { "{e.line}: {e.reason}" }
+  expect refusal.starts_with("{file.lines[row]}: {column} ")
 }

@@ -4,9 +4,9 @@ import random
 import time
 import server/scenarios { CommandResult, run_command, write_file }
 import ./exports
-import ./model { Outcome, World }
+import ./model { Outcome, Posting, World }
 import ./printed { Table }
-import ./worlds { varied_world }
+import ./worlds { campaign_world, varied_world }
 
 const orders_csv = """
   order_ref,placed_at,subtotal,tax,shipping,refunded
@@ -193,8 +193,12 @@ fn output_for(world: World, options: Str = "") -> Text {
 
   // The line break keeps this from being a copy, if the halves happen to be equal.
   write_file("two.csv", exports.text(exports.of_claims(world.claims[half..])) + "\n")
+  output_with_times(world, "shop.csv one.csv two.csv {options}")
+}
 
-  var arguments = "shop.csv one.csv two.csv {options} --tolerance {world.tolerance.seconds()}s"
+// Runs the program with this world's tolerance and windows.
+fn output_with_times(world: World, given: Str) -> Text {
+  var arguments = "{given} --tolerance {world.tolerance.seconds()}s"
   arguments += " --window {world.window_of_others.seconds()}s"
   if world.platforms().has("a") { arguments += " --window a={world.window_of_a.seconds()}s" }
 
@@ -863,5 +867,89 @@ test "returns are exact for the largest amounts" with scenarios {
 
     write_spend("spend.csv", ["meta,,{most}", "meta,,{most}", "meta,,0.01"])
     expect line_of(arguments, "Total") == "Total 184,467,440,737,095,516.15{revenues} 0.99 0.99"
+  })
+}
+
+// What the program prints for this world, whose spend is split between two files.
+fn output_with_spend(world: World, options: Str = "") -> Text {
+  half = world.spent.size / 2
+  write_file("shop.csv", exports.text(exports.of_orders(world.orders)))
+  write_file("ads.csv", exports.text(exports.of_campaign_claims(world.claims)))
+  write_file("one.csv", exports.text(exports.of_spend(world.spent[..half])))
+  write_file("two.csv", exports.text(exports.of_spend(world.spent[half..])) + "\n")
+  output_with_times(world, "shop.csv ads.csv --spend one.csv --spend two.csv {options}")
+}
+
+// Each line that the table of returns should have, with its indent, and the postings behind it.
+fn expected_returns(all: [Posting]) -> List<(Text, List<Posting>)> {
+  var lines = List<(Text, List<Posting>)>()
+  for platform in Set.of(all.map(each => each.platform)).keys().sorted() {
+    own = all.filter(each => each.platform == platform)
+    lines.push((platform, own))
+    if own.all(each => each.campaign == "(no campaign)") { continue }
+
+    names = Set.of(own.map(each => each.campaign)).keys().sorted()
+    campaigns = names.map(name => ("  {name}", own.filter(each => each.campaign == name)))
+    lines.append(campaigns.sorted_by(((_, postings)) => -postings.sum(each => each.amounts[0])))
+  }
+
+  lines + [("Total", copy all)]
+}
+
+test "the printed returns are the plain model's" (seed: u64) with scenarios {
+  with_tool(() => {
+    world = campaign_world(seed)
+    report = output_with_spend(world)
+    shown = printed.table_in(report, "Return on spend")
+    expected = expected_returns(model.postings(world))
+    expect shown.lines.size == expected.size + 1
+    for at, (label, postings) in expected {
+      expect report.lines().last_items(expected.size)[at].starts_with("{label}  ")
+      cells = shown.lines[at + 1][1..]
+      sums = List.filled_by(4, column => postings.sum(each => each.amounts[column]))
+      expect cells[..4].map(printed.cents) == sums
+      if sums[0] == 0 {
+        expect cells[4..] == ["-", "-"]
+      } else {
+        expect cells[4..].map(printed.cents) == [100 * sums[1] / sums[0], 100 * sums[2] / sums[0]]
+      }
+    }
+  })
+}
+
+test "neither campaigns nor spend change the other tables" (seed: u64) with scenarios {
+  with_tool(() => {
+    world = campaign_world(seed)
+    expect output_with_spend(world).cut_text("\nReturn on spend").0 == output_for(world)
+  })
+}
+
+test "the order of the rows changes no return" (seed: u64) with scenarios {
+  with_tool(() => {
+    world = campaign_world(seed)
+    var shuffled = copy world, rng = random.new(seed)
+    rng.shuffle(edit shuffled.orders)
+    rng.shuffle(edit shuffled.claims)
+    rng.shuffle(edit shuffled.spent)
+    expect output_with_spend(shuffled) == output_with_spend(world)
+  })
+}
+
+test "the details give each campaign's claims the model's order and verdict" (seed: u64)
+    with scenarios {
+  with_tool(() => {
+    world = campaign_world(seed)
+    listed = printed.details(output_with_spend(world, "--details")).map(row => Outcome {
+      conversion: Conversion { ..conversion_in(row), campaign: Frozen.of(row["campaign"]) },
+      paired_with: row["paired_with"],
+      paired_by: row["paired_by"],
+      verdict: row["verdict"],
+    })
+
+    expected = model.outcomes(world)
+    expect listed.size == expected.size
+    for outcome in expected {
+      expect listed.count(each => each == outcome) == expected.count(each => each == outcome)
+    }
   })
 }

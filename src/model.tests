@@ -2,6 +2,7 @@
 // inputs with the real code.
 import ./conversions { Conversion }
 import ./orders { Order }
+import ./spending { Spend }
 
 pub data World {
   orders: List<Order>,
@@ -9,6 +10,7 @@ pub data World {
   window_of_a: Duration,
   window_of_others: Duration,
   tolerance: Duration,
+  spent: List<Spend> = [],
 }
 
 // Those that have claims, in order.
@@ -67,6 +69,38 @@ pub fn outcomes(world: World) -> List<Outcome> {
   all
 }
 
+// What one claim or row of spend adds to its campaign's Spend, Claimed, Earned and Earned alone.
+pub data Posting { platform: Text, campaign: Text, amounts: [i128; 4] }
+
+pub fn postings(world: World) -> List<Posting> {
+  var all = world.claims.map(each => posting(each, [0, each.value, 0, 0]))
+  for row in world.spent {
+    all.push(Posting {
+      platform: row.platform,
+      campaign: row.campaign,
+      amounts: [row.amount, 0, 0, 0],
+    })
+  }
+
+  paired = pair_all(world)
+  for order in world.orders {
+    claims = paired.filter(each => each.order == order).map(each => each.conversion)
+    good = judge(world, order, claims).filter(((_, verdict)) => verdict is "earned" | "duplicate")
+    earners = good.filter(((_, verdict)) => verdict == "earned")
+    for rank, (each, _) in earners {
+      kept = dealt(after_refunds(order), earners.size, rank)
+      is_alone = good.all(((other, _)) => other.platform == each.platform)
+      all.push(posting(each, [0, 0, kept, if is_alone { kept } else { 0 }]))
+    }
+  }
+
+  all
+}
+
+fn posting(conversion: Conversion, amounts: [i128; 4]) -> Posting {
+  Posting { platform: conversion.platform, campaign: conversion.campaign.value, amounts }
+}
+
 // The time from click to order of each of a platform's paired claims that has a click.
 pub fn lags(world: World, platform: Str) -> List<Duration> {
   pair_all(world)
@@ -82,7 +116,14 @@ fn add(edit all: Figures, conversion: Conversion, line: Str, amount: i128) {
 fn judge(world: World, order: Order, claims: [Conversion]) -> List<(Conversion, Text)> {
   var verdicts = List<(Conversion, Text)>(), have_earned = Set<Text>()
   for each in claims.sorted_by(
-    c => (-click_micros(c), c.converted_at, c.value, c.platform[..], "{c.reference else ""}")
+    c => (
+      -click_micros(c),
+      c.converted_at,
+      c.value,
+      c.platform[..],
+      "{c.reference else ""}",
+      c.campaign.value[..],
+    )
   ) {
     click = each.clicked_at else {
       verdicts.push((each, "no_click"))
@@ -181,6 +222,7 @@ fn pair_all(world: World) -> List<Paired> {
       c.clicked_at is none,
       click_micros(c),
       "{c.reference else ""}",
+      c.campaign.value[..],
     )
   )
 

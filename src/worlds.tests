@@ -5,6 +5,7 @@ import ./model { World }
 import ./money { Amount }
 import ./orders { Order }
 import ./samples { noon }
+import ./spending { Spend }
 
 fn pick(edit rng: random.Rng, amounts: [Amount]) -> Amount { amounts[rng.below(amounts.size)] }
 
@@ -75,3 +76,27 @@ pub fn varied_world(seed: u64) -> World {
 }
 
 fn stretched(moment: Moment, pace: Int) -> Moment { noon() + (moment - noon()) * pace }
+
+const campaigns: List<Text> = ["(no campaign)", "brand", "#1", "winter sale"]
+
+// A varied world with campaigns and spend. Some claims differ only in campaign, some rows of spend
+// are identical, and the platform "ab" never claims.
+pub fn campaign_world(seed: u64) -> World {
+  world = varied_world(seed)
+  var rng = random.new(seed +% 2), claims = List<Conversion>(), spent = List<Spend>()
+  names = campaigns[..rng.between(1, campaigns.size)]
+  for each in world.claims {
+    for _ in 0..[1, 1, 2][rng.below(3)] {
+      claims.push(Conversion { ..each, campaign: Frozen.of(names[rng.below(names.size)]) })
+    }
+  }
+
+  for platform in world.platforms() + ["ab"] {
+    for _ in 0..rng.between(1, 5) {
+      amount = pick(edit rng, [0, 1, 100, 100, 123_456, 0x7fff_ffff_ffff_ffff])
+      spent.push(Spend { platform, campaign: names[rng.below(names.size)], amount })
+    }
+  }
+
+  World { ..world, claims, spent }
+}
