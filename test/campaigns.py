@@ -1,0 +1,71 @@
+#!/usr/bin/env python3
+"""Checks that the built program is exact and quick with many campaigns of the largest amounts."""
+import os
+import resource
+import subprocess
+
+CAMPAIGNS = 100_000
+MOST = 2**63 - 1
+MAX_SLOWDOWN = 6  # compared with the same run without --spend
+
+
+def amount(cents):
+    return f"{cents // 100}.{cents % 100:02}"
+
+
+def write(name, header, rows):
+    with open(name, "w") as file:
+        file.writelines(f"{line}\n" for line in [header, *rows])
+
+
+# Returns the lines that were printed, and the processor's time.
+def run(*options):
+    before = resource.getrusage(resource.RUSAGE_CHILDREN).ru_utime
+    command = [os.environ["PROGRAM"], "orders.csv", "claims.csv", *options]
+    output = subprocess.run(command, check=True, stdout=subprocess.PIPE, text=True).stdout
+    return output.splitlines(), resource.getrusage(resource.RUSAGE_CHILDREN).ru_utime - before
+
+
+def row(label, spend, claimed, earned, alone):
+    figures = [spend, claimed, earned, alone, claimed * 100 // spend, earned * 100 // spend]
+    return [label, *map(amount, figures)]
+
+
+# Each campaign is a platform, a name, the order that it claims, and its spend.
+def check(campaigns, expected):
+    write("claims.csv", "platform,campaign,order_ref,clicked_at,converted_at,value", [
+        f"{platform},{name},{order},2026-11-10T11:00:00Z,2026-11-10T12:00:00Z,{amount(MOST)}"
+        for platform, name, order, _ in campaigns
+    ])
+    write("spend.csv", "platform,campaign,spend", [
+        f"{platform},{name},{amount(spend)}" for platform, name, _, spend in campaigns
+    ])
+    plain, ordinary = run()
+    report, seconds = run("--spend", "spend.csv")
+    assert report[:len(plain)] == plain
+    assert [line.replace(",", "").split() for line in report[len(plain) + 2:]] == expected
+    assert seconds <= MAX_SLOWDOWN * ordinary, f"--spend takes {seconds / ordinary:.0f} times as long"
+
+
+numbers = range(1, CAMPAIGNS + 1)
+write("orders.csv", "order_ref,placed_at,subtotal,tax,shipping,refunded", [
+    f"{number},2026-11-10T12:00:00Z,{amount(MOST)},,," for number in numbers
+])
+
+# One platform's campaigns each earn an order.
+totals = [sum(numbers)] + [CAMPAIGNS * MOST] * 3
+rows = [row(f"c{number}", number, MOST, MOST, MOST) for number in reversed(numbers)]
+check(
+    [("meta", f"c{number}", number, number) for number in numbers],
+    [row("meta", *totals), *rows, row("Total", *totals)],
+)
+
+# Each campaign has a platform of its own, and they all share one order.
+rows = []
+for number in numbers:
+    share = MOST // CAMPAIGNS + (number <= MOST % CAMPAIGNS)
+    rows += [row(label, MOST, MOST, share, 0) for label in (f"p{number:06}", "brand")]
+check(
+    [(f"p{number:06}", "brand", 1, MOST) for number in numbers],
+    [*rows, row("Total", CAMPAIGNS * MOST, CAMPAIGNS * MOST, MOST, 0)],
+)
