@@ -186,13 +186,6 @@ proof fn alone_if_only_earner(sale: Sale, at: Int) {
   require 0 <= at < sale.entries.size, sale.entries[at].verdict is :earned(_)
   claim is_alone(sale.entries[at].conversion.platform, sale)
     == (sale.entries.count(entry => entry.verdict is :earned(_)) <= 1)
-
-  // Turn this claim down, and count the earners that are left.
-  spec rejected = Entry { ..sale.entries[at], verdict: :no_click }
-  spec others = sale.entries.with_item_at(at, rejected)
-  count_with(sale.entries, at, rejected, entry => entry.verdict is :earned(_))
-  count_range(others, entry => entry.verdict is :earned(_))
-  prove every i in 0..others.size { i == at or others[i] == sale.entries[i] }
 }
 
 fn Returns.add_sale(edit self, sale: Sale) {
