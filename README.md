@@ -42,18 +42,35 @@ Time from click to order         google    meta
   Clicks after the order              0       0
 ```
 
+Add `--spend sample/spend.csv`, and the report ends with one more table:
+
+```text
+Return on spend   Spend   Claimed  Earned  Earned alone  Claimed return  Real return
+google           132.50    848.99  276.67        150.00            6.40         2.08
+  shopping        90.00    363.99   66.67          0.00            4.04         0.74
+  brand           42.50    485.00  210.00        150.00           11.41         4.94
+meta             193.00    740.40  172.16         45.50            3.83         0.89
+  retargeting    138.00    569.00  126.66          0.00            4.12         0.91
+  prospecting     30.00    171.40   45.50         45.50            5.71         1.51
+  video           25.00      0.00    0.00          0.00            0.00         0.00
+Total            325.50  1,589.39  448.83        195.50            4.88         1.37
+```
+
+Google's shopping campaign claims four times its cost, and earns less than it cost. But a return is revenue, not profit, and it doesn't show that an ad caused the sale.
+
 | Option | What it does |
 |-|-|
 | `--window 30d` | Sets the time allowed from a click to an order. The default is `7d`. The units are `d`, `h`, `m` and `s`. |
 | `--window meta=1d` | Sets it for one platform. Repeat it for others. |
 | `--tolerance 1h` | Sets how far a claim may be from an order that it's paired with by time. The default is `10m`. |
-| `--details` | Prints CSV in place of the report, with each claim's order, verdict and steps. |
+| `--spend FILE` | Reads what each campaign cost, and shows its return. Repeat it for more files. |
+| `--details` | Prints CSV in place of the report, with each claim's order, verdict and steps. With `--spend`, its campaign comes last. |
 
 It exits with 0 after a report, 2 for a wrong option or file, and 3 if its output was lost. It only reads the files that you name.
 
 ## The files
 
-Give one file of orders, and then one or more of claims, all for the same period and in one currency. They're UTF-8 CSV with a header, which must have every column below. Other columns are ignored. Amounts look like `1234.50`, and times need an offset, as in `2026-11-03T14:05:00Z` or `2026-11-03 15:05:00+01:00`. A row that can't be understood stops the run, with its file and line. So does an amount that has an exponent, such as `1.2E+3`, which a spreadsheet may have rounded, or exactly three digits after its point, such as `19.990`, where the point may mark thousands. `120.0000` is fine.
+Give one file of orders, and then one or more of claims, all for the same period and in one currency. They're UTF-8 CSV with a header, which must have every column below but `campaign`. Other columns are ignored. Amounts look like `1234.50`, and times need an offset, as in `2026-11-03T14:05:00Z` or `2026-11-03 15:05:00+01:00`. A row that can't be understood stops the run, with its file and line. So does an amount that has an exponent, such as `1.2E+3`, which a spreadsheet may have rounded, or exactly three digits after its point, such as `19.990`, where the point may mark thousands. `120.0000` is fine.
 
 A cell in an ignored column may span lines, as notes and addresses do. So stray quotes there, such as two ditto marks, can hide the rows between them, with no warning.
 
@@ -73,6 +90,21 @@ Two claims files that have the same bytes and at least one claim are refused. Fi
 | `clicked_at` | When the ad was clicked. It's empty if there was no click |
 | `converted_at` | When the platform says that the sale was made |
 | `value` | What the platform says that it was worth |
+| `campaign` | Optional, and read only with `--spend` |
+
+| Spend | |
+|-|-|
+| `platform` | Who was paid |
+| `spend` | How much |
+| `campaign` | Optional |
+
+Files of spend are read and refused by the same rules as files of claims. A campaign's rows add up, even identical ones, so these mustn't overlap either. Every platform that has claims needs a row, if only of 0. One that has only spend appears under Return on spend alone, and can't have a `--window`. Campaigns' names are compared and shown as platforms' are, in lower case. A missing or empty one is `(no campaign)`, and two platforms' campaigns are separate even under one name.
+
+The program can't check these:
+
+- Spend must be for the same period as the orders and claims, and in the same currency.
+- An export's total rows must be removed, or they count as more spend.
+- A renamed campaign counts as two.
 
 ## How it decides
 
@@ -81,6 +113,7 @@ Two claims files that have the same bytes and at least one claim are refused. Fi
 3. **Verdicts.** A claim earns nothing if it has no order, has no click, is outside the window, or is its platform's second good claim on the order. It's written off whole, for the first of those reasons that applies.
 4. **Refunds.** A refund falls on goods and tax in proportion, and on shipping last. So an order's value after refunds is subtotal × (subtotal + tax − refunded) ÷ (subtotal + tax), rounded down to a cent, and never below 0. With a subtotal of 0 it's 0. A refund of shipping alone can't be told from one of goods, so it lowers that value too.
 5. **Credit.** The platforms that are left share the order's value after refunds equally. Real revenue is that value for all the orders, whether or not a platform earned them.
+6. **Returns.** A campaign claims and earns what its claims do. All of the above is decided by platform, so if two of a platform's campaigns have good claims on one order, the claim that's kept gets the whole share. That's the one with the latest click, and of claims that differ only in campaign, the one whose campaign sorts first. Earned alone comes from orders on which no other platform has a good claim. The returns are Claimed and Earned divided by Spend, rounded down, or `-` if Spend is 0. Campaigns are listed by highest spend and then by name, unless `(no campaign)` is their platform's only one.
 
 NOTES.md has the finer rules.
 
@@ -88,8 +121,8 @@ NOTES.md has the finer rules.
 
 Proved of the files:
 
-- A file that's accepted gives as many orders or claims as it has rows, and no two orders have one reference. Blank lines aren't rows, and nor are the further lines of a quoted cell.
-- Once a file has been refused, as unreadable, wrong, given twice or a copy, no report is printed.
+- A file that's accepted gives as many orders, claims or amounts of spend as it has rows, and no two orders have one reference. Blank lines aren't rows, and nor are the further lines of a quoted cell.
+- Once a file has been refused, as unreadable, wrong, given twice or a copy, no report is printed. Nor is one once a platform has been refused for having no spend.
 
 Proved, for any orders and claims once they've been read:
 
@@ -104,16 +137,26 @@ Proved, for any orders and claims once they've been read:
 - The steps add up exactly in cents, from the sum of all the claims to the sum of all the orders after refunds. So do each platform's steps, from what it claimed to what it earned, and the platforms' columns add up to the total.
 - `--details` works out one row for each claim, and each platform's rows add up to its column.
 
+Proved of the figures behind Return on spend:
+
+- In each of the four columns of money, campaigns add up to their platform, and platforms to the total, exactly in cents.
+- Each row of spend and each claim is counted once, in its own campaign.
+- Each platform's Claimed and Earned are the same as in the steps.
+- A campaign earns just the shares of its own good claims. Its Earned alone is the part from orders on which no other platform has a good claim, and never exceeds its Earned.
+- Dividing revenue by spend rounds down to a hundredth, so it gives less than 1.00 exactly when the revenue is less than the spend.
+
 The proofs assume what Stet's own libraries claim, and say nothing of a run that crashes or runs out of memory. They stop short of the jobs below, which are only tested.
 
 | Only tested | How |
 |-|-|
 | Reading each cell as the right value, and refusing one that can't be understood | Examples, and random untidy files, read back whole or with one cell spoiled |
 | Giving names that read the same one spelling, and noticing stray quotes in the columns that are read | Names spelled at random, and random files with two stray quotes |
-| Reading the options, passing every file's claims on, and noticing that a file is given twice or is a copy | Examples, and random sets of files. Random shops also go through the whole command, in several files |
+| Reading the options, passing every file's rows on, and noticing that a file is given twice or is a copy, or that a platform has no spend | Examples, and random sets of files. Random shops also go through the whole command, in several files |
 | Inferring tax and shipping. Finding an order by time and value whenever one fits, recognizing a repeat, otherwise preferring an unclaimed order, and breaking ties | A plain model on random shops, and a large shop with known answers |
 | Which of a platform's claims is kept, who gets the odd cents, and how a refund is divided among platforms | The plain model |
 | Laying the figures out as the report and the details | The output for random shops is read back, added up and compared with the model. The large shop's is added up too |
+| That campaigns and spend change no figure in the other tables | Random shops are run with and without them |
+| Listing and ordering the rows of Return on spend, and putting each figure in its place | The table for random shops is compared with the model, and with the same rows shuffled. 100,000 campaigns of the largest amounts have known answers |
 | The counts, the answers on tax and shipping, and the click times | The printed ones are compared with the model |
 
 It holds everything in memory. 1.5 million orders with 2.4 million claims took about 25 seconds and 1.4 GB.

@@ -26,8 +26,15 @@ expect_text out '6.34 more than the 6.66 really sold'
 # The report in README.md is the one that the sample gives.
 project=$(dirname "$0")/..
 sample=$project/sample
+readme_block() {
+  awk -v wanted="$1" '/^```/ { fences++; next } fences == 2 * wanted - 1' "$project/README.md"
+}
+
 expect_exit 0 "$PROGRAM" "$sample/orders.csv" "$sample/google.csv" "$sample/meta.csv"
-sed -n '/^```text$/,/^```$/p' "$project/README.md" | grep -v '^```' | diff - out
+readme_block 1 | diff - out
+expect_exit 0 "$PROGRAM" "$sample/orders.csv" "$sample/google.csv" "$sample/meta.csv" \
+  --spend "$sample/spend.csv"
+{ readme_block 1; echo; readme_block 2; } | diff - out
 
 if [ -w /dev/full ]; then
   expect_exit 3 sh -c '"$PROGRAM" in claims > /dev/full'
@@ -45,6 +52,14 @@ expect_exit 2 bash -c '"$PROGRAM" in claims <(cat claims)'
 expect_text err 'that file is a copy of claims'
 expect_exit 2 bash -c '"$PROGRAM" in <(cat claims) <(cat claims)'
 expect_text err 'that file is a copy of'
+
+# The same goes for spend.
+printf 'platform,spend\nmeta,5\n' > spend
+ln -s spend costs
+expect_exit 2 "$PROGRAM" in claims --spend spend --spend costs
+expect_text err 'costs: that file is already given, as spend'
+expect_exit 2 bash -c '"$PROGRAM" in claims --spend=spend --spend <(cat spend)'
+expect_text err 'that file is a copy of spend'
 
 expect_exit 2 "$PROGRAM" missing claims
 expect_text err 'no such file or folder'
