@@ -159,4 +159,4 @@ The proofs assume what Stet's own libraries claim, and say nothing of a run that
 | Listing and ordering the rows of Return on spend, and putting each figure in its place | The table for random shops is compared with the model, and with the same rows shuffled. 100,000 campaigns of the largest amounts have known answers |
 | The counts, the answers on tax and shipping, and the click times | The printed ones are compared with the model |
 
-It holds everything in memory. 1.5 million orders with 2.4 million claims took about 25 seconds and 1.4 GB.
+It holds everything in memory. 2.25 million orders with 3.6 million claims took about 27 seconds and 2.1 GB. With 100,000 campaigns and 3 million rows of spend, they took about 31 seconds and 2.5 GB.
