@@ -7,6 +7,7 @@ import system
 import ./audit
 import ./conversions { Conversion }
 import ./details
+import ./fees { Rate }
 import ./input
 import ./orders { Order }
 import ./report
@@ -24,6 +25,7 @@ data Options {
   tolerance: Text = "10m",  // how far a claim may be from an order that it's paired with by time
   details: Bool,            // print a CSV row for each claim, in place of the report
   spend: List<cli.File>,    // what each campaign cost, as CSV, to show its return
+  fee: Text?,               // the agency's fee on top of all spend, such as 15% or 12.5%
 }
 
 type Files = List<cli.File> where it.size > 0
@@ -33,7 +35,8 @@ Options is cli.Cli {
   claims as "CLAIMS",
   window as "--window TIME",
   tolerance as "--tolerance TIME",
-  spend as "--spend FILE"
+  spend as "--spend FILE",
+  fee as "--fee PERCENT"
 }
 
 // Why there's no report, in words for the user.
@@ -101,9 +104,35 @@ fn refuse_missing_spend(platforms: Set<Text>, spent: [Spend]) {
   }
 }
 
+fn fee_rate(options: Options) -> Rate? {
+  written = try options.fee
+  if is_fee_repeated() {
+    fail Refusal { message: "--fee: that option is given twice" }
+  }
+
+  rate = fees.parse(written) else fail Refusal {
+    message: "--fee {written}: expected a percentage from 0% to 100%, like 15% or 7.25%",
+  }
+
+  if options.spend.is_empty() {
+    fail Refusal { message: "--fee: there's no --spend to add it to" }
+  }
+
+  rate
+}
+
+// std/cli keeps only an option's last value. It can refuse repeats only of every option at once,
+// and its help would say of a List that it can be repeated.
+fn is_fee_repeated() -> Bool {
+  words = Env.args()
+  options_end = words.find_where(word => word == "--") else words.size
+  words[..options_end].count(word => word == "--fee" or word.starts_with("--fee=")) > 1
+}
+
 fn run(options: Options) -> Text {
   tolerance = spans.parse(options.tolerance)
     else fail Refusal { message: "--tolerance {options.tolerance}: expected a time like 10m or 2h" }
+  _ = fee_rate(options)
   has_spend = not options.spend.is_empty()
   refuse_repeats(options.claims)
   refuse_repeats(options.spend)

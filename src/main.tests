@@ -953,3 +953,58 @@ test "the details give each campaign's claims the model's order and verdict" (se
     }
   })
 }
+
+// One order that google earns, and two days of its spend.
+fn write_small_shop() {
+  write_orders(["1,2026-11-10T12:00:00Z,22.54,,,"])
+  write_claims("claims.csv", ["google,1,2026-11-10T11:00:00Z,2026-11-10T12:00:00Z,22.54"])
+  write_file("spend.csv", "day,platform,spend\n2026-11-09,google,10.02\n2026-11-10,google,10.02\n")
+}
+
+test "a fee that's wrong, given twice or without spend is refused" with scenarios {
+  with_tool(() => {
+    write_small_shop()
+    files = "orders.csv claims.csv {each("", "--details")}"
+    for written in ["0.15", "50", "100.01%", "-5%"] {
+      expect run_command("--fee {written} --spend spend.csv {files}")
+        == refused("--fee {written}: expected a percentage from 0% to 100%, like 15% or 7.25%")
+    }
+
+    for twice in ["--fee 15% --fee 15%", "--fee=x --fee 15%", "--fee 5% --window 1d --fee=15%"] {
+      expect run_command("{twice} --spend spend.csv {files}")
+        == refused("--fee: that option is given twice")
+    }
+
+    for written in ["15%", "0%"] {
+      expect run_command("--fee {written} {files}")
+        == refused("--fee: there's no --spend to add it to")
+    }
+
+    for empty in ["--fee", "--fee="] {
+      result = run_command("--spend spend.csv {files} {empty}")
+      expect (result.exit_code, result.stdout) == (2, "") and result.stderr.contains("--fee")
+    }
+  })
+}
+
+test "neither a file called --fee nor another repeated option is a second fee" with scenarios {
+  with_tool(() => {
+    write_small_shop()
+    write_claims("--fee", [])
+    rest = each("-- --fee", "--tolerance 1m --tolerance 2m")
+    expect run_command("--fee=15% --spend spend.csv orders.csv claims.csv {rest}").exit_code == 0
+  })
+}
+
+test "a fee changes nothing in the details" with scenarios {
+  with_tool(() => {
+    write_small_shop()
+    arguments = "--details --spend spend.csv orders.csv claims.csv"
+    result = run_command("--fee 7.25% {arguments}")
+    expect result == run_command(arguments)
+    expect result.stdout.lines()[1..] == [
+      "google,1,2026-11-10T11:00:00.000Z,2026-11-10T12:00:00.000Z,1,reference,earned,"
+        + "22.54,0.00,0.00,0.00,0.00,0.00,0.00,0.00,0.00,0.00,22.54,(no campaign)",
+    ]
+  })
+}
