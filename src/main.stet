@@ -132,7 +132,7 @@ fn is_fee_repeated() -> Bool {
 fn run(options: Options) -> Text {
   tolerance = spans.parse(options.tolerance)
     else fail Refusal { message: "--tolerance {options.tolerance}: expected a time like 10m or 2h" }
-  _ = fee_rate(options)
+  fee = fee_rate(options)
   has_spend = not options.spend.is_empty()
   refuse_repeats(options.claims)
   refuse_repeats(options.spend)
@@ -149,11 +149,12 @@ fn run(options: Options) -> Text {
   if has_spend { refuse_missing_spend(platforms, spent) }
 
   findings = audit.run(placed, claimed, allowed, tolerance)
-  if options.details {
-    details.text(findings, with_campaigns: has_spend)
-  } else {
-    report.text(findings, allowed, if has_spend { returns.of(findings, spent) } else { none })
-  }
+  if options.details { return details.text(findings, with_campaigns: has_spend) }
+  if not has_spend { return report.text(findings, allowed, none) }
+
+  var on_spend = returns.of(findings, spent)
+  if fee is some(rate) { on_spend.add_fee(rate) }
+  report.text(findings, allowed, on_spend)
 }
 
 fn main() -> u8 {

@@ -1008,3 +1008,120 @@ test "a fee changes nothing in the details" with scenarios {
     ]
   })
 }
+
+test "a fee raises each spend, and lowers both returns" with scenarios {
+  with_tool(() => {
+    write_orders([
+      "1,2026-11-10T12:00:00Z,212.00,42.40,5.00,",
+      "2,2026-11-11T12:00:00Z,100.00,20.00,5.00,60.00",
+      "3,2026-11-12T12:00:00Z,300.00,60.00,,",
+    ])
+    write_campaign_claims("google.csv", [
+      "google,Shopping,1,2026-11-10T11:00:00Z,2026-11-10T12:00:00Z,212.00",
+      "google,Brand,2,2026-11-11T09:00:00Z,2026-11-11T12:00:00Z,100.00",
+    ])
+    write_campaign_claims("meta.csv", [
+      "meta,Retargeting,2,2026-11-11T08:00:00Z,2026-11-11T12:00:05Z,125.00",
+      "meta,Prospecting,3,2026-11-11T20:00:00Z,2026-11-12T12:00:05Z,360.00",
+    ])
+    write_spend("spend.csv", [
+      "google,Shopping,120.00",
+      "google,Shopping,80.00",
+      "google,Brand,20.00",
+      "meta,Retargeting,140.00",
+      "meta,Video,60.00",
+    ])
+    added = added_by("--fee 15% --spend spend.csv", "orders.csv google.csv meta.csv")
+    expect added == """
+
+      Return on spend  Spend with fee  Claimed  Earned  Earned alone  Claimed return  Real return
+      google                   253.00   312.00  237.00        212.00            1.23         0.93
+        shopping               230.00   212.00  212.00        212.00            0.92         0.92
+        brand                   23.00   100.00   25.00          0.00            4.34         1.08
+      meta                     230.00   485.00  325.00        300.00            2.10         1.41
+        retargeting            161.00   125.00   25.00          0.00            0.77         0.15
+        video                   69.00     0.00    0.00          0.00            0.00         0.00
+        prospecting              0.00   360.00  300.00        300.00               -            -
+      Total                    483.00   797.00  562.00        512.00            1.65         1.16
+
+      """
+  })
+}
+
+test "a fee is on the whole period's spend, and half a cent rounds up" with scenarios {
+  with_tool(() => {
+    write_small_shop()
+    added = added_by("--fee 12.5% --spend spend.csv", "orders.csv claims.csv")
+    expect added == """
+
+      Return on spend  Spend with fee  Claimed  Earned  Earned alone  Claimed return  Real return
+      google                    22.55    22.54   22.54         22.54            0.99         0.99
+      Total                     22.55    22.54   22.54         22.54            0.99         0.99
+
+      """
+  })
+}
+
+test "a fee of 0% changes only the heading" with scenarios {
+  with_tool(() => {
+    write_small_shop()
+    added = added_by("--fee 0% --spend spend.csv", "orders.csv claims.csv")
+    expect added == """
+
+      Return on spend  Spend with fee  Claimed  Earned  Earned alone  Claimed return  Real return
+      google                    20.04    22.54   22.54         22.54            1.12         1.12
+      Total                     20.04    22.54   22.54         22.54            1.12         1.12
+
+      """
+  })
+}
+
+test "a fee is exact for the largest amounts" with scenarios {
+  with_tool(() => {
+    write_small_shop()
+    write_spend("spend.csv", [
+      "google,Brand,92233720368547758.07",
+      "google,Brand,92233720368547758.07",
+      "google,Video,0.01",
+      "tiktok,,0",
+    ])
+    added = added_by("--fee 100% --spend spend.csv", "orders.csv claims.csv")
+    expect added == """
+
+      Return on spend              Spend with fee  Claimed  Earned  Earned alone  Claimed return  Real return
+      google           368,934,881,474,191,032.30    22.54   22.54         22.54            0.00         0.00
+        brand          368,934,881,474,191,032.28     0.00    0.00          0.00            0.00         0.00
+        video                                0.02     0.00    0.00          0.00            0.00         0.00
+        (no campaign)                        0.00    22.54   22.54         22.54               -            -
+      tiktok                                 0.00     0.00    0.00          0.00               -            -
+      Total            368,934,881,474,191,032.30    22.54   22.54         22.54            0.00         0.00
+
+      """
+  })
+}
+
+// The label and the spend of each row under Return on spend, for these rows of spend and no claims.
+fn spend_with_fee(fee: Str, rows: [Text]) -> Text {
+  write_claims("empty.csv", [])
+  write_spend("spend.csv", rows)
+  report = run_command("--fee {fee} --spend spend.csv orders.csv empty.csv").stdout
+  lines = printed.table_in(report, "Return on spend").lines
+  lines[1..].map(line => "{line[0]} {line[1]}").join(", ")
+}
+
+test "the rows add up with a fee, even where their nearest cents wouldn't" with scenarios {
+  with_tool(() => {
+    // Each would round up, from 0.115.
+    expect spend_with_fee("15%", ["p,b,0.10", "p,a,0.10"]) == "p 0.23, a 0.12, b 0.11, Total 0.23"
+    expect spend_with_fee("15%", ["q,,0.10", "p,,0.10"]) == "p 0.12, q 0.11, Total 0.23"
+
+    // Each would round down, and b is the nearest to another cent.
+    expect spend_with_fee("10%", ["p,a,1.03", "p,b,0.04", "p,c,0"])
+      == "p 1.18, a 1.13, b 0.05, c 0.00, Total 1.18"
+
+    // A platform that gives up a cent takes it from one of its campaigns.
+    expect spend_with_fee("15%", ["p,,0.10", "q,a,0.10", "q,b,1.00"])
+      == "p 0.12, q 1.26, b 1.15, a 0.11, Total 1.38"
+    expect spend_with_fee("15%", []) == "Total 0.00"
+  })
+}

@@ -95,9 +95,15 @@ fn lag_table(all_habits: Map<Text, Habits>, windows: Windows, platforms: [Text])
 }
 
 fn returns_table(figures: Returns) -> Text {
+  spend = if figures.has_fee { "Spend with fee" } else { "Spend" }
   var rows: List<List<Text>> = [
     [
-      "Return on spend", "Spend", "Claimed", "Earned", "Earned alone", "Claimed return",
+      "Return on spend",
+      spend,
+      "Claimed",
+      "Earned",
+      "Earned alone",
+      "Claimed return",
       "Real return",
     ],
   ]

@@ -3,6 +3,7 @@ import ./audit { Audit }
 import ./basis { Bases }
 import ./conversions { Conversion }
 import ./credit { Entry, Sale }
+import ./fees { Rate }
 import ./money { Cents }
 import ./spending { Spend }
 import ./statement { entries_figure, orphans_figure, sales_figure }
@@ -63,9 +64,17 @@ fn Account.add(edit self, campaign: Str, tally: Tally) {
   @total.add(tally)
 }
 
+fn Account.add_fee(edit self, fee: Cents, rate: Rate) {
+  spends = Map.of_pairs(@by_campaign.map((campaign, tally) => (campaign, tally.spend)))
+  for campaign, share in fees.share_out(fee, spends, rate) {
+    @add(campaign, Tally { spend: share })
+  }
+}
+
 pub type Returns {
   pub readonly by_platform: Map<Text, Account> = Map(),
   pub readonly total: Tally = Tally {},
+  pub readonly has_fee: Bool = false,  // whether the spend includes one
 }
   // The platforms add up to the total.
   claim every column: Column {
@@ -218,4 +227,15 @@ fn Returns.add(edit self, platform: Str, campaign: Str, tally: Tally) {
 
   @by_platform.get_or_insert_by(platform, () => Account {}).add(campaign, tally)
   @total.add(tally)
+}
+
+// The fee is worked out on the total, and shared out from there, so that the rows still add up.
+pub fn Returns.add_fee(edit self, rate: Rate) {
+  spends = Map.of_pairs(@by_platform.map((platform, account) => (platform, account.total.spend)))
+  for platform, share in fees.share_out(fees.on(@total.spend, rate), spends, rate) {
+    @by_platform[platform].add_fee(share, rate)
+    @total.add(Tally { spend: share })
+  }
+
+  @has_fee = true
 }
