@@ -1125,3 +1125,96 @@ test "the rows add up with a fee, even where their nearest cents wouldn't" with 
     expect spend_with_fee("15%", []) == "Total 0.00"
   })
 }
+
+// In hundredths of a percent. The round ones make ties and half cents common.
+fn random_rate(seed: u64) -> Int {
+  var rng = random.new(seed +% 3)
+  [0, 1, 1250, 1550, 5000, 9999, 10_000, rng.below(10_001), rng.below(10_001)][rng.below(9)]
+}
+
+fn fee_option(rate: Int) -> Text { "--fee {rate / 100}.{(rate % 100).zero_pad(2)}%" }
+
+// What each line under Return on spend should cost, by its platform and its label.
+fn expected_spends(all: [Posting], rate: Int) -> Map<(Text, Text), i128> {
+  total = model.raised(all.sum(each => each.amounts[0]), rate)
+  var spends = Map<(Text, Text), i128>()
+  spends[("Total", "Total")] = total
+  for (platform, cost) in raised_by_name(total, all.group_by(each => each.platform), rate) {
+    spends[(platform, platform)] = cost
+    campaigns = all.filter(each => each.platform == platform).group_by(each => each.campaign)
+    for (campaign, part) in raised_by_name(cost, campaigns, rate) {
+      spends[(platform, "  {campaign}")] = part
+    }
+  }
+
+  spends
+}
+
+fn raised_by_name(total: i128, groups: Map<Text, List<Posting>>, rate: Int) -> List<(Text, i128)> {
+  names = groups.keys().sorted()
+  costs = model.raised_to(total, names.map(name => groups[name].sum(each => each.amounts[0])), rate)
+  List.filled_by(names.size, at => (names[at], costs[at]))
+}
+
+test "the printed returns with a fee are the plain model's" (seed: u64) with scenarios {
+  with_tool(() => {
+    world = campaign_world(seed)
+    rate = random_rate(seed)
+    shown = printed.table_in(output_with_spend(world, fee_option(rate)), "Return on spend")
+    all = model.postings(world)
+    spends = expected_spends(all, rate)
+    expected = expected_returns(all)
+    expect shown.lines.size == expected.size + 1
+
+    var platform = ""
+    for at, (label, postings) in expected {
+      if not label.starts_with(" ") { platform = label }
+      spend = spends[(platform, label)]
+      line = shown.lines[at + 1]
+      expect line[0] == label.trim() and printed.cents(line[1]) == spend
+      if spend == 0 {
+        expect line[5..] == ["-", "-"]
+      } else {
+        expect line[5..].map(printed.cents)
+          == [1, 2].map(column => 100 * postings.sum(each => each.amounts[column]) / spend)
+      }
+    }
+  })
+}
+
+test "a fee never flatters a row, and changes only its spend and returns" (seed: u64)
+    with scenarios {
+  with_tool(() => {
+    world = campaign_world(seed)
+    plain = output_with_spend(world)
+    with_fee = output_with_spend(world, fee_option(random_rate(seed)))
+    expect with_fee.cut_text("\nReturn on spend").0 == plain.cut_text("\nReturn on spend").0
+
+    before = printed.table_in(plain, "Return on spend").lines[1..]
+    after = printed.table_in(with_fee, "Return on spend").lines[1..]
+    expect after.size == before.size
+    for at, was in before {
+      now = after[at]
+      expect now[0] == was[0] and now[2..5] == was[2..5]
+      if was[1] == "0.00" {
+        expect now == was
+      } else {
+        for column in [5, 6] {
+          expect printed.cents(now[column]) <= printed.cents(was[column])
+        }
+
+        expect printed.cents(now[1]) >= printed.cents(was[1])
+      }
+    }
+  })
+}
+
+test "the order of the rows moves no cent of a fee" (seed: u64) with scenarios {
+  with_tool(() => {
+    world = campaign_world(seed)
+    var shuffled = copy world, rng = random.new(seed)
+    rng.shuffle(edit shuffled.spent)
+    fee = fee_option(random_rate(seed))
+    expect output_with_spend(shuffled, fee) == output_with_spend(world, fee)
+  })
+}

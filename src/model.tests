@@ -259,3 +259,25 @@ fn repeated_order(fitting: [Order], originals: [Paired]) -> Order? {
   nearest = try fitting.first_where(order => theirs.has(order))
   theirs.last_where(order => order.placed_at == nearest.placed_at)
 }
+
+// A spend with a fee of this many hundredths of a percent, to the nearest cent.
+pub fn raised(spend: i128, rate: Int) -> i128 {
+  exact = spend * (10_000 + rate)
+  exact / 10_000 + if exact % 10_000 >= 5000 { 1 } else { 0 }
+}
+
+// The spends, which are in order of name, with a fee that brings them to this total. Each starts at
+// its nearest cent. While they don't add up, the one that rounding moved furthest goes back a cent.
+pub fn raised_to(total: i128, spends: [i128], rate: Int) -> List<i128> {
+  var shown = spends.map(spend => raised(spend, rate))
+  while shown.sum() != total {
+    gains = List.filled_by(shown.size, at => shown[at] * 10_000 - spends[at] * (10_000 + rate))
+    if shown.sum() < total {
+      shown[gains.find_where(gain => gain == gains.min()) else panic("one lost the most")] += 1
+    } else {
+      shown[gains.find_last_where(gain => gain == gains.max()) else panic("one gained most")] -= 1
+    }
+  }
+
+  shown
+}
