@@ -46,6 +46,31 @@ def check(campaigns, expected):
     assert [line.replace(",", "").split() for line in report[len(plain) + 2:]] == expected
     assert seconds <= MAX_SLOWDOWN * ordinary, f"--spend takes {seconds / ordinary:.0f} times as long"
 
+    with_fee, seconds = run("--spend", "spend.csv", "--fee", "99.37%")
+    assert with_fee[:len(plain)] == plain
+    check_fee(with_fee[len(plain) + 2:], expected, 9937)
+    assert seconds <= MAX_SLOWDOWN * ordinary, f"--fee takes {seconds / ordinary:.0f} times as long"
+
+
+# The rate is in hundredths of a percent.
+def check_fee(lines, without_fee, rate):
+    assert len(lines) == len(without_fee)
+    platforms = []
+    for line, (label, *cells) in zip(lines, without_fee):
+        spend, *revenues = [int(cell.replace(".", "")) for cell in cells[:4]]
+        shown = line.replace(",", "").split()
+        cost, exact = int(shown[1].replace(".", "")), spend * (10_000 + rate)
+        assert shown == row(label, cost, *revenues)
+        assert abs(cost * 10_000 - exact) < 10_000, f"{label} is a cent or more from exact"
+        if label == "Total":
+            assert cost == (exact + 5000) // 10_000 == sum(whole for whole, _ in platforms)
+        elif line.startswith(" "):
+            platforms[-1][1].append(cost)
+        else:
+            platforms.append((cost, []))
+
+    assert all(whole == sum(parts) for whole, parts in platforms)
+
 
 numbers = range(1, CAMPAIGNS + 1)
 write("orders.csv", "order_ref,placed_at,subtotal,tax,shipping,refunded", [
