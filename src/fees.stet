@@ -14,24 +14,107 @@ pub fn parse(text: Str) -> Rate? {
   Rate.of(try "{whole}{places.pad_end(2, '0')}".parse_digits(10))
 }
 
-// The fee on this spend, to the nearest cent. Half a cent rounds up.
+// The fee on this spend to the nearest cent, where half a cent rounds up.
+pub spec fn nearest(spend: Int, rate: Rate) -> Int {
+  spend * rate / 10_000 + if spend * rate % 10_000 >= 5000 { 1 } else { 0 }
+}
+
+// Whether a fee is less than a cent from the exact one on this spend.
+pub spec fn is_near(fee: Int, spend: Int, rate: Rate) -> Bool {
+  (fee - 1) * 10_000 < spend * rate < (fee + 1) * 10_000
+}
+
+pub proof fn is_within_spend(fee: Int, spend: Int, rate: Rate) {
+  require spend >= 0, is_near(fee, spend, rate)
+  claim 0 <= fee <= spend
+}
+
+// The fee on this spend.
 pub fn on(spend: Cents, rate: Rate) -> Cents {
   require spend >= 0
+  claim result == nearest(spend, rate)
 
   (spend * rate + hundred_percent / 2) / hundred_percent
 }
 
 // Divides a fee among those whose spend it's on. Their own nearest cents might not add up to it, so
-// each gets its exact fee rounded down, and the odd cents go to the largest fractions, then by
-// name.
+// each gets its exact fee rounded down. Odd cents go to the largest fractions, and then by name.
 pub fn share_out(fee: Cents, spends: Map<Text, Cents>, rate: Rate) -> Map<Text, Cents> {
+  proved require every _, spend in spends { spend >= 0 }
+  proved require is_near(fee, spends.values().sum(), rate)
+  claim every name: Text { result.has(name) == spends.has(name) }
+  claim result.values().sum() == fee
+  claim every name, spend in spends { is_near(result[name], spend, rate) }
+
+  // Each gets its own nearest cent, unless those don't add up.
+  claim if spends.values().sum(spend => nearest(spend, rate)) == fee {
+    every name, spend in spends { result[name] == nearest(spend, rate) }
+  }
+
   ranked =
     spends.entry_list().sorted_by(each => (-(each.value * rate % hundred_percent), each.key[..]))
   odd_cents = fee - ranked.sum(each => each.value * rate / hundred_percent)
+  spec amounts = ranked.map(each => Int(each.value))
+  prove amounts.sum() == spends.values().sum()
+  prove every amount in amounts { amount >= 0 }
+  prove odd_cents == fee - amounts.sum(spend => spend * rate / 10_000)
+  prove amounts.sum(spend => nearest(spend, rate))
+    == spends.values().sum(spend => nearest(spend, rate))
+  prove every i in 0..amounts.size {
+    every j in 0..i { fraction(amounts[j], rate) >= fraction(amounts[i], rate) }
+  }
+
+  prove every i in 0..ranked.size {
+    every j in 0..i { ranked[i].key != ranked[j].key }
+  }
+
+  proof count_fractions(amounts, rate)
+  proof largest_come_first(amounts, rate, 1)
+  proof largest_come_first(amounts, rate, 5000)
+  prove 0 <= odd_cents <= amounts.count(spend => fraction(spend, rate) >= 1)
   var shares = Map<Text, Cents>()
   for at, each in ranked {
+    invariant every name: Text {
+      shares.has(name) == ranked[..at].any(done => done.key == name)
+    }
+
+    invariant shares.values().sum()
+      == ranked[..at].sum(done => done.value * rate / hundred_percent) + min(at, odd_cents)
+    invariant every i in 0..at {
+      shares[ranked[i].key] == amounts[i] * rate / 10_000 + if i < odd_cents { 1 } else { 0 }
+    }
+
     shares[each.key] = each.value * rate / hundred_percent + if at < odd_cents { 1 } else { 0 }
   }
 
   shares
+}
+
+// What rounding down takes off the fee on this spend, in ten-thousandths of a cent.
+spec fn fraction(spend: Int, rate: Rate) -> Int { spend * rate % 10_000 }
+
+// Each fraction is under a cent, so there are never more odd cents than fractions.
+proof fn count_fractions(spends: [Int], rate: Rate) {
+  require every spend in spends { spend >= 0 }
+
+  spec rounded_down = spends.sum(spend => spend * rate / 10_000)
+  claim 0
+    <= spends.sum() * rate - rounded_down * 10_000
+    <= spends.count(spend => fraction(spend, rate) >= 1) * 10_000
+  claim spends.sum(spend => nearest(spend, rate))
+    == rounded_down + spends.count(spend => fraction(spend, rate) >= 5000)
+
+  if not spends.is_empty() { count_fractions(spends[..spends.size - 1], rate) }
+}
+
+proof fn largest_come_first(spends: [Int], rate: Rate, least: Int) {
+  require every i in 0..spends.size {
+    every j in 0..i { fraction(spends[j], rate) >= fraction(spends[i], rate) }
+  }
+
+  claim every at, spend in spends {
+    (fraction(spend, rate) >= least) == (at < spends.count(each => fraction(each, rate) >= least))
+  }
+
+  if not spends.is_empty() { largest_come_first(spends[..spends.size - 1], rate, least) }
 }

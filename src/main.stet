@@ -158,7 +158,7 @@ fn run(options: Options) -> Text {
 }
 
 fn main() -> u8 {
-  // Nothing is printed once a file has been refused.
+  // Nothing is printed once a file or the fee has been refused.
   claim before io.write_stdout(_) {
     io.read_text never failed
       and input.parse_orders never failed
@@ -167,6 +167,7 @@ fn main() -> u8 {
       and refuse_repeats never failed
       and refuse_copy never failed
       and refuse_missing_spend never failed
+      and fee_rate never failed
   }
 
   // That's the only way to print, apart from --help.

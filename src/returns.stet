@@ -3,7 +3,7 @@ import ./audit { Audit }
 import ./basis { Bases }
 import ./conversions { Conversion }
 import ./credit { Entry, Sale }
-import ./fees { Rate }
+import ./fees { Rate, is_near, nearest }
 import ./money { Cents }
 import ./spending { Spend }
 import ./statement { entries_figure, orphans_figure, sales_figure }
@@ -49,6 +49,14 @@ pub fn ratio(revenue: Cents, spend: Cents) -> i128? {
   if spend == 0 { none } else { revenue * 100 / spend }
 }
 
+// With the same revenue, a higher cost never shows a higher return.
+pub proof fn cost_never_raises_return(revenue: Cents, spend: Cents, with_fee: Cents) {
+  require revenue >= 0, 0 < spend <= with_fee
+  claim ratio(revenue, spend) is some(plain)
+    and ratio(revenue, with_fee) is some(raised)
+    and raised <= plain
+}
+
 // One platform's campaigns.
 pub type Account {
   pub readonly by_campaign: Map<Text, Tally> = Map(),
@@ -64,9 +72,56 @@ fn Account.add(edit self, campaign: Str, tally: Tally) {
   @total.add(tally)
 }
 
+// Whether only the spend has changed, by its fee to within a cent.
+spec fn Tally.is_raised_from(self, before: Tally, rate: Rate) -> Bool {
+  is_near(@spend - before.spend, before.spend, rate)
+    and @claimed == before.claimed
+    and @earned == before.earned
+    and @earned_alone == before.earned_alone
+}
+
+spec fn Account.is_raised_from(self, before: Account, rate: Rate) -> Bool {
+  @total.is_raised_from(before.total, rate)
+    and (every name: Text { @by_campaign.has(name) == before.by_campaign.has(name) })
+    and (every name, tally in before.by_campaign { @by_campaign[name].is_raised_from(tally, rate) })
+    and if before.by_campaign.values().sum(tally => nearest(tally.spend, rate))
+        == @total.spend - before.total.spend {
+          every name, tally in before.by_campaign {
+            @by_campaign[name].spend == tally.spend + nearest(tally.spend, rate)
+          }
+        }
+}
+
 fn Account.add_fee(edit self, fee: Cents, rate: Rate) {
-  spends = Map.of_pairs(@by_campaign.map((campaign, tally) => (campaign, tally.spend)))
-  for campaign, share in fees.share_out(fee, spends, rate) {
+  proved require is_near(fee, @total.spend, rate)
+  claim @total.spend == old @total.spend + fee
+  claim @is_raised_from(old self, rate)
+
+  spec before = self
+  spends = Map.of(@by_campaign.entry_list(), each => (each.key, each.value.spend))
+  prove spends.size == @by_campaign.size
+  prove spends.values() == @by_campaign.values().map(tally => tally.spend)
+  prove spends.values().sum() == @by_campaign.values().sum(tally => tally.figure(:spend))
+  prove spends.values().sum(spend => nearest(spend, rate))
+    == @by_campaign.values().sum(tally => nearest(tally.spend, rate))
+  prove every name: Text { spends.has(name) == @by_campaign.has(name) }
+  prove every name, tally in @by_campaign { spends[name] == tally.spend }
+  shares = fees.share_out(fee, spends, rate)
+  for campaign, share in shares {
+    invariant @total.spend + _rest.entry_list().sum(each => each.value) == before.total.spend + fee
+    invariant @total.claimed == before.total.claimed
+      and @total.earned == before.total.earned
+      and @total.earned_alone == before.total.earned_alone
+    invariant every name: Text { @by_campaign.has(name) == before.by_campaign.has(name) }
+    invariant every name, tally in before.by_campaign {
+      if _rest.has(name) {
+        @by_campaign[name] == tally
+      } else {
+        @by_campaign[name].is_raised_from(tally, rate)
+          and @by_campaign[name].spend == tally.spend + shares[name]
+      }
+    }
+
     @add(campaign, Tally { spend: share })
   }
 }
@@ -231,11 +286,76 @@ fn Returns.add(edit self, platform: Str, campaign: Str, tally: Tally) {
 
 // The fee is worked out on the total, and shared out from there, so that the rows still add up.
 pub fn Returns.add_fee(edit self, rate: Rate) {
-  spends = Map.of_pairs(@by_platform.map((platform, account) => (platform, account.total.spend)))
-  for platform, share in fees.share_out(fees.on(@total.spend, rate), spends, rate) {
+  spec before = (old self)
+  claim @total.spend == before.total.spend + nearest(before.total.spend, rate)
+  claim @total.is_raised_from(before.total, rate)
+  claim every name: Text { @by_platform.has(name) == before.by_platform.has(name) }
+  claim every name, account in before.by_platform {
+    @by_platform[name].is_raised_from(account, rate)
+  }
+
+  // Each platform gets its own nearest cent, unless those don't add up.
+  claim if before.by_platform.values().sum(account => nearest(account.total.spend, rate))
+      == nearest(before.total.spend, rate) {
+    every name, account in before.by_platform {
+      @by_platform[name].total.spend == account.total.spend + nearest(account.total.spend, rate)
+    }
+  }
+
+  // A fee never lowers a cost, and at most doubles it, so what cost nothing still costs nothing.
+  claim every row: Row {
+    before.figure(row, :spend) <= @figure(row, :spend) <= 2 * before.figure(row, :spend)
+  } by {
+    row_is_raised(before, self, row, rate)
+    fees.is_within_spend(
+      @figure(row, :spend) - before.figure(row, :spend),
+      before.figure(row, :spend),
+      rate,
+    )
+  }
+
+  spends = Map.of(@by_platform.entry_list(), each => (each.key, each.value.total.spend))
+  prove spends.size == @by_platform.size
+  prove spends.values() == @by_platform.values().map(account => account.total.spend)
+  prove spends.values().sum() == @by_platform.values().sum(account => account.total.figure(:spend))
+  prove spends.values().sum(spend => nearest(spend, rate))
+    == @by_platform.values().sum(account => nearest(account.total.spend, rate))
+  prove every name: Text { spends.has(name) == @by_platform.has(name) }
+  prove every name, account in @by_platform { spends[name] == account.total.spend }
+  shares = fees.share_out(fees.on(@total.spend, rate), spends, rate)
+  for platform, share in shares {
+    invariant @total.spend + _rest.entry_list().sum(each => each.value)
+      == before.total.spend + nearest(before.total.spend, rate)
+    invariant @total.claimed == before.total.claimed
+      and @total.earned == before.total.earned
+      and @total.earned_alone == before.total.earned_alone
+    invariant every name: Text { @by_platform.has(name) == before.by_platform.has(name) }
+    invariant every name, account in before.by_platform {
+      if _rest.has(name) {
+        identical(@by_platform[name], account)
+      } else {
+        @by_platform[name].is_raised_from(account, rate)
+          and @by_platform[name].total.spend == account.total.spend + shares[name]
+      }
+    }
+
     @by_platform[platform].add_fee(share, rate)
     @total.add(Tally { spend: share })
   }
 
   @has_fee = true
+}
+
+proof fn row_is_raised(before: Returns, after: Returns, row: Row, rate: Rate) {
+  require every name: Text { after.by_platform.has(name) == before.by_platform.has(name) }
+  require every name, account in before.by_platform {
+    after.by_platform[name].is_raised_from(account, rate)
+  }
+
+  claim before.figure(row, :spend) >= 0
+  claim is_near(
+    after.figure(row, :spend) - before.figure(row, :spend),
+    before.figure(row, :spend),
+    rate,
+  )
 }
