@@ -80,6 +80,7 @@ spec fn Tally.is_raised_from(self, before: Tally, rate: Rate) -> Bool {
     and @earned_alone == before.earned_alone
 }
 
+// The same for a platform and its campaigns, which get their nearest cents if those add up to it.
 spec fn Account.is_raised_from(self, before: Account, rate: Rate) -> Bool {
   @total.is_raised_from(before.total, rate)
     and (every name: Text { @by_campaign.has(name) == before.by_campaign.has(name) })
@@ -99,19 +100,12 @@ fn Account.add_fee(edit self, fee: Cents, rate: Rate) {
 
   spec before = self
   spends = Map.of(@by_campaign.entry_list(), each => (each.key, each.value.spend))
-  prove spends.size == @by_campaign.size
   prove spends.values() == @by_campaign.values().map(tally => tally.spend)
   prove spends.values().sum() == @by_campaign.values().sum(tally => tally.figure(:spend))
-  prove spends.values().sum(spend => nearest(spend, rate))
-    == @by_campaign.values().sum(tally => nearest(tally.spend, rate))
   prove every name: Text { spends.has(name) == @by_campaign.has(name) }
-  prove every name, tally in @by_campaign { spends[name] == tally.spend }
   shares = fees.share_out(fee, spends, rate)
   for campaign, share in shares {
     invariant @total.spend + _rest.entry_list().sum(each => each.value) == before.total.spend + fee
-    invariant @total.claimed == before.total.claimed
-      and @total.earned == before.total.earned
-      and @total.earned_alone == before.total.earned_alone
     invariant every name: Text { @by_campaign.has(name) == before.by_campaign.has(name) }
     invariant every name, tally in before.by_campaign {
       if _rest.has(name) {
