@@ -64,7 +64,10 @@ Google's shopping campaign claims four times its cost, and earns less than it co
 | `--window meta=1d` | Sets it for one platform. Repeat it for others. |
 | `--tolerance 1h` | Sets how far a claim may be from an order that it's paired with by time. The default is `10m`. |
 | `--spend FILE` | Reads what each campaign cost, and shows its return. Repeat it for more files. |
+| `--fee 15%` | Adds an agency's fee to the spend, whose column is then `Spend with fee`. It's from `0%` to `100%`, with the `%` and at most two digits after the point. It needs `--spend`, can be given only once, and changes nothing in `--details`. |
 | `--details` | Prints CSV in place of the report, with each claim's order, verdict and steps. With `--spend`, its campaign comes last. |
+
+One `--fee` percentage covers all the platforms. A flat retainer isn't covered.
 
 It exits with 0 after a report, 2 for a wrong option or file, and 3 if its output was lost. It only reads the files that you name.
 
@@ -114,6 +117,7 @@ The program can't check these:
 4. **Refunds.** A refund falls on goods and tax in proportion, and on shipping last. So an order's value after refunds is subtotal × (subtotal + tax − refunded) ÷ (subtotal + tax), rounded down to a cent, and never below 0. With a subtotal of 0 it's 0. A refund of shipping alone can't be told from one of goods, so it lowers that value too.
 5. **Credit.** The platforms that are left share the order's value after refunds equally. Real revenue is that value for all the orders, whether or not a platform earned them.
 6. **Returns.** A campaign claims and earns what its claims do. All of the above is decided by platform, so if two of a platform's campaigns have good claims on one order, the claim that's kept gets the whole share. That's the one with the latest click, and of claims that differ only in campaign, the one whose campaign sorts first. Earned alone comes from orders on which no other platform has a good claim. The returns are Claimed and Earned divided by Spend, rounded down, or `-` if Spend is 0. Campaigns are listed by highest spend and then by name, unless `(no campaign)` is their platform's only one.
+7. **Fee.** The whole period's spend is raised by the percentage, to the nearest cent, and half a cent rounds up. The returns are divided by the figure that's shown, and the rows keep their order. Where the nearest cents wouldn't add up, the Total keeps its own, and as few platforms, and then campaigns, as it takes are rounded the other way. At 15%, two campaigns of 0.10 show 0.12 and 0.11, which make 0.23.
 
 NOTES.md has the finer rules.
 
@@ -122,7 +126,7 @@ NOTES.md has the finer rules.
 Proved of the files:
 
 - A file that's accepted gives as many orders, claims or amounts of spend as it has rows, and no two orders have one reference. Blank lines aren't rows, and nor are the further lines of a quoted cell.
-- Once a file has been refused, as unreadable, wrong, given twice or a copy, no report is printed. Nor is one once a platform has been refused for having no spend.
+- Once a file has been refused, as unreadable, wrong, given twice or a copy, no report is printed. Nor is one once a platform has been refused for having no spend, or a fee has been refused.
 
 Proved, for any orders and claims once they've been read:
 
@@ -145,6 +149,12 @@ Proved of the figures behind Return on spend:
 - A campaign earns just the shares of its own good claims. Its Earned alone is the part from orders on which no other platform has a good claim, and never exceeds its Earned.
 - Dividing revenue by spend rounds down to a hundredth, so it gives less than 1.00 exactly when the revenue is less than the spend.
 
+Proved of adding a fee to those figures:
+
+- The four columns still add up, and Claimed, Earned and Earned alone don't change.
+- The total spend is raised to the nearest cent. So is each platform's if their nearest cents add up to the total, and each campaign's if theirs add up to their platform. Every one is less than a cent from exact.
+- No cost falls, and what cost nothing still costs nothing. The same revenue divided by a higher cost never gives a higher return.
+
 The proofs assume what Stet's own libraries claim, and say nothing of a run that crashes or runs out of memory. They stop short of the jobs below, which are only tested.
 
 | Only tested | How |
@@ -157,6 +167,8 @@ The proofs assume what Stet's own libraries claim, and say nothing of a run that
 | Laying the figures out as the report and the details | The output for random shops is read back, added up and compared with the model. The large shop's is added up too |
 | That campaigns and spend change no figure in the other tables | Random shops are run with and without them |
 | Listing and ordering the rows of Return on spend, and putting each figure in its place | The table for random shops is compared with the model, and with the same rows shuffled. 100,000 campaigns of the largest amounts have known answers |
+| Reading a fee's percentage, and refusing a wrong one | Every allowed percentage, and examples |
+| Which rows get a fee's odd cents, that the rows keep their order, that the returns shown use the spend shown, and that a fee changes no other table | Random shops are compared with the model, and run with and without a fee. The 100,000 campaigns are run with one too, and added up |
 | The counts, the answers on tax and shipping, and the click times | The printed ones are compared with the model |
 
-It holds everything in memory. 2.25 million orders with 3.6 million claims took about 27 seconds and 2.1 GB. With 100,000 campaigns and 3 million rows of spend, they took about 31 seconds and 2.5 GB.
+It holds everything in memory. 2.25 million orders with 3.6 million claims took about 27 seconds and 2.1 GB. With 100,000 campaigns and 3 million rows of spend, they took about 31 seconds and 2.5 GB. On a run with a million campaigns, a fee added about 2 seconds and no memory.
