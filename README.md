@@ -123,6 +123,8 @@ NOTES.md has the finer rules.
 
 ## What's proved, and what's tested
 
+The proofs are about the figures that are worked out. Reading the cells and the options, and printing each figure in its place, are only tested.
+
 Proved of the files:
 
 - A file that's accepted gives as many orders, claims or amounts of spend as it has rows, and no two orders have one reference. Blank lines aren't rows, and nor are the further lines of a quoted cell.
@@ -131,12 +133,12 @@ Proved of the files:
 Proved, for any orders and claims once they've been read:
 
 - Each order and each claim is counted once. A claim keeps its own platform, reference, times and value.
-- A claim that names one of the shop's orders is judged on that order. Any other is judged on no order, or on one that's within the tolerance and has exactly its value, given the habit that was inferred.
-- A claim that's paired by time and value passes over a nearer order that fits only if its platform has claimed that one too, by naming it or in a claim whose `converted_at` is no later.
-- A claim earns nothing if it has no click, if the order came before the click, or if the order came later than its platform's allowed time.
-- A claim is written off for having no click, or for being outside the window, only if that's so. It's a duplicate only if it's in time and another from its platform earned the order.
+- A claim that names one of the shop's orders is judged on that order. Any other is judged on no order, or on one that's within the tolerance and has exactly its value, given its platform's habit on tax and shipping. That such an order is found whenever there is one is only tested.
+- A claim that's paired by time and value never passes over a nearer order that fits, unless its platform has another claim on that order. That other claim names the order, or has the same or an earlier `converted_at`.
+- A claim earns nothing if it has no click, if the order came before the click, or if the order came later than its platform's allowed time. Any other claim on an order is called a good claim.
+- A claim is written off for having no click, or for being outside the window, only if that's so. It's a duplicate only if it's a good claim and another from its platform earned the order.
 - An order's value after refunds is exactly what the formula above gives, even for the largest amounts. It never exceeds the subtotal, and never rises when more is refunded.
-- The credit shared for an order never exceeds its value after refunds. All of that value is shared out if any claim that's judged on the order is in time. No platform earns twice from it, and the shares differ by a cent at most. A refund never adds to a platform's credit.
+- The credit shared for an order never exceeds its value after refunds. All of that value is shared out if the order has a good claim. No platform earns twice from it, and the shares differ by a cent at most. The Refunds step is never above 0.
 - A claim's money goes in its own platform's column, in the steps that its verdict calls for.
 - The steps add up exactly in cents, from the sum of all the claims to the sum of all the orders after refunds. So do each platform's steps, from what it claimed to what it earned, and the platforms' columns add up to the total.
 - `--details` works out one row for each claim, and each platform's rows add up to its column.
@@ -152,8 +154,9 @@ Proved of the figures behind Return on spend:
 Proved of adding a fee to those figures:
 
 - The four columns still add up, and Claimed, Earned and Earned alone don't change.
-- The total spend is raised to the nearest cent. So is each platform's if their nearest cents add up to the total, and each campaign's if theirs add up to their platform. Every one is less than a cent from exact.
-- No cost falls, and what cost nothing still costs nothing. The same revenue divided by a higher cost never gives a higher return.
+- Each spend is raised by the percentage, and is less than a cent from exact.
+- The Total is rounded to the nearest cent. So are the platforms, if they would then add up to the Total, and a platform's campaigns, if they would then add up to that platform.
+- No cost is lower than it is without the fee, and what cost nothing still costs nothing. The same revenue divided by a higher cost never gives a higher return.
 
 The proofs assume what Stet's own libraries claim, and say nothing of a run that crashes or runs out of memory. They stop short of the jobs below, which are only tested.
 
@@ -167,7 +170,7 @@ The proofs assume what Stet's own libraries claim, and say nothing of a run that
 | Laying the figures out as the report and the details | The output for random shops is read back, added up and compared with the model. The large shop's is added up too |
 | That campaigns and spend change no figure in the other tables | Random shops are run with and without them |
 | Listing and ordering the rows of Return on spend, and putting each figure in its place | The table for random shops is compared with the model, and with the same rows shuffled. 100,000 campaigns of the largest amounts have known answers |
-| Reading a fee's percentage, and refusing a wrong one | Every allowed percentage, and examples |
+| Reading a fee's percentage, refusing a wrong one, and passing a right one on | Every allowed percentage is read, and examples go through the whole command |
 | Which rows get a fee's odd cents, that the rows keep their order, that the returns shown use the spend shown, and that a fee changes no other table | Random shops are compared with the model, and run with and without a fee. The 100,000 campaigns are run with one too, and added up |
 | The counts, the answers on tax and shipping, and the click times | The printed ones are compared with the model |
 
