@@ -31,3 +31,45 @@ These gaps are as README.md or NOTES.md describes them, and most were settled by
 - A claim that names an order which the shop doesn't have can earn another, by time and value.
 - Three copies of one claim without tax outvote two claims with it, which then have no order.
 - Refunding only the 5.00 of shipping lowers an order of 100.00, with 20.00 of tax, to 95.83.
+
+## 2027-01-07, a second review, at 5888d91
+
+**One small bug was found.** The first question for the owner, below, is likely to matter to more users.
+
+### The bug
+
+**Campaigns whose names differ only by the flag of England, Scotland or Wales are counted as one.** Below, ENGLAND stands for the emoji U+1F3F4 E0067 E0062 E0065 E006E E0067 E007F, and SCOTLAND for U+1F3F4 E0067 E0062 E0073 E0063 E0074 E007F. Run `orders.csv claims.csv --spend spend.csv` on these:
+
+```text
+order_ref,placed_at,subtotal,tax,shipping,refunded
+1,2026-11-10T12:00:00Z,100,,,
+
+platform,order_ref,clicked_at,converted_at,value,campaign
+meta,1,2026-11-10T11:00:00Z,2026-11-10T12:00:00Z,100,sale ENGLAND
+
+platform,campaign,spend
+meta,sale ENGLAND,10
+meta,sale SCOTLAND,50
+```
+
+- **The right answer** is two rows: Scotland's spends 50.00 for a real return of 0.00, and England's 10.00 for 10.00. The names look different, and NOTES.md's rule 9 counts each row of spend in its own campaign. The flags of Germany and France do give that answer.
+- **The program** gives no warning, and shows one row, `sale` with a plain black flag, that spends 60.00 for a real return of 1.66. So the campaign that loses money can't be seen. `--details` has the black flag too. The platform's row and the Total are right.
+
+### What was tried, on the built program
+
+- 10,000 random shops against a separate model, for what the first review didn't compare: every cell of `--details`, the headline, all nine steps, and the tables on pairing, tax and shipping, and click times. All agreed. They had up to five platforms with their own windows, times a microsecond from each limit, odd offsets, years from 1 to 9999, and rows and columns shuffled in several files.
+- 10,000 runs on the sample with a few bytes damaged. Each gave either its output, or exit 2 with a message and nothing else.
+- 41,000 references made of quotes, separators and formula signs, read back from `--details`. Names in Greek, Hebrew, Japanese and emoji. Line numbers in refusals, after blank lines and cells that span lines.
+- 4.5 GB of orders through a pipe, 20,000 files, 200,000 columns, cells of 400,000 characters, and one name of 8,000 letters among 100,000 campaigns. None took over 6 seconds.
+- A slow reader, a closed output, an interrupt, swapped files, and a file name that isn't UTF-8.
+
+### For the owner to decide
+
+Each of these was seen. They follow the rules as written, but could mislead a user.
+
+1. **Prices that differ by just the shipping can hide a sale that's claimed twice.** An order of 20.00 is placed at 12:00, and one of 25.00 at 12:09, each with 5.00 of shipping. Google names the first. Meta, which includes shipping, claims it too, as 25.00 at 12:00 with no reference. They should earn 10.00 each, and do with `--tolerance 1m`. By default, meta is given the second order, so they earn 20.00 and 25.00, and nothing is shared. The only sign is `unclear` beside Shipping, and a repeat of meta's claim at 12:11 turns that to `no`.
+   - More data doesn't help. In a week of 20,000 such orders, 1,000 claims, each at the very second of its own order, earned 25,000.00 in place of 20,000.00. Should nearness in time count in inferring a habit?
+2. **A true repeat can earn even when it's nearer to its own order.** With orders of 100.00 at 12:00 and 12:09, meta claims the first twice at 12:00, with no reference, for clicks at 10:00 and 11:00. It earns 200.00, with no duplicate. README.md warns only of a repeat that's nearer to the other order.
+3. **A claim of 0.00 can take a campaign's credit.** Two claims name an order of 100.00, with the same times: 0.00 for campaign `a`, and 100.00 for `b`. The lowest value wins the tie, so `a` earns 100.00 and `b` earns nothing. Should the value that fits the order win?
+4. **A reference wins even where the claim can hardly be for that order.** A claim of 7.50 that was converted five days before the order it names was placed earns all of its 100.00, and shows as understated. Another shop's claims could do that, if the two shops' order numbers overlap.
+5. **Ignoring case also respells some names.** `Maße` is shown as `masse`, and is one campaign with `Masse`. `Προσφορές` is shown as `προσφορέσ`, and is separate from its usual capitals, `ΠΡΟΣΦΟΡΕΣ`.
