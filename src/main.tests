@@ -1218,3 +1218,43 @@ test "the order of the rows moves no cent of a fee" (seed: u64) with scenarios {
     expect output_with_spend(shuffled, fee) == output_with_spend(world, fee)
   })
 }
+
+test "a sale that's claimed twice is shared, though a later order has the same value"
+    with scenarios {
+  with_tool(() => {
+    write_orders(["1,2026-11-10T12:00:00Z,20.00,,5.00,", "2,2026-11-10T12:09:00Z,25.00,,5.00,"])
+    write_claims("claims.csv", [
+      "google,1,2026-11-10T10:00:00Z,2026-11-10T12:00:00Z,20.00",
+      "meta,,2026-11-10T11:00:00Z,2026-11-10T12:00:00Z,25.00",
+    ])
+    files = "orders.csv claims.csv"
+    expect line_of(files, "Earned") == "Earned by the platforms 10.00 10.00 20.00"
+    expect line_of(files, "Tax and shipping") == "Tax and shipping 0.00 -5.00 -5.00"
+    expect line_of(files, "Orders") == "Orders that no platform earned +25.00"
+    expect line_of(files, "Shipping") == "Shipping no unclear"
+  })
+}
+
+test "a habit wins by most claims, then by least total distance, then by coming first"
+    with scenarios {
+  with_tool(() => {
+    write_orders([
+      "1,2026-11-10T12:00:00Z,20.00,,5.00,",
+      "2,2026-11-10T12:08:00Z,25.00,,5.00,",
+      "3,2026-11-10T15:00:00Z,40.00,,5.00,",
+      "4,2026-11-10T15:08:00Z,45.00,,5.00,",
+    ])
+    write_claims("claims.csv", [
+      "bing,,2026-11-10T09:00:00Z,2026-11-10T12:00:00Z,25.00",
+      "bing,3,2026-11-10T09:30:00Z,2026-11-10T15:00:00Z,40.00",
+      "meta,,2026-11-10T10:00:00Z,2026-11-10T12:04:00Z,25.00",
+      "tiktok,,2026-11-10T11:00:00Z,2026-11-10T12:00:00Z,25.00",
+      "tiktok,,2026-11-10T09:15:00Z,2026-11-10T15:07:00Z,45.00",
+    ])
+    files = "orders.csv claims.csv"
+    expect line_of(files, "Earned") == "Earned by the platforms 32.50 12.50 40.00 85.00"
+    expect line_of(files, "Tax and shipping") == "Tax and shipping 0.00 0.00 -10.00 -10.00"
+    expect line_of(files, "Shipping") == "Shipping no unclear unclear"
+    expect line_of(files, "Claims that fit") == "Claims that fit this 2 1 2"
+  })
+}
