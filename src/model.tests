@@ -209,7 +209,21 @@ pub fn votes(world: World, platform: Str) -> List<Int> {
 
 fn basis(world: World, platform: Str) -> Int {
   counts = votes(world, platform)
-  counts.find_where(count => count == counts.max()) else panic("one has the most")
+  leaders = [0, 1, 2, 3].filter(at => counts[at] == counts.max())
+  leaders.sorted_by(at => total_distance(world, platform, at))[0]
+}
+
+// The microseconds from each claim that names no order to the nearest order that fits it.
+fn total_distance(world: World, platform: Str, basis_at: Int) -> i128 {
+  var total: i128 = 0
+  for each in world.claims {
+    if each.platform != platform or named(world, each) is not none { continue }
+    fitting = candidates(world, each, basis_at)
+    nearest = fitting.first() else continue
+    total += (nearest.placed_at - each.converted_at).abs().micros()
+  }
+
+  total
 }
 
 fn pair_all(world: World) -> List<Paired> {

@@ -170,3 +170,26 @@ test "prompt and honest claims get their own orders, whatever they have in commo
 
   for i, at in paired(orders, claims) { expect at == i }
 }
+
+test "prompt and honest claims get their own orders, whatever their habit" (seed: u64) {
+  habit = each(Basis.all)
+  var rng = random.new(seed), orders = List<Order>(), after = 0s
+  for number in 0..rng.below(30) {
+    // Prices differ by just the tax or the shipping, so a wrong habit often fits every claim too.
+    after += rng.between(11, 120) * 1s
+    sold = order("{number}", rng.between(4, 7) * 500, after)
+    orders.push(Order { ..sold, tax: rng.below(3) * 500, shipping: rng.below(2) * 500 })
+  }
+
+  var own = List<Int>(), claims = List<Conversion>()
+  for at, sold in orders {
+    if rng.below(4) > 0 { continue }
+    own.push(at)
+    claims.push(Conversion {
+      ..clicked("x", habit.value_of(sold)),
+      converted_at: sold.placed_at + rng.between(-5, 5) * 1s,
+    })
+  }
+
+  for i, at in paired(orders, claims) { expect at == own[i] }
+}
