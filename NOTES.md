@@ -19,6 +19,8 @@
 11. A campaign earns only through its own good claims, and its Earned alone never exceeds its Earned.
 12. A fee never lowers what a campaign cost, and never raises a return. What cost nothing still costs nothing.
 13. A fee changes no figure but the spend and the two returns, and is exact even for the largest amounts allowed.
+14. A platform's habit on tax and shipping is always one that fits the most of its claims.
+15. The order of the rows changes no figure.
 
 ## Other rules that a user would notice
 
@@ -40,8 +42,8 @@
 - But a claim with the same value as one that its platform has already had paired, and the same reference or click time, goes with that one's order if it fits. Among several, the same reference wins, then the nearest order, then the earlier, then the last to be paired. If an order that fits, and that the platform hasn't claimed, is strictly nearer to its `converted_at` than that one, it goes with the nearest such order instead.
 - Otherwise, of two orders that are equally near, a claim goes with the earlier, and then the one whose reference sorts first.
 - A repeat after the tolerance is a duplicate only if it names the order. If it doesn't, it has no order, or goes with another that fits.
-- Every claim has a say on tax and shipping, even a duplicate. If habits on tax and shipping fit equally well, the first of these is used: neither, tax, shipping, both.
-- Of a platform's good claims on one order, the one with the latest click is kept. Odd cents also go to the latest clicks. Ties go to the earliest claim, then the lowest value, then the platform's name, then the reference, then the campaign. The order of the rows changes no figure.
+- Every claim has a say on tax and shipping, even a duplicate. If habits fit equally many claims, at the same total distance, the first of these is used: neither, tax, shipping, both.
+- Of a platform's good claims on one order, the one with the latest click is kept. Odd cents also go to the latest clicks. Ties go to the earliest claim, then the lowest value, then the platform's name, then the reference, then the campaign.
 - A claim's value doesn't limit its credit. Its difference from the order's shows as overstated or understated.
 - The Refunds step covers only orders that a platform earned. The other orders are shown after refunds.
 - Names sort by their characters' codes, so `sale 10` comes before `sale 9`. `(no campaign)` sorts as it's spelled, and a campaign that's really called that is the same one.

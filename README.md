@@ -111,7 +111,7 @@ The program can't check these:
 
 ## How it decides
 
-1. **Tax and shipping.** A platform may claim an order's goods alone, or with tax, shipping or both. Whichever fits most of its claims to the cent is taken as its habit. The report says `unclear` where the orders can't settle it.
+1. **Tax and shipping.** A platform may claim an order's goods alone, or with tax, shipping or both. Whichever fits most of its claims to the cent is taken as its habit. Of habits that fit equally many, it's the one with the least total distance, which is the time from each claim that fits to its nearest fitting order, claimed or not. A claim that names one of the shop's orders adds no distance. That's a guess, so the report says `unclear` wherever those habits disagree. It can be wrong where prices differ by just the tax or the shipping, and a platform reports so late that other customers' orders are nearer than its own. And distance only settles ties: a wrong habit that fits one more claim wins, however far off its orders are.
 2. **Pairing.** A claim goes with the order that it names. Failing that, it goes with the nearest order within the tolerance that has exactly its value, given that habit, and prefers one that its platform hasn't claimed. If it shares a reference or a click time with an earlier claim, it looks like a repeat, and goes with that claim's order unless an unclaimed one is strictly nearer. That's a good guess and no more, among orders of one price in the same few minutes. A true repeat can earn, if it's nearer to another customer's order. And a platform that reports late is still misjudged at times: its claim can go with the wrong order, or be called a duplicate. So give the shortest `--tolerance` that covers the platforms' delay in reporting a sale.
 3. **Verdicts.** A claim earns nothing if it has no order, has no click, is outside the window, or is its platform's second good claim on the order. It's written off whole, for the first of those reasons that applies.
 4. **Refunds.** A refund falls on goods and tax in proportion, and on shipping last. So an order's value after refunds is subtotal × (subtotal + tax − refunded) ÷ (subtotal + tax), rounded down to a cent, and never below 0. With a subtotal of 0 it's 0. A refund of shipping alone can't be told from one of goods, so it lowers that value too.

@@ -2,7 +2,8 @@
 import ./money { Cents }
 import ./orders { Order }
 
-// What a platform adds to an order's goods. A tie goes to the earlier row.
+// What a platform adds to an order's goods. A tie that distance doesn't settle goes to the earlier
+// row.
 pub table Basis | has_tax: Bool | has_shipping: Bool {
   goods_only    | false         | false
   with_tax      | true          | false
@@ -31,18 +32,30 @@ pub fn Basis.value_of(self, order: Order) -> Cents {
 
 pub type Answer = yes | no | unclear
 
-// How many of one platform's claims fit each basis. A claim can fit several, as when its order
-// had free shipping.
-pub type Evidence { fits: [Int; Basis.all.size] = [0; Basis.all.size] }
+// How many of one platform's claims fit each basis, and how far they are from their orders in all.
+// A claim can fit several, as when its order had free shipping.
+pub type Evidence {
+  fits: [Int; Basis.all.size] = [0; Basis.all.size],
+  // In microseconds, since the total can be too long for a Duration.
+  distances: [i128; Basis.all.size] = [0; Basis.all.size],
+}
 
 pub fn Evidence.fits_of(self, basis: Basis) -> Int { @fits[Int(basis)] }
 
+fn Evidence.distance_of(self, basis: Basis) -> i128 { @distances[Int(basis)] }
+
 pub fn Evidence.best(self) -> Basis {
   claim every basis: Basis { @fits_of(basis) <= @fits_of(result) }
+  claim every basis: Basis {
+    if @fits_of(basis) == @fits_of(result) {
+      (@distance_of(result), Int(result)) <= (@distance_of(basis), Int(basis))
+    }
+  }
 
   var best = Basis.goods_only
   for basis in Basis.all {
-    if @fits_of(basis) > @fits_of(best) { best = basis }
+    wins_tie = @fits_of(basis) == @fits_of(best) and @distance_of(basis) < @distance_of(best)
+    if @fits_of(basis) > @fits_of(best) or wins_tie { best = basis }
   }
 
   best
@@ -52,7 +65,8 @@ pub fn Evidence.includes_tax(self) -> Answer { @consensus(basis => basis.has_tax
 
 pub fn Evidence.includes_shipping(self) -> Answer { @consensus(basis => basis.has_shipping) }
 
-// The answer is clear only if all the bases that fit best agree on it.
+// The answer is clear only if all the bases that fit the most claims agree on it, since distance
+// gives no more than a guess.
 fn Evidence.consensus(self, includes: fn(Basis) -> Bool) -> Answer {
   most = @fits_of(@best())
   leaders = Basis.all.filter(basis => @fits_of(basis) == most)
@@ -64,11 +78,14 @@ pub type Bases { by_platform: Map<Text, Evidence> = Map() }
 
 pub fn Bases.empty() -> Bases { Bases {} }
 
-// Counts one claim. `fits` says whether its value is that of its order on a basis.
-pub fn Bases.observe(edit self, platform: Str, fits: fn(Basis) -> Bool) {
+// Counts one claim. `distance` says how far it is from its order on a basis, or none if it
+// doesn't fit that basis.
+pub fn Bases.observe(edit self, platform: Str, distance: fn(Basis) -> Duration?) {
   edit evidence = @by_platform.get_or_insert(platform, Evidence {})
   for basis in Basis.all {
-    if fits(basis) { evidence.fits[Int(basis)] += 1 }
+    gap = distance(basis) else continue
+    evidence.fits[Int(basis)] += 1
+    evidence.distances[Int(basis)] += gap.micros()
   }
 }
 

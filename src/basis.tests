@@ -5,8 +5,8 @@ fn inferred(claims: [(u8, u8, Int)]) -> (Basis, Answer, Answer) {
   var bases = Bases.empty()
   for (tax, shipping, value) in claims {
     sold = Order { ..order("1", 100), tax, shipping, refunded: 30 }
-    bases.observe("a", basis => basis.value_of(sold) == value)
-    bases.observe("another", basis => basis is :with_shipping)
+    bases.observe("a", basis => if basis.value_of(sold) == value { 0s } else { none })
+    bases.observe("another", basis => if basis is :with_shipping { 1m } else { none })
   }
 
   evidence = bases.evidence("a")
@@ -30,4 +30,16 @@ test "what the orders can't show is unclear" {
   expect inferred([(5, 5, 105)]) == (:with_tax, :unclear, :unclear)
   expect inferred([(20, 5, 777)]) == (:goods_only, :unclear, :unclear)
   expect inferred([]) == (:goods_only, :unclear, :unclear)
+}
+
+test "distance settles a tie, which is still unclear, but never outweighs a claim" {
+  far = each(0s, 9000 * 365 * 24h)
+  var bases = Bases.empty()
+  for _ in 0..100 { bases.observe("a", _ => far) }
+
+  bases.observe("a", basis => if basis is :with_both { far } else { far + 1us })
+  expect (bases.of("a"), bases.evidence("a").includes_shipping()) == (:with_both, :unclear)
+
+  bases.observe("a", basis => if basis is :with_tax { far } else { none })
+  expect (bases.of("a"), bases.evidence("a").includes_shipping()) == (:with_tax, :no)
 }

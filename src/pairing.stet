@@ -155,8 +155,8 @@ fn Finder.infer_bases(self, conversions: [Conversion], named: [Size?]) -> Bases 
   var bases = Bases.empty()
   for i, conversion in conversions {
     bases.observe(conversion.platform, basis => match named[i] {
-      some(at) => basis.value_of(@orders[at]) == conversion.value
-      none => @nearest_of_all(conversion, basis) is not none
+      some(at) => if basis.value_of(@orders[at]) == conversion.value { 0s } else { none }
+      none => @nearest_of_all(conversion, basis).map(at => time_apart(conversion, @orders[at]))
     })
   }
 
