@@ -1258,3 +1258,18 @@ test "a habit wins by most claims, then by least total distance, then by coming 
     expect line_of(files, "Claims that fit") == "Claims that fit this 2 1 2"
   })
 }
+
+test "a heading may be repeated, unless its column is read" with scenarios {
+  with_tool(() => {
+    header = "order_ref,placed_at,subtotal,tax,shipping,refunded"
+    row = "1,2026-11-10T12:00:00Z,100.00,20.00,,"
+    write_file("orders.csv", "{header}\n{row}\n")
+    write_file("noted.csv", "{header},{each("Note,note", "note,note", " , ")}\n{row},gift,x\n")
+    expect run_command("noted.csv meta.csv")
+      == CommandResult { stdout: run_command("orders.csv meta.csv").stdout }
+
+    write_file("taxed.csv", "{header},Tax\n{row},5.00\n")
+    expect run_command("taxed.csv meta.csv")
+      == refused("taxed.csv: line 1: more than one column is called tax")
+  })
+}
