@@ -60,6 +60,14 @@ fn campaign(name: Str) -> Text {
   if name == "(no campaign)" { "" } else { name }
 }
 
+// Adds a column in any place. Its cells would pass for names or amounts.
+pub fn add_column(edit sheet: Sheet, heading: Str, edit rng: random.Rng) {
+  at = rng.below(sheet[0].size + 1)
+  for number, edit row in sheet {
+    row.insert(at, if number == 0 { heading } else { "77" })
+  }
+}
+
 pub fn text(sheet: Sheet) -> Text { sheet.map(cells => cells.join(",")).join("\n") }
 
 // `lines` has the line that each row starts on, counting the header as row 0.

@@ -291,3 +291,52 @@ test "one bad cell of spend is refused, and pointed out" (seed: u64) {
   refusal = "{parse_spend(file.text).size} rows" catch e { "{e.line}: {e.reason}" }
   expect refusal.starts_with("{file.lines[row]}: {column} ")
 }
+
+// The ways that a run reads a file.
+type Kind = orders | claims | campaign_claims | spend
+
+// A random sheet that has just the columns that are read.
+fn Kind.sheet(self, seed: u64) -> exports.Sheet {
+  world = campaign_world(seed)
+  match self {
+    :orders => exports.of_orders(world.orders)
+    :claims => exports.of_claims(world.claims)
+    :campaign_claims => exports.of_campaign_claims(world.claims)
+    :spend => exports.of_spend(world.spent)
+  }
+}
+
+type Reading = orders(List<Order>) | claims(List<Conversion>) | spend(List<Spend>)
+
+fn Kind.parse(self, text: Str) -> Reading {
+  match self {
+    :orders => :orders(parse_orders(text))
+    :claims => :claims(parse_conversions(text))
+    :campaign_claims => :claims(parse_conversions(text, with_campaigns: true))
+    :spend => :spend(parse_spend(text))
+  }
+}
+
+test "columns that aren't read change nothing, however their headings repeat" (seed: u64) {
+  kind = each(Kind.all)
+  var sheet = kind.sheet(seed), rng = random.new(seed)
+  expected = kind.parse(exports.text(sheet))
+  unread =
+    ["", " ", "note", "tax", "value", "spend", "campaign"].filter(name => not sheet[0].has(name))
+  for _ in 0..rng.below(8) {
+    exports.add_column(edit sheet, unread[rng.below(unread.size)], edit rng)
+  }
+
+  expect kind.parse(exports.untidy(sheet, edit rng).text) == expected
+}
+
+test "a second heading for a column that's read is refused, and named" (seed: u64) {
+  kind = each(Kind.all)
+  var sheet = kind.sheet(seed), rng = random.new(seed)
+  column = sheet[0][rng.below(sheet[0].size)]
+  exports.add_column(edit sheet, column, edit rng)
+  expect kind.parse(exports.untidy(sheet, edit rng).text) fails BadInput {
+    line: 1,
+    reason: "more than one column is called {column}",
+  }
+}
