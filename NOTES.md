@@ -29,7 +29,7 @@
 - Shares are equal among the platforms with a good claim on an order, whatever values they claimed.
 - Platform names and column headings ignore case, and platforms are shown in lower case. References keep their case, but a leading `#` is dropped, with any space after it. Spaces around a cell are ignored.
 - In a platform's name or a reference, invisible characters such as direction marks are dropped, any run of spaces is one space, and an accent is the same however it was typed.
-- Blank lines are passed over. A heading that appears twice is refused, even if its column isn't used.
+- Blank lines are passed over.
 - A cell in an ignored column may span lines. Any other that has both a line break and a comma is refused, as rows that stray quotes ran together. A heading with a line break names no column. If it starts with `campaign` and has a comma too, it's refused where that column is looked for and missing.
 - Times are kept to the microsecond, and finer digits are dropped.
 - These are refused: a negative amount, a fraction of a cent, an amount over 2^63 - 1 cents, two orders with one reference, and a refund of more than was paid.

@@ -11,6 +11,13 @@ import ./spending { Spend }
 
 pub data BadInput { line: Int, reason: Text }
 
+// A file, at one of its rows. csv.named_reader won't do, since it refuses any repeated heading.
+type Reader {
+  csv: csv.Reader,
+  width: Size,               // how many columns the header has
+  columns: Map<Text, Size>,  // the position of each one that's read
+}
+
 const order_columns: List<Text> = [
   "order_ref", "placed_at", "subtotal", "tax", "shipping", "refunded",
 ]
@@ -24,7 +31,7 @@ const spend_columns: List<Text> = ["platform", "spend"]
 // How many rows follow the header. A blank line isn't a row.
 spec fn row_count(text: Str) -> Int { csv.table_of(csv.without_bom(text, true), ',').size - 1 }
 
-spec fn rows_left(reader: csv.Reader) -> Int { csv.table_of(reader.remaining(), ',').size }
+spec fn rows_left(reader: Reader) -> Int { csv.table_of(reader.csv.remaining(), ',').size }
 
 pub fn parse_orders(text: Str) -> List<Order> {
   // No row is skipped, and no two orders have one reference.
@@ -46,14 +53,14 @@ pub fn parse_orders(text: Str) -> List<Order> {
       fail problem(row, "order_ref is the same as on line {line}")
     }
 
-    first_lines[order.reference] = row.line
+    first_lines[order.reference] = row.csv.line
     orders.push(order)
   }
 
   orders
 }
 
-fn parse_order(row: csv.Reader) -> Order {
+fn parse_order(row: Reader) -> Order {
   order = Order {
     reference: reference(row) else fail problem(row, "order_ref is empty"),
     placed_at: moment(row, "placed_at"),
@@ -75,8 +82,8 @@ pub fn parse_conversions(text: Str, with_campaigns: Bool = false) -> List<Conver
   claim if succeeds { result.size == row_count(text) }
 
   var conversions = List<Conversion>()
-  var row = read_header(text, conversion_columns)
-  reads_campaign = with_campaigns and has_campaigns(row)
+  var row = read_header(text, conversion_columns, with_campaigns)
+  reads_campaign = row.columns.has("campaign")
   unnamed: Frozen<Text> = Frozen.of(names.no_campaign)
   while next_row(edit row) {
     invariant conversions.size + rows_left(row) == row_count(text)
@@ -88,7 +95,7 @@ pub fn parse_conversions(text: Str, with_campaigns: Bool = false) -> List<Conver
   conversions
 }
 
-fn parse_conversion(row: csv.Reader, take campaign: Frozen<Text>) -> Conversion {
+fn parse_conversion(row: Reader, take campaign: Frozen<Text>) -> Conversion {
   Conversion {
     platform: platform_name(row),
     reference: reference(row),
@@ -104,8 +111,8 @@ pub fn parse_spend(text: Str) -> List<Spend> {
   claim if succeeds { result.size == row_count(text) }
 
   var spent = List<Spend>()
-  var row = read_header(text, spend_columns)
-  reads_campaign = has_campaigns(row)
+  var row = read_header(text, spend_columns, with_campaigns: true)
+  reads_campaign = row.columns.has("campaign")
   while next_row(edit row) {
     invariant spent.size + rows_left(row) == row_count(text)
 
@@ -121,28 +128,52 @@ pub fn parse_spend(text: Str) -> List<Spend> {
 
 // Each of these columns is required, even one whose cells may be empty, so that a misspelled
 // heading can't make all the refunds vanish.
-fn read_header(text: Str, columns: [Text]) -> csv.Reader {
-  claim if succeeds { not result.is_exact() and result.separator_byte() == ',' }
-  claim if succeeds and columns.size > 0 { rows_left(result) == row_count(text) }
-
-  var reader = csv.named_reader(text, ',') catch e { fail malformed(e) }
-  reader.rename_columns(column_name) catch e { fail malformed(e) }
-  missing = columns.filter(column => not reader.names.has(column))
-  if not missing.is_empty() {
-    fail problem(reader, "the header lacks {missing.join(", ")}")
+fn read_header(text: Str, required: [Text], with_campaigns: Bool = false) -> Reader {
+  claim if succeeds {
+    not result.csv.is_exact() and result.csv.separator_byte() == ','
   }
 
-  reader
+  claim if succeeds and required.size > 0 { rows_left(result) == row_count(text) }
+
+  var rows = csv.reader(text, ',')
+  _ = rows.next() catch e { fail malformed(e) }
+  width = rows.row.size
+  rows.max_cells = width
+
+  var header = Reader { csv: rows, width, columns: Map() }
+  optional: List<Text> = if with_campaigns { ["campaign"] } else { [] }
+  header.columns = find_columns(header, optional + required)
+  missing = required.filter(column => not header.columns.has(column))
+  if not missing.is_empty() {
+    fail problem(header, "the header lacks {missing.join(", ")}")
+  }
+
+  if with_campaigns and not header.columns.has("campaign") { refuse_lost_campaigns(header) }
+  header
+}
+
+fn find_columns(header: Reader, wanted: [Text]) -> Map<Text, Size> {
+  var columns = Map<Text, Size>()
+  for at, heading in header.csv.row {
+    name = column_name(heading)
+    if not wanted.has(name) { continue }
+    if columns.has(name) {
+      fail problem(header, "more than one column is called {name}")
+    }
+
+    columns[name] = at
+  }
+
+  columns
 }
 
 // The column is optional, so if stray quotes joined rows to its heading, nothing else would notice.
-fn has_campaigns(header: csv.Reader) -> Bool {
-  if header.names.has("campaign") { return true }
-  if header.names.any(name => name.starts_with("campaign") and runs_on(name)) {
+fn refuse_lost_campaigns(header: Reader) {
+  if header.csv.row.any(
+    heading => column_name(heading).starts_with("campaign") and runs_on(heading)
+  ) {
     fail stray_quote(header, "campaign")
   }
-
-  false
 }
 
 // A line break is kept, since it may be all that shows that stray quotes joined a row to the
@@ -151,18 +182,26 @@ fn column_name(heading: Str) -> Text {
   unicode.trim_where(heading, letter => letter.is_space() and letter != '\n').lower_ascii()
 }
 
-fn next_row(edit reader: csv.Reader) -> Bool {
-  reader.next() catch e { fail malformed(e) }
+fn next_row(edit reader: Reader) -> Bool {
+  has_row = reader.csv.next() catch e { fail malformed(e) }
+  if has_row and reader.csv.row.size != reader.width {
+    fail malformed(csv.ParseError { line: reader.csv.line, kind: :wrong_cell_count })
+  }
+
+  has_row
 }
 
+// The only limit on a row's cells is the header's width.
 fn malformed(error: csv.ParseError) -> BadInput {
-  BadInput { line: error.line, reason: "{error.kind.message()}" }
+  kind = if error.kind is :too_many_cells { csv.ErrorKind.wrong_cell_count } else { error.kind }
+  BadInput { line: error.line, reason: "{kind.message()}" }
 }
 
-fn problem(row: csv.Reader, reason: Str) -> BadInput { BadInput { line: row.line, reason } }
+fn problem(row: Reader, reason: Str) -> BadInput { BadInput { line: row.csv.line, reason } }
 
-fn cell(row: csv.Reader, column: Str) -> Text {
-  written = row.get(column) else panic("the header was checked for each column")
+fn cell(row: Reader, column: Str) -> Text {
+  at = row.columns.get(column) else panic("the header was checked for each column")
+  written = row.csv.row[at]
   if runs_on(written) { fail stray_quote(row, column) }
   unicode.trim(written)
 }
@@ -170,34 +209,34 @@ fn cell(row: csv.Reader, column: Str) -> Text {
 // Two stray quotes make one valid cell of all the rows between them.
 fn runs_on(written: Str) -> Bool { written.has('\n') and written.has(',') }
 
-fn stray_quote(row: csv.Reader, column: Str) -> BadInput {
+fn stray_quote(row: Reader, column: Str) -> BadInput {
   problem(row, "{column} runs on into another row, so look for a stray quote")
 }
 
-fn platform_name(row: csv.Reader) -> Text {
+fn platform_name(row: Reader) -> Text {
   name = names.platform(cell(row, "platform"))
   if name.is_empty() { fail problem(row, "platform is empty") }
   name
 }
 
-fn campaign_name(row: csv.Reader) -> Text { names.campaign(cell(row, "campaign")) }
+fn campaign_name(row: Reader) -> Text { names.campaign(cell(row, "campaign")) }
 
-fn reference(row: csv.Reader) -> Text? {
+fn reference(row: Reader) -> Text? {
   bare = names.reference(cell(row, "order_ref"))
   if bare.is_empty() { none } else { bare }
 }
 
 // The offset is required, since shops and platforms often keep different time zones.
-fn moment(row: csv.Reader, column: Str) -> Moment {
+fn moment(row: Reader, column: Str) -> Moment {
   time.parse(cell(row, column))
     else fail problem(row, "{column} must be a time with its offset, like 2026-11-03T14:05:00Z")
 }
 
-fn amount(row: csv.Reader, column: Str) -> Amount {
+fn amount(row: Reader, column: Str) -> Amount {
   written = cell(row, column)
   money.parse(written) catch fault { fail problem(row, "{column} {fault.reason}") }
 }
 
-fn amount_or_zero(row: csv.Reader, column: Str) -> Amount {
+fn amount_or_zero(row: Reader, column: Str) -> Amount {
   if cell(row, column).is_empty() { 0 } else { amount(row, column) }
 }
