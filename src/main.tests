@@ -1273,3 +1273,26 @@ test "a heading may be repeated, unless its column is read" with scenarios {
       == refused("taxed.csv: line 1: more than one column is called tax")
   })
 }
+
+test "ditto marks in an ignored column don't hide spend or orders" with scenarios {
+  with_tool(() => {
+    reason = "runs on into another row, so look for a stray quote"
+    write_file(
+      "spend.csv",
+      "day,platform,campaign,spend\nmon,meta,a,10\n\",meta,a,500\n\",meta,a,10\n",
+    )
+    expect run_command("orders.csv meta.csv --spend spend.csv")
+      == refused("spend.csv: line 3: column 1 {reason}")
+
+    write_file(
+      "orders.csv",
+      """
+        order_ref,placed_at,subtotal,tax,shipping,refunded,note
+        1,2026-11-10T12:00:00Z,100.00,,,,gift
+        2,2026-11-10T13:00:00Z,500.00,,,,\"
+        3,2026-11-10T14:00:00Z,10.00,,,,\"
+        """,
+    )
+    expect run_command("orders.csv meta.csv") == refused("orders.csv: line 3: column 7 {reason}")
+  })
+}
