@@ -340,3 +340,43 @@ test "a second heading for a column that's read is refused, and named" (seed: u6
     reason: "more than one column is called {column}",
   }
 }
+
+test "ditto marks are refused, in any rows of any column" (seed: u64) {
+  kind = each(Kind.all)
+  var sheet = kind.sheet(seed), rng = random.new(seed)
+  for heading in ["day", "note"] { exports.add_column(edit sheet, heading, edit rng) }
+
+  if not sheet[0].has("campaign") { exports.add_column(edit sheet, "campaign", edit rng) }
+
+  for column in 0..sheet[0].size {
+    var marked = copy sheet
+    first = rng.below(sheet.size)
+    for row in first..sheet.size {
+      if row == first or rng.below(2) == 0 { marked[row][column] = "\"" }
+    }
+
+    text = exports.text(marked).replace("\n", ["\n", "\r\n"][rng.below(2)])
+    expect kind.parse(text) fails BadInput { line: first + 1, .. }
+  }
+}
+
+test "an ignored cell is refused only if it has every sign of hidden rows" (seed: u64) {
+  kind = each(Kind.all)
+  var sheet = kind.sheet(seed), rng = random.new(seed)
+  expected = kind.parse(exports.text(sheet))
+  exports.add_column(edit sheet, "note", edit rng)
+  column = sheet[0].find("note") else panic("it was added")
+  row = rng.below(sheet.size)
+
+  edges = [",", "\n", "\r\n", "a", " "]
+  first = rng.below(edges.size)
+  last = rng.below(edges.size)
+  middle = ["b", "b\nc"][rng.below(2)] + ",d".repeat(sheet[0].size - rng.below(4))
+  note = "{edges[first]}{middle}{edges[last]}"
+  sheet[row][column] = "\"{note}\""
+  if first < 3 and last < 3 and note.has('\n') and note.count(",") >= sheet[0].size - 1 {
+    expect kind.parse(exports.text(sheet)) fails BadInput { line: row + 1, .. }
+  } else {
+    expect kind.parse(exports.text(sheet)) == expected
+  }
+}
