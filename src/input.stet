@@ -149,6 +149,7 @@ fn read_header(text: Str, required: [Text], with_campaigns: Bool = false) -> Rea
   }
 
   if with_campaigns and not header.columns.has("campaign") { refuse_lost_campaigns(header) }
+  refuse_hidden_rows(header)
   header
 }
 
@@ -184,11 +185,33 @@ fn column_name(heading: Str) -> Text {
 
 fn next_row(edit reader: Reader) -> Bool {
   has_row = reader.csv.next() catch e { fail malformed(e) }
-  if has_row and reader.csv.row.size != reader.width {
+  if not has_row { return false }
+  if reader.csv.row.size != reader.width {
     fail malformed(csv.ParseError { line: reader.csv.line, kind: :wrong_cell_count })
   }
 
-  has_row
+  refuse_hidden_rows(reader)
+  true
+}
+
+// This is for the ignored columns, which go by number since their headings may be empty or
+// repeated. `cell` is stricter with the others.
+fn refuse_hidden_rows(row: Reader) {
+  for at, written in row.csv.row {
+    if looks_like_rows(written, row.width) and not row.columns.values().has(at) {
+      fail stray_quote(row, "column {at + 1}")
+    }
+  }
+}
+
+// Whether this could be what lies between two ditto marks in one column, unlike a note or an
+// address that spans lines.
+fn looks_like_rows(written: Str, width: Size) -> Bool {
+  edges = [",", "\n", "\r\n"]
+  written.has('\n')
+    and edges.any(edge => written.starts_with(edge))
+    and edges.any(edge => written.ends_with(edge))
+    and written.count(",") >= width - 1
 }
 
 // The only limit on a row's cells is the header's width.
