@@ -1296,3 +1296,37 @@ test "ditto marks in an ignored column don't hide spend or orders" with scenario
     expect run_command("orders.csv meta.csv") == refused("orders.csv: line 3: column 7 {reason}")
   })
 }
+
+test "a heading that's nearly campaign is refused, where campaigns are read" with scenarios {
+  with_tool(() => {
+    reason = `line 1: the header lacks campaign but has "Campaign name", so rename or remove it`
+    options = "--spend spend.csv {each("", "--details")}"
+    write_file("spend.csv", "platform,Campaign name,spend\nmeta,a,10\n")
+    expect run_command("orders.csv meta.csv {options}") == refused("spend.csv: {reason}")
+
+    write_spend("spend.csv", ["meta,a,10"])
+    write_file("ads.csv", "Campaign name,{meta_csv.replace("\n", "\na,")}")
+    expect run_command("orders.csv ads.csv {options}") == refused("ads.csv: {reason}")
+    expect run_command("orders.csv ads.csv") == run_command("orders.csv meta.csv")
+  })
+}
+
+test "a campaign keeps its cost, under a heading with a direction mark" with scenarios {
+  with_tool(() => {
+    write_file(
+      "orders.csv",
+      "order_ref,placed_at,subtotal,tax,shipping,refunded,Note,note,utm_campaign\n"
+        + "1,2026-11-10T12:00:00Z,100.00,,,,\"\nFlat 2, High Street\n\",gift,x\n",
+    )
+    write_campaign_claims("meta.csv", ["meta,a,1,2026-11-10T11:00:00Z,2026-11-10T12:00:00Z,100.00"])
+    write_file("spend.csv", "platform,\u{200e}campaign,campaign_id,spend, , \nmeta,a,77,40,,\n")
+    expect added_by("--spend spend.csv", "orders.csv meta.csv") == """
+
+      Return on spend  Spend  Claimed  Earned  Earned alone  Claimed return  Real return
+      meta             40.00   100.00  100.00        100.00            2.50         2.50
+        a              40.00   100.00  100.00        100.00            2.50         2.50
+      Total            40.00   100.00  100.00        100.00            2.50         2.50
+
+      """
+  })
+}
