@@ -74,7 +74,8 @@ pub fn text(sheet: Sheet) -> Text { sheet.map(cells => cells.join(",")).join("\n
 pub data File { text: Text, lines: List<Int> }
 
 // Writes the sheet in a way of its own: with the columns in any order, one more that holds notes,
-// headings in either case, spaces, quotes, blank lines and either line ending.
+// headings in either case and with invisible characters, spaces, quotes, blank lines and either
+// line ending.
 pub fn untidy(sheet: Sheet, edit rng: random.Rng) -> File {
   var columns = List.filled_by(sheet[0].size + 1, at => at)
   rng.shuffle(edit columns)
@@ -87,15 +88,19 @@ pub fn untidy(sheet: Sheet, edit rng: random.Rng) -> File {
     var cells = List<Text>()
     for at in columns {
       cell = row.get(at) else note
-      cells.push(
-        dressed(if number == 0 and rng.below(2) == 0 { cell.upper_ascii() } else { cell }, edit rng)
-      )
+      spelled = if number == 0 { untidy_heading(cell, edit rng) } else { cell }
+      cells.push(dressed(spelled, edit rng))
     }
 
     written += cells.join(",")
   }
 
   File { text: written + ending.repeat(rng.below(3)), lines }
+}
+
+fn untidy_heading(heading: Str, edit rng: random.Rng) -> Text {
+  cased = if rng.below(2) == 0 { heading.upper_ascii() } else { heading }
+  if rng.below(2) == 0 { with_invisibles(" {cased} ", edit rng) } else { cased }
 }
 
 fn dressed(cell: Str, edit rng: random.Rng) -> Text {
@@ -117,13 +122,22 @@ const invisible = [
   "\u{feff}",
 ]
 
+pub fn with_invisibles(seen: Str, edit rng: random.Rng) -> Text {
+  var written = ""
+  for letter in seen.chars {
+    if rng.below(4) == 0 { written += invisible[rng.below(invisible.size)] }
+    written.push_char(letter)
+  }
+
+  written
+}
+
 const spaces = [" ", "  ", "\t", "\u{a0}", "\u{202f}", " \u{200b} "]
 
 // Spells a name in another way that a person would read as the same.
 pub fn disguised(name: Str, edit rng: random.Rng) -> Text {
   var written = ""
   for letter in " {name} ".replace("é", ["é", "e\u{301}"][rng.below(2)]).chars {
-    if rng.below(4) == 0 { written += invisible[rng.below(invisible.size)] }
     if letter == ' ' {
       written += spaces[rng.below(spaces.size)]
     } else {
@@ -131,7 +145,7 @@ pub fn disguised(name: Str, edit rng: random.Rng) -> Text {
     }
   }
 
-  written
+  with_invisibles(written, edit rng)
 }
 
 // Puts something that can't be understood in one cell of this row, and returns its column.

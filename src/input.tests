@@ -380,3 +380,27 @@ test "an ignored cell is refused only if it has every sign of hidden rows" (seed
     expect kind.parse(exports.text(sheet)) == expected
   }
 }
+
+test "no file's campaigns are dropped for a heading that only mentions them" (seed: u64) {
+  kind = each(Kind.all)
+  var sheet = kind.sheet(seed), rng = random.new(seed), as_seen = Map<Text, Text>()
+  expected = kind.parse(exports.text(sheet))
+  for _ in 0..rng.between(1, 3) {
+    word = ["campaign", "Campaign", "CAMPAIGN"][rng.below(3)]
+    heading = ["{word} name", "utm_{word}", "{word}s", "Ad {word} ID"][rng.below(4)]
+    written = exports.with_invisibles(heading, edit rng)
+    as_seen[written] = heading
+    exports.add_column(edit sheet, written, edit rng)
+  }
+
+  // They're harmless beside the real column, and where campaigns aren't read.
+  expect kind.parse(exports.untidy(sheet, edit rng).text) == expected
+
+  real = sheet[0].find("campaign") else return
+  for edit row in sheet { _ = row.remove(real) }
+  first = sheet[0].filter_map(heading => copy as_seen.get(heading))[0]
+  expect kind.parse(exports.text(sheet)) fails BadInput {
+    line: 1,
+    reason: "the header lacks campaign but has \"{first}\", so rename or remove it",
+  }
+}
