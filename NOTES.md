@@ -28,9 +28,9 @@
 - The default window is seven days. A claim with no click earns nothing.
 - Shares are equal among the platforms with a good claim on an order, whatever values they claimed.
 - Platform names and column headings ignore case, and platforms are shown in lower case. References keep their case, but a leading `#` is dropped, with any space after it. Spaces around a cell are ignored.
-- In a platform's name or a reference, invisible characters such as direction marks are dropped, any run of spaces is one space, and an accent is the same however it was typed.
+- Invisible characters, such as direction marks, are dropped from headings, names and references. In a name or a reference, any run of spaces is one space, and an accent is the same however it was typed.
 - Blank lines are passed over.
-- The heading of an ignored column is checked for ditto marks, as its cells are. The refusal gives the line that the row starts on, and the column's number. A cell that's read and has both a line break and a comma is refused, as rows that stray quotes ran together. A heading with a line break names no column. If it starts with `campaign` and has a comma too, it's refused where that column is looked for and missing.
+- The heading of an ignored column is checked for ditto marks, as its cells are. The refusal gives the line that the row starts on, and the column's number. A cell that's read and has both a line break and a comma is refused, as rows that stray quotes ran together. A heading with a line break names no column.
 - Times are kept to the microsecond, and finer digits are dropped.
 - These are refused: a negative amount, a fraction of a cent, an amount over 2^63 - 1 cents, two orders with one reference, and a refund of more than was paid.
 - A file of claims or of spend is refused if it's given twice, under any name, even if it has no rows. Files are compared only with their own kind, so one that has the columns of both may be given once as each.

@@ -103,6 +103,8 @@ Two claims files that have the same bytes and at least one claim are refused. Fi
 
 Files of spend are read and refused by the same rules as files of claims. A campaign's rows add up, even identical ones, so these mustn't overlap either. Every platform that has claims needs a row, if only of 0. One that has only spend appears under Return on spend alone, and can't have a `--window`. Campaigns' names are compared and shown as platforms' are, in lower case. A missing or empty one is `(no campaign)`, and two platforms' campaigns are separate even under one name.
 
+With `--spend`, a file of claims or spend is refused if it has no `campaign` column, but has a heading that contains `campaign` in any case, such as `Campaign name`. Rename that column, or remove it.
+
 The program can't check these:
 
 - Spend must be for the same period as the orders and claims, and in the same currency.

@@ -168,19 +168,24 @@ fn find_columns(header: Reader, wanted: [Text]) -> Map<Text, Size> {
   columns
 }
 
-// The column is optional, so if stray quotes joined rows to its heading, nothing else would notice.
+// The column is optional, so nothing else would notice campaigns under another heading, or rows
+// that stray quotes joined to theirs.
 fn refuse_lost_campaigns(header: Reader) {
-  if header.csv.row.any(
-    heading => column_name(heading).starts_with("campaign") and runs_on(heading)
-  ) {
-    fail stray_quote(header, "campaign")
-  }
+  heading = header.csv.row.first_where(each => column_name(each).contains("campaign")) else return
+  reason = "the header lacks campaign but has \"{seen_heading(heading)}\", so rename or remove it"
+  fail problem(
+    header,
+    if runs_on(heading) { "{reason}, or look for a stray quote" } else { reason },
+  )
 }
+
+fn column_name(heading: Str) -> Text { seen_heading(heading).lower_ascii() }
 
 // A line break is kept, since it may be all that shows that stray quotes joined a row to the
 // header.
-fn column_name(heading: Str) -> Text {
-  unicode.trim_where(heading, letter => letter.is_space() and letter != '\n').lower_ascii()
+fn seen_heading(heading: Str) -> Text {
+  visible = names.visible(heading)
+  unicode.trim_where(visible, letter => letter.is_space() and letter != '\n')
 }
 
 fn next_row(edit reader: Reader) -> Bool {

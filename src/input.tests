@@ -269,10 +269,16 @@ test "a campaign has one spelling in both kinds of file" (seed: u64) {
 test "two stray quotes don't hide rows in the heading of the campaigns" {
   expect parse_spend("platform,spend,\"Campaign\nmeta,500,brand\"\nmeta,1,video") fails BadInput {
     line: 1,
-    reason: "campaign runs on into another row, so look for a stray quote",
+    reason: "the header lacks campaign but has \"Campaign\nmeta,500,brand\", "
+      + "so rename or remove it, or look for a stray quote",
   }
 
-  expect parse_spend("platform,spend,\"Campaign\nID\"\nmeta,1,77")[0].campaign == "(no campaign)"
+  expect parse_spend("platform,spend,\"Campaign\nID\"\nmeta,1,77") fails BadInput {
+    line: 1,
+    reason: "the header lacks campaign but has \"Campaign\nID\", so rename or remove it",
+  }
+
+  expect parse_spend("platform,spend,\"Ad\nID\"\nmeta,1,77")[0].campaign == "(no campaign)"
 }
 
 test "campaigns and spend are read back as they were, however untidy the file" (seed: u64) {

@@ -17,8 +17,9 @@ pub fn reference(written: Str) -> Text {
   seen.trim_prefix("#").trim_start()
 }
 
+fn as_seen(written: Str) -> Text { unicode.nfc(unicode.words(visible(written)).join(" ")) }
+
 // Text that's been through a web page or a spreadsheet picks up characters that nobody can see.
-fn as_seen(written: Str) -> Text {
-  visible = unicode.split_where(written, unicode.is_default_ignorable).join("")
-  unicode.nfc(unicode.words(visible).join(" "))
+pub fn visible(written: Str) -> Text {
+  unicode.split_where(written, unicode.is_default_ignorable).join("")
 }
