@@ -6,6 +6,7 @@ import server/scenarios { CommandResult, run_command, write_file }
 import ./exports
 import ./model { Outcome, Posting, World }
 import ./printed { Table }
+import ./samples { england, scotland, wales }
 import ./worlds { campaign_world, varied_world }
 
 const orders_csv = """
@@ -1326,6 +1327,31 @@ test "a campaign keeps its cost, under a heading with a direction mark" with sce
       meta             40.00   100.00  100.00        100.00            2.50         2.50
         a              40.00   100.00  100.00        100.00            2.50         2.50
       Total            40.00   100.00  100.00        100.00            2.50         2.50
+
+      """
+  })
+}
+
+test "the flags of England, Scotland and Wales tell campaigns apart" with scenarios {
+  with_tool(() => {
+    write_orders(["1,2026-11-10T12:00:00Z,100.00,,,"])
+    write_campaign_claims("meta.csv", [
+      "meta,sale {england},1,2026-11-10T11:00:00Z,2026-11-10T12:00:00Z,100.00",
+    ])
+    write_spend("spend.csv", [
+      "meta,sale {england},10",
+      "meta,sale {scotland},50",
+      "meta,sale {wales},3",
+      "meta,Sale \u{200e}{wales},2",
+    ])
+    expect added_by("--spend spend.csv", "orders.csv meta.csv") == """
+
+      Return on spend  Spend  Claimed  Earned  Earned alone  Claimed return  Real return
+      meta             65.00   100.00  100.00        100.00            1.53         1.53
+        sale {scotland}        50.00     0.00    0.00          0.00            0.00         0.00
+        sale {england}        10.00   100.00  100.00        100.00           10.00        10.00
+        sale {wales}         5.00     0.00    0.00          0.00            0.00         0.00
+      Total            65.00   100.00  100.00        100.00            1.53         1.53
 
       """
   })

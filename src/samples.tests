@@ -14,3 +14,8 @@ pub fn order(reference: Str, goods: Amount, after: Duration = 0s) -> Order {
 pub fn clicked(platform: Str, value: Amount, lag: Duration = 1h) -> Conversion {
   Conversion { platform, clicked_at: noon() - lag, converted_at: noon(), value }
 }
+
+// The emoji of three flags.
+pub const england = "\u{1f3f4}\u{e0067}\u{e0062}\u{e0065}\u{e006e}\u{e0067}\u{e007f}"
+pub const scotland = "\u{1f3f4}\u{e0067}\u{e0062}\u{e0073}\u{e0063}\u{e0074}\u{e007f}"
+pub const wales = "\u{1f3f4}\u{e0067}\u{e0062}\u{e0077}\u{e006c}\u{e0073}\u{e007f}"
