@@ -1356,3 +1356,32 @@ test "the flags of England, Scotland and Wales tell campaigns apart" with scenar
       """
   })
 }
+
+// What's printed if nothing but these flags tells platforms, campaigns and references apart.
+fn output_with_flags(flags: [Str], seed: u64, options: Str) -> Text {
+  var rng = random.new(seed), claims = List<Text>(), spend = List<Text>()
+  for platform in flags {
+    for _ in 0..rng.between(1, 4) {
+      campaign = "{platform},sale {flags[rng.below(flags.size)]}"
+      reference = flags[rng.below(flags.size)]
+      claims.push("{campaign},{reference},2026-11-10T11:00:00Z,2026-11-10T12:00:00Z,100")
+      spend.push("{campaign},{rng.below(50)}")
+    }
+  }
+
+  write_orders(flags.map(flag => "#{flag},2026-11-10T12:00:00Z,100,,,"))
+  write_campaign_claims("ads.csv", claims)
+  write_spend("spend.csv", spend)
+  result = run_command("orders.csv ads.csv --spend spend.csv --window {flags[0]}=1m {options}")
+  expect (result.exit_code, result.stderr) == (0, "")
+  result.stdout
+}
+
+test "those flags are counted, printed and lined up as other flags are" (seed: u64) with scenarios {
+  with_tool(() => {
+    options = each("", "--details")
+    usual = output_with_flags(["🇩🇪", "🇫🇷", "🇮🇹"], seed, options)
+    expect output_with_flags([england, scotland, wales], seed, options)
+      == usual.replace("🇩🇪", england).replace("🇫🇷", scotland).replace("🇮🇹", wales)
+  })
+}
