@@ -28,7 +28,7 @@
 - The default window is seven days. A claim with no click earns nothing.
 - Shares are equal among the platforms with a good claim on an order, whatever values they claimed.
 - Platform names and column headings ignore case, and platforms are shown in lower case. References keep their case, but a leading `#` is dropped, with any space after it. Spaces around a cell are ignored.
-- Invisible characters, such as direction marks, are dropped from headings, names and references. In a name or a reference, any run of spaces is one space, and an accent is the same however it was typed.
+- Invisible characters, such as direction marks, are dropped from headings, names and references. The flags of England, Scotland and Wales are kept whole, and are two columns wide. One that's cut short or has anything inside it becomes a plain black flag, as any other region's does. In a name or a reference, any run of spaces is one space, and an accent is the same however it was typed.
 - Blank lines are passed over.
 - The heading of an ignored column is checked for ditto marks, as its cells are. The refusal gives the line that the row starts on, and the column's number. A cell that's read and has both a line break and a comma is refused, as rows that stray quotes ran together. A heading with a line break names no column.
 - Times are kept to the microsecond, and finer digits are dropped.
