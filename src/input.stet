@@ -154,6 +154,10 @@ fn read_header(text: Str, required: [Text], with_campaigns: Bool = false) -> Rea
 }
 
 fn find_columns(header: Reader, wanted: [Text]) -> Map<Text, Size> {
+  claim if succeeds {
+    every _, at in result { at < header.csv.row.size }
+  }
+
   var columns = Map<Text, Size>()
   for at, heading in header.csv.row {
     name = column_name(heading)
