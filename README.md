@@ -135,6 +135,7 @@ Proved of the files:
 Proved, for any orders and claims once they've been read:
 
 - Each order and each claim is counted once. A claim keeps its own platform, reference, times and value.
+- No other habit on tax and shipping fits more of a platform's claims than the one that it's given. A claim fits a habit if it has the value of the order that it names, or names none of the shop's and has the value of one within the tolerance. Measuring the distances that settle a tie is only tested.
 - A claim that names one of the shop's orders is judged on that order. Any other is judged on no order, or on one that's within the tolerance and has exactly its value, given its platform's habit on tax and shipping. That such an order is found whenever there is one is only tested.
 - A claim that's paired by time and value never passes over a nearer order that fits, unless its platform has another claim on that order. That other claim names the order, or has the same or an earlier `converted_at`.
 - A claim earns nothing if it has no click, if the order came before the click, or if the order came later than its platform's allowed time. Any other claim on an order is called a good claim.
@@ -167,7 +168,8 @@ The proofs assume what Stet's own libraries claim, and say nothing of a run that
 | Reading each cell as the right value, and refusing one that can't be understood | Examples, and random untidy files, read back whole or with one cell spoiled |
 | Giving names that read the same one spelling, and noticing stray quotes in the columns that are read | Names spelled at random, and random files with two stray quotes |
 | Reading the options, passing every file's rows on, and noticing that a file is given twice or is a copy, or that a platform has no spend | Examples, and random sets of files. Random shops also go through the whole command, in several files |
-| Inferring tax and shipping. Finding an order by time and value whenever one fits, recognizing a repeat, otherwise preferring an unclaimed order, and breaking ties | A plain model on random shops, and a large shop with known answers |
+| The distances that settle a tie between habits | A plain model on random shops, and honest claims on orders whose prices differ by just the tax or shipping |
+| Finding an order by time and value whenever one fits, recognizing a repeat, otherwise preferring an unclaimed order, and breaking ties | The plain model, and a large shop with known answers |
 | Which of a platform's claims is kept, who gets the odd cents, and how a refund is divided among platforms | The plain model |
 | Laying the figures out as the report and the details | The output for random shops is read back, added up and compared with the model. The large shop's is added up too |
 | That campaigns and spend change no figure in the other tables | Random shops are run with and without them |

@@ -89,6 +89,11 @@ pub fn run(
     }
   }
 
+  // A platform's habit is one that fits the most of its claims.
+  claim if pairing.have_own_references(orders) {
+    pairing.fit_most(result.bases, orders, conversions, tolerance)
+  }
+
   Pairing { pairs, bases } = pairing.pair(orders, conversions, tolerance)
   settled = ledger.build(orders, conversions, pairs, windows)
   proof ledger.holds_the_paired(settled, conversions, pairs)

@@ -81,8 +81,22 @@ pub fn Bases.empty() -> Bases { Bases {} }
 // Counts one claim. `distance` says how far it is from its order on a basis, or none if it
 // doesn't fit that basis.
 pub fn Bases.observe(edit self, platform: Str, distance: fn(Basis) -> Duration?) {
+  claim every other: Text {
+    every basis: Basis {
+      @evidence(other).fits_of(basis)
+        == (old self).evidence(other).fits_of(basis)
+          + Int(other == platform and distance(basis) is not none)
+    }
+  }
+
   edit evidence = @by_platform.get_or_insert(platform, Evidence {})
-  for basis in Basis.all {
+  spec before = evidence
+  for at, basis in Basis.all {
+    invariant every each: Basis {
+      evidence.fits_of(each)
+        == before.fits_of(each) + Int(Int(each) < at and distance(each) is not none)
+    }
+
     gap = distance(basis) else continue
     evidence.fits[Int(basis)] += 1
     evidence.distances[Int(basis)] += gap.micros()

@@ -45,6 +45,9 @@ pub fn pair(orders: [Order], conversions: [Conversion], tolerance: Duration) -> 
     }
   }
 
+  // Each platform's basis is one that fits the most of its claims.
+  claim if have_own_references(orders) { fit_most(result.bases, orders, conversions, tolerance) }
+
   named = by_reference(orders, conversions)
   finder = Finder { orders, timelines: Basis.all.map(basis => Timeline(orders, basis)), tolerance }
   bases = finder.infer_bases(conversions, named)
@@ -69,6 +72,56 @@ pub spec fn is_better(conversion: Conversion, order: Order, chosen: Order, basis
   time = conversion.converted_at
   conversion.value == order.goods + extras(basis, order)
     and micros_apart(order.placed_at, time) < micros_apart(chosen.placed_at, time)
+}
+
+pub spec fn have_own_references(orders: [Order]) -> Bool {
+  every i, order in orders {
+    every j in 0..i { orders[j].reference != order.reference }
+  }
+}
+
+// Whether no other basis fits more of any platform's claims than its own does.
+pub spec fn fit_most(
+  bases: Bases,
+  orders: [Order],
+  conversions: [Conversion],
+  tolerance: Duration,
+) -> Bool {
+  every platform: Text {
+    every other: Basis {
+      fit_count(orders, conversions, platform, other, tolerance)
+        <= fit_count(orders, conversions, platform, bases.of(platform), tolerance)
+    }
+  }
+}
+
+spec fn fit_count(
+  orders: [Order],
+  conversions: [Conversion],
+  platform: Str,
+  basis: Basis,
+  tolerance: Duration,
+) -> Int {
+  conversions.count(
+    each => each.platform == platform and fits_basis(each, orders, basis, tolerance)
+  )
+}
+
+// A claim fits if it has the value of the order that it names, or names none and matches any.
+spec fn fits_basis(
+  conversion: Conversion,
+  orders: [Order],
+  basis: Basis,
+  tolerance: Duration,
+) -> Bool {
+  if any order in orders { conversion.reference == order.reference } {
+    any order in orders {
+      conversion.reference == order.reference
+        and conversion.value == order.goods + extras(basis, order)
+    }
+  } else {
+    any order in orders { is_match(conversion, order, basis, tolerance) }
+  }
 }
 
 fn fits(conversion: Conversion, order: Order, basis: Basis, tolerance: Duration) -> Bool {
@@ -152,15 +205,47 @@ fn History.nearest_with(self, clue: Clue, time: Moment) -> Size? {
 
 // A claim that names no order counts too, since some platforms never send a reference.
 fn Finder.infer_bases(self, conversions: [Conversion], named: [Size?]) -> Bases {
+  proved require @is_indexed()
+  proved require named.size == conversions.size
+  proved require every i, conversion in conversions { @is_named(conversion, named[i]) }
+  claim if have_own_references(@orders) { @is_tally(result, conversions) }
+
   var bases = Bases.empty()
   for i, conversion in conversions {
-    bases.observe(conversion.platform, basis => match named[i] {
-      some(at) => if basis.value_of(@orders[at]) == conversion.value { 0s } else { none }
-      none => @nearest_of_all(conversion, basis).map(at => time_apart(conversion, @orders[at]))
-    })
+    invariant if have_own_references(@orders) { @is_tally(bases, conversions[..i]) }
+
+    bases.observe(conversion.platform, basis => @distance(conversion, named[i], basis))
   }
 
   bases
+}
+
+spec fn Finder.is_tally(self, bases: Bases, conversions: [Conversion]) -> Bool {
+  every platform: Text {
+    every basis: Basis {
+      bases.evidence(platform).fits_of(basis)
+        == fit_count(@orders, conversions, platform, basis, @tolerance)
+    }
+  }
+}
+
+spec fn Finder.is_named(self, conversion: Conversion, named: Size?) -> Bool {
+  match named {
+    some(at) => at < @orders.size and conversion.reference == @orders[at].reference
+    none => every order in @orders { conversion.reference != order.reference }
+  }
+}
+
+// How far a claim is from its order on this basis, or none if it doesn't fit the basis.
+fn Finder.distance(self, conversion: Conversion, named: Size?, basis: Basis) -> Duration? {
+  claim if @is_indexed() and @is_named(conversion, named) and have_own_references(@orders) {
+    (result is not none) == fits_basis(conversion, @orders, basis, @tolerance)
+  }
+
+  match named {
+    some(at) => if basis.value_of(@orders[at]) == conversion.value { 0s } else { none }
+    none => @nearest_of_all(conversion, basis).map(at => time_apart(conversion, @orders[at]))
+  }
 }
 
 fn Finder.pair_the_rest(self, conversions: [Conversion], named: [Size?], bases: Bases) -> Pairs {
