@@ -2,7 +2,7 @@
 
 ## Open questions about the spec
 
-- **How should a fee be rounded when the rows wouldn't add up?** The ticket for `--fee` has each figure raised to the nearest cent, but rule 9 has the rows add up, and both can't always hold. At 15%, two campaigns of 0.10 would each show 0.12, under a platform that shows 0.23. Rule 9 is kept, so they show 0.12 and 0.11, by the rule on odd cents below. Is that what's wanted?
+None.
 
 ## What must always hold
 
@@ -49,7 +49,7 @@
 - Names sort by their characters' codes, so `sale 10` comes before `sale 9`. `(no campaign)` sorts as it's spelled, and a campaign that's really called that is the same one.
 - An order isn't earned alone if another platform has a good claim on it, even one whose share comes to 0.00.
 - With `--spend`, the report has its Return on spend even if there are no claims.
-- With `--fee`, the Total is always raised to the nearest cent. Its fee is shared among the platforms, and each platform's among its campaigns: each gets its exact fee rounded down, and the odd cents go to those that lost the largest fractions, and then by name. That's the nearest cent for each of them whenever those add up, and is always less than a cent from exact. So equal campaigns may differ by a cent, and a slightly higher fee may move an odd cent to another row.
+- With `--fee`, the rows add up, even where their nearest cents wouldn't. The Total is always raised to the nearest cent. Its fee is shared among the platforms, and each platform's among its campaigns: each gets its exact fee rounded down, and the odd cents go to those that lost the largest fractions, and then by name. That's the nearest cent for each of them whenever those add up, and is always less than a cent from exact. So equal campaigns may differ by a cent, and a slightly higher fee may move an odd cent to another row.
 - A fee's percentage may have leading zeros, as in `015%`, but no spaces.
 - The median and longest times cover every paired claim whose click wasn't after the order, including duplicates. They're rounded up to a second, and of two middle times the median is the shorter.
 - `--details` puts a `'` before a cell that a spreadsheet would run as a formula. It may quote every cell of a row, but not just for a placeholder such as `(not set)`. Control characters that remain in names and references are printed as U+FFFD.

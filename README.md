@@ -62,7 +62,7 @@ Google's shopping campaign claims four times its cost, and earns less than it co
 |-|-|
 | `--window 30d` | Sets the time allowed from a click to an order. The default is `7d`. The units are `d`, `h`, `m` and `s`. |
 | `--window meta=1d` | Sets it for one platform. Repeat it for others. |
-| `--tolerance 1h` | Sets how far a claim may be from an order that it's paired with by time. The default is `10m`. |
+| `--tolerance 1h` | Sets how far a claim may be from an order that it's paired with by time. The default is `10m`. If it's given more than once, the last wins. |
 | `--spend FILE` | Reads what each campaign cost, and shows its return. Repeat it for more files. |
 | `--fee 15%` | Adds an agency's fee to the spend, whose column is then `Spend with fee`. It's from `0%` to `100%`, with the `%` and at most two digits after the point. It needs `--spend`, can be given only once, and changes nothing in `--details`. |
 | `--details` | Prints CSV in place of the report, with each claim's order, verdict and steps. With `--spend`, its campaign comes last. |
@@ -76,6 +76,8 @@ It exits with 0 after a report, 2 for a wrong option or file, and 3 if its outpu
 Give one file of orders, and then one or more of claims, all for the same period and in one currency. They're UTF-8 CSV with a header, which must have every column below but `campaign`. Other columns are ignored, and a repeated heading is refused only if the run reads that column. Amounts look like `1234.50`, and times need an offset, as in `2026-11-03T14:05:00Z` or `2026-11-03 15:05:00+01:00`. A row that can't be understood stops the run, with its file and line. So does an amount that has an exponent, such as `1.2E+3`, which a spreadsheet may have rounded, or exactly three digits after its point, such as `19.990`, where the point may mark thousands. `120.0000` is fine.
 
 A cell in an ignored column may span lines, as notes and addresses do. But two ditto marks (`"`) would make one such cell of the rows between them. So it's refused if it begins with a comma or a line break, ends with either, and holds at least as many commas as separate the header's columns. Other stray quotes in an ignored column can still hide rows, with no warning. That happens if the first has text or a space after it, as in `"same`, or the second has one before it, as in `6"`, or if they're spread over several columns so that no cell has that many commas.
+
+A file that's cut short may not be noticed. If it stops at the end of a row, or inside a row's last cell, what's left can still be valid.
 
 Two claims files that have the same bytes and at least one claim are refused. Files that merely overlap aren't noticed, so export periods that don't: a row that's in two files counts as two claims, which inflates what its platform claimed, mostly as duplicates.
 
@@ -114,12 +116,12 @@ The program can't check these:
 ## How it decides
 
 1. **Tax and shipping.** A platform may claim an order's goods alone, or with tax, shipping or both. Whichever fits most of its claims to the cent is taken as its habit. Of habits that fit equally many, it's the one with the least total distance, which is the time from each claim that fits to its nearest fitting order, claimed or not. A claim that names one of the shop's orders adds no distance. That's a guess, so the report says `unclear` wherever those habits disagree. It can be wrong where prices differ by just the tax or the shipping, and a platform reports so late that other customers' orders are nearer than its own. And distance only settles ties: a wrong habit that fits one more claim wins, however far off its orders are.
-2. **Pairing.** A claim goes with the order that it names. Failing that, it goes with the nearest order within the tolerance that has exactly its value, given that habit, and prefers one that its platform hasn't claimed. If it shares a reference or a click time with an earlier claim, it looks like a repeat, and goes with that claim's order unless an unclaimed one is strictly nearer. That's a good guess and no more, among orders of one price in the same few minutes. A true repeat can earn, if it's nearer to another customer's order. And a platform that reports late is still misjudged at times: its claim can go with the wrong order, or be called a duplicate. So give the shortest `--tolerance` that covers the platforms' delay in reporting a sale.
+2. **Pairing.** A claim goes with the order that it names. Failing that, it goes with the nearest order within the tolerance that has exactly its value, given that habit, and prefers one that its platform hasn't claimed. If it shares a reference or a click time with an earlier claim, it looks like a repeat, and goes with that claim's order unless an unclaimed one is strictly nearer. That's a good guess and no more, among orders of one price in the same few minutes. A true repeat can earn, if it's nearer to another customer's order. A repeat that shares neither a reference nor a click time can earn another order, even a farther one. And a platform that reports late is still misjudged at times: its claim can go with the wrong order, or be called a duplicate. So give the shortest `--tolerance` that covers the platforms' delay in reporting a sale.
 3. **Verdicts.** A claim earns nothing if it has no order, has no click, is outside the window, or is its platform's second good claim on the order. It's written off whole, for the first of those reasons that applies.
 4. **Refunds.** A refund falls on goods and tax in proportion, and on shipping last. So an order's value after refunds is subtotal × (subtotal + tax − refunded) ÷ (subtotal + tax), rounded down to a cent, and never below 0. With a subtotal of 0 it's 0. A refund of shipping alone can't be told from one of goods, so it lowers that value too.
 5. **Credit.** The platforms that are left share the order's value after refunds equally. Real revenue is that value for all the orders, whether or not a platform earned them.
 6. **Returns.** A campaign claims and earns what its claims do. All of the above is decided by platform, so if two of a platform's campaigns have good claims on one order, the claim that's kept gets the whole share. That's the one with the latest click, and of claims that differ only in campaign, the one whose campaign sorts first. Earned alone comes from orders on which no other platform has a good claim. The returns are Claimed and Earned divided by Spend, rounded down, or `-` if Spend is 0. Campaigns are listed by highest spend and then by name, unless `(no campaign)` is their platform's only one.
-7. **Fee.** The whole period's spend is raised by the percentage, to the nearest cent, and half a cent rounds up. The returns are divided by the figure that's shown, and the rows keep their order. Where the nearest cents wouldn't add up, the Total keeps its own, and as few platforms, and then campaigns, as it takes are rounded the other way. At 15%, two campaigns of 0.10 show 0.12 and 0.11, which make 0.23.
+7. **Fee.** The whole period's spend is raised by the percentage, to the nearest cent, and half a cent rounds up. The returns are divided by the figure that's shown, and the rows keep their order. Where the nearest cents wouldn't add up, the Total keeps its own, and some platforms or campaigns are rounded the other way, so that the rows add up. At 15%, two campaigns of 0.10 show 0.12 and 0.11, which make 0.23.
 
 NOTES.md has the finer rules.
 
@@ -166,12 +168,15 @@ The proofs assume what Stet's own libraries claim, and say nothing of a run that
 | Only tested | How |
 |-|-|
 | Reading each cell as the right value, and refusing one that can't be understood | Examples, and random untidy files, read back whole or with one cell spoiled |
-| Giving names that read the same one spelling, and noticing stray quotes in the columns that are read | Names spelled at random, and random files with two stray quotes |
+| Finding each column by its heading, and refusing one that's repeated or only mentions `campaign` | Random files with extra columns, and invisible characters in their headings |
+| Giving names that read the same one spelling, and keeping the flags of England, Scotland and Wales | Names spelled at random, and random shops that must print the same with other flags |
+| Noticing ditto marks in any column, and other stray quotes in the columns that are read | Random files with ditto marks, stray quotes, or notes that span lines |
 | Reading the options, passing every file's rows on, and noticing that a file is given twice or is a copy, or that a platform has no spend | Examples, and random sets of files. Random shops also go through the whole command, in several files |
 | The distances that settle a tie between habits | A plain model on random shops, and honest claims on orders whose prices differ by just the tax or shipping |
 | Finding an order by time and value whenever one fits, recognizing a repeat, otherwise preferring an unclaimed order, and breaking ties | The plain model, and a large shop with known answers |
 | Which of a platform's claims is kept, who gets the odd cents, and how a refund is divided among platforms | The plain model |
 | Laying the figures out as the report and the details | The output for random shops is read back, added up and compared with the model. The large shop's is added up too |
+| That the order of the rows changes no figure | Random shops are run with their rows shuffled |
 | That campaigns and spend change no figure in the other tables | Random shops are run with and without them |
 | Listing and ordering the rows of Return on spend, and putting each figure in its place | The table for random shops is compared with the model, and with the same rows shuffled. 100,000 campaigns of the largest amounts have known answers |
 | Reading a fee's percentage, refusing a wrong one, and passing a right one on | Every allowed percentage is read, and examples go through the whole command |
