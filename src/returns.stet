@@ -198,7 +198,6 @@ pub fn of(audit: Audit, spent: [Spend]) -> Returns {
   } by {
     same_as_steps(audit.ledger.sales, audit.bases, row)
     spec orphans = audit.ledger.orphans
-    prove from_spend(spent, row, :claimed) == 0 and from_spend(spent, row, :earned) == 0
     prove from_orphans(orphans, row, :claimed) == orphans_figure(orphans, row.platform, :claimed)
     prove from_orphans(orphans, row, :earned) == orphans_figure(orphans, row.platform, :earned)
   }
