@@ -176,11 +176,13 @@ fn find_columns(header: Reader, wanted: [Text]) -> Map<Text, Size> {
 // that stray quotes joined to theirs.
 fn refuse_lost_campaigns(header: Reader) {
   heading = header.csv.row.first_where(each => column_name(each).contains("campaign")) else return
-  reason = "the header lacks campaign but has \"{seen_heading(heading)}\", so rename or remove it"
-  fail problem(
-    header,
-    if runs_on(heading) { "{reason}, or look for a stray quote" } else { reason },
-  )
+  var shown = seen_heading(heading), advice = "rename or remove it"
+  if runs_on(heading) {
+    shown = unicode.truncate(shown, 60)  // It may hold most of the file.
+    advice += ", or look for a stray quote"
+  }
+
+  fail problem(header, "the header lacks campaign but has \"{shown}\", so {advice}")
 }
 
 fn column_name(heading: Str) -> Text { seen_heading(heading).lower_ascii() }

@@ -281,6 +281,12 @@ test "two stray quotes don't hide rows in the heading of the campaigns" {
   expect parse_spend("platform,spend,\"Ad\nID\"\nmeta,1,77")[0].campaign == "(no campaign)"
 }
 
+test "a heading that has swallowed the file isn't printed whole" {
+  text = "platform,spend,\"Campaign{"\nmeta,500,brand".repeat(1000)}\""
+  reason = "{parse_spend(text).size} rows" catch e { e.reason }
+  expect reason.size < 200 and reason.ends_with("look for a stray quote")
+}
+
 test "campaigns and spend are read back as they were, however untidy the file" (seed: u64) {
   world = campaign_world(seed)
   var rng = random.new(seed)
