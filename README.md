@@ -75,7 +75,7 @@ It exits with 0 after a report, 2 for a wrong option or file, and 3 if its outpu
 
 Give one file of orders, and then one or more of claims, all for the same period and in one currency. They're UTF-8 CSV with a header, which must have every column below but `campaign`. Other columns are ignored, and a repeated heading is refused only if the run reads that column. Amounts look like `1234.50`, and times need an offset, as in `2026-11-03T14:05:00Z` or `2026-11-03 15:05:00+01:00`. A row that can't be understood stops the run, with its file and line. So does an amount that has an exponent, such as `1.2E+3`, which a spreadsheet may have rounded, or exactly three digits after its point, such as `19.990`, where the point may mark thousands. `120.0000` is fine.
 
-A cell in an ignored column may span lines, as notes and addresses do. But two ditto marks (`"`) would make one of the rows between them. So such a cell is refused if it begins with a comma or a line break, ends with either, and holds at least as many commas as separate the header's columns. Other stray quotes in an ignored column can still hide rows, with no warning. That happens if the first has text or a space after it, as in `"same`, or the second has either before it, as in `6"`, or if they're spread over several columns so that no cell has that many commas.
+A cell in an ignored column may span lines, as notes and addresses do. But two ditto marks (`"`) would turn the rows between them into one cell. So such a cell is refused if it begins with a comma or a line break, ends with either, and holds at least as many commas as separate the header's columns. Other stray quotes in an ignored column can still hide rows, with no warning. That happens if the first has text or a space after it, as in `"same`, or the second has either before it, as in `6"`, or if they're spread over several columns so that no cell has that many commas.
 
 A file that's cut short may not be noticed. If it stops at the end of a row, or inside a row's last cell, what's left can still be valid.
 
