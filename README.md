@@ -103,7 +103,7 @@ Two claims files that have the same bytes and at least one claim are refused. Fi
 | `spend` | How much |
 | `campaign` | Optional |
 
-Files of spend are read and refused by the same rules as files of claims. A campaign's rows add up, even identical ones, so these mustn't overlap either. Every platform that has claims needs a row, if only of 0. One that has only spend appears under Return on spend alone, and can't have a `--window`. Campaigns' names are compared and shown as platforms' are, in lower case. A missing or empty one is `(no campaign)`, and two platforms' campaigns are separate even under one name.
+Files of spend are read and refused by the same rules as files of claims. A campaign's rows add up, even identical ones, so these mustn't overlap either. Every platform that has claims needs a row, if only of 0. One that has only spend appears under Return on spend alone, and can't have a `--window`. Platforms' and campaigns' names ignore case, and are shown in lower case. A missing or empty campaign is `(no campaign)`, and two platforms' campaigns are separate even under one name.
 
 With `--spend`, a file of claims or spend is refused if it has no `campaign` column, but has a heading that contains `campaign` in any case, such as `Campaign name`. Rename that column, or remove it.
 
@@ -119,7 +119,7 @@ The program can't check these:
 2. **Pairing.** A claim goes with the order that it names. Failing that, it goes with the nearest order within the tolerance that has exactly its value, given that habit, and prefers one that its platform hasn't claimed. If it shares a reference or a click time with an earlier claim, it looks like a repeat, and goes with that claim's order unless an unclaimed one is strictly nearer. That's a good guess and no more, among orders of one price in the same few minutes. A true repeat can earn, if it's nearer to another customer's order. A repeat that shares neither a reference nor a click time can earn another order, even a farther one. And a platform that reports late is still misjudged at times: its claim can go with the wrong order, or be called a duplicate. So give the shortest `--tolerance` that covers the platforms' delay in reporting a sale.
 3. **Verdicts.** A claim earns nothing if it has no order, has no click, is outside the window, or is its platform's second good claim on the order. It's written off whole, for the first of those reasons that applies.
 4. **Refunds.** A refund falls on goods and tax in proportion, and on shipping last. So an order's value after refunds is subtotal × (subtotal + tax − refunded) ÷ (subtotal + tax), rounded down to a cent, and never below 0. With a subtotal of 0 it's 0. A refund of shipping alone can't be told from one of goods, so it lowers that value too.
-5. **Credit.** The platforms that are left share the order's value after refunds equally. Real revenue is that value for all the orders, whether or not a platform earned them.
+5. **Credit.** The platforms that are left share the order's value after refunds equally. Real revenue is that value for all the orders, whether or not a platform earned them. So both are goods only, whatever a platform includes in its claims.
 6. **Returns.** A campaign claims and earns what its claims do. All of the above is decided by platform, so if two of a platform's campaigns have good claims on one order, the claim that's kept gets the whole share. That's the one with the latest click, and of claims that differ only in campaign, the one whose campaign sorts first. Earned alone comes from orders on which no other platform has a good claim. The returns are Claimed and Earned divided by Spend, rounded down, or `-` if Spend is 0. Campaigns are listed by highest spend and then by name, unless `(no campaign)` is their platform's only one.
 7. **Fee.** The whole period's spend is raised by the percentage, to the nearest cent, and half a cent rounds up. The returns are divided by the figure that's shown, and the rows keep their order. Where the nearest cents wouldn't add up, the Total keeps its own, and some platforms or campaigns are rounded the other way, so that the rows add up. At 15%, two campaigns of 0.10 show 0.12 and 0.11, which make 0.23.
 
