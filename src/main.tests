@@ -5,7 +5,7 @@ import time
 import server/scenarios { CommandResult, run_command, write_file }
 import ./exports
 import ./model { Outcome, Posting, World }
-import ./printed { Table }
+import ./printed
 import ./samples { england, scotland, wales }
 import ./worlds { campaign_world, varied_world }
 
@@ -41,6 +41,69 @@ fn with_tool(scene: fn()) {
 
 fn refused(message: Str) -> CommandResult {
   CommandResult { exit_code: 2, stderr: "claimed-twice: {message}\n" }
+}
+
+table Layout      | header: Str {
+  orders          | "order_ref,placed_at,subtotal,tax,shipping,refunded"
+  claims          | "platform,order_ref,clicked_at,converted_at,value"
+  campaign_claims | "platform,campaign,order_ref,clicked_at,converted_at,value"
+  spend           | "platform,campaign,spend"
+}
+
+fn write_csv(name: Str, layout: Layout, rows: [Text]) {
+  write_file("./{name}", (["{layout.header}"] + rows).join("\n") + "\n")
+}
+
+// What's printed by a run that has to succeed.
+fn output_of(arguments: Str) -> Text {
+  result = run_command(arguments)
+  expect (result.exit_code, result.stderr) == (0, "")
+  result.stdout
+}
+
+// The report's line with this label, with single spaces.
+fn report_line(arguments: Str, label: Str) -> Text {
+  lines = output_of(arguments).lines().map(line => line.words().list().join(" "))
+  lines.first_where(line => line.starts_with(label)) else panic("the report has no {label}")
+}
+
+// These columns of each row of the details.
+fn details_of(files: Str, columns: [Text]) -> List<Text> {
+  rows = printed.details(output_of("--details {files}"))
+  rows.map(row => columns.map(column => row[column]).join(" "))
+}
+
+// What these options add to the end of the report, which must otherwise stay as it is.
+fn added_by(options: Str, files: Str) -> Text {
+  output = output_of("{options} {files}")
+  output.strip_prefix(output_of(files)) else panic("the other tables changed")
+}
+
+// What's printed for this world, with its own tolerance and windows. Its claims are split between
+// two files, and so is its spend. If it has no spend, the files have no campaigns either.
+fn output_for(world: World, options: Str = "") -> Text {
+  write_file("shop.csv", exports.text(exports.of_orders(world.orders)))
+  var arguments = "shop.csv ads1.csv ads2.csv {options} --tolerance {world.tolerance.seconds()}s"
+  arguments += " --window {world.window_of_others.seconds()}s"
+  if world.platforms().has("a") { arguments += " --window a={world.window_of_a.seconds()}s" }
+
+  if world.spent.is_empty() {
+    write_halves("ads", exports.of_claims(world.claims))
+  } else {
+    write_halves("ads", exports.of_campaign_claims(world.claims))
+    write_halves("spend", exports.of_spend(world.spent))
+    arguments += " --spend spend1.csv --spend spend2.csv"
+  }
+
+  output_of(arguments)
+}
+
+fn write_halves(name: Str, sheet: exports.Sheet) {
+  middle = 1 + (sheet.size - 1) / 2
+  write_file("./{name}1.csv", exports.text(sheet[..middle]))
+
+  // The line break keeps this from being a copy, if the halves happen to be equal.
+  write_file("./{name}2.csv", exports.text(sheet[..1] + sheet[middle..]) + "\n")
 }
 
 test "the claims in all the files are compared with the orders" with scenarios {
@@ -107,23 +170,17 @@ test "a file that's named twice is refused, so that its claims don't count twice
 
     // Exports that differ at all may hold the same rows, and those are the platform's duplicates.
     write_file("other.csv", "{meta_csv}\n")
-    expect line_of("orders.csv meta.csv other.csv", "Claimed")
+    expect report_line("orders.csv meta.csv other.csv", "Claimed")
       == "Claimed revenue 2,690.00 2,690.00"
   })
-}
-
-// The report's line with this label, with single spaces.
-fn line_of(arguments: Str, label: Str) -> Text {
-  lines = run_command(arguments).stdout.lines().map(line => line.words().list().join(" "))
-  lines.first_where(line => line.starts_with(label)) else panic("the report has no {label}")
 }
 
 test "the windows decide what's earned" with scenarios {
   with_tool(() => {
     files = "orders.csv google.csv meta.csv"
-    expect line_of("{files} --window 10d", "Earned")
+    expect report_line("{files} --window 10d", "Earned")
       == "Earned by the platforms 533.33 500.00 1,033.33"
-    expect line_of("{files} --window meta=1h", "Earned")
+    expect report_line("{files} --window meta=1h", "Earned")
       == "Earned by the platforms 1,000.00 0.00 1,000.00"
     expect run_command("{files} --window bing=1d")
       == refused("--window bing=1d: no claim is from that platform")
@@ -141,8 +198,8 @@ test "the tolerance is ten minutes unless it's given" with scenarios {
         """,
     )
     label = "Claims with no order"
-    expect line_of("orders.csv edge.csv", label) == "{label} 0.00 -50.00 -50.00"
-    expect line_of("orders.csv edge.csv --tolerance 11m", label) == "{label} 0.00 0.00 0.00"
+    expect report_line("orders.csv edge.csv", label) == "{label} 0.00 -50.00 -50.00"
+    expect report_line("orders.csv edge.csv --tolerance 11m", label) == "{label} 0.00 0.00 0.00"
     expect run_command("orders.csv edge.csv --tolerance 5")
       == refused("--tolerance 5: expected a time like 10m or 2h")
   })
@@ -151,7 +208,8 @@ test "the tolerance is ten minutes unless it's given" with scenarios {
 test "with no claims, every order is unearned" with scenarios {
   with_tool(() => {
     write_file("empty.csv", "platform,order_ref,clicked_at,converted_at,value\n")
-    expect line_of("orders.csv empty.csv", "Orders") == "Orders that no platform earned +1,033.33"
+    expect report_line("orders.csv empty.csv", "Orders")
+      == "Orders that no platform earned +1,033.33"
   })
 }
 
@@ -186,34 +244,10 @@ test "a hostile name can't run as a formula or control the terminal" with scenar
   })
 }
 
-// What the program prints for this world, whose claims are split between two files.
-fn output_for(world: World, options: Str = "") -> Text {
-  half = world.claims.size / 2
-  write_file("shop.csv", exports.text(exports.of_orders(world.orders)))
-  write_file("one.csv", exports.text(exports.of_claims(world.claims[..half])))
-
-  // The line break keeps this from being a copy, if the halves happen to be equal.
-  write_file("two.csv", exports.text(exports.of_claims(world.claims[half..])) + "\n")
-  output_with_times(world, "shop.csv one.csv two.csv {options}")
-}
-
-// Runs the program with this world's tolerance and windows.
-fn output_with_times(world: World, given: Str) -> Text {
-  var arguments = "{given} --tolerance {world.tolerance.seconds()}s"
-  arguments += " --window {world.window_of_others.seconds()}s"
-  if world.platforms().has("a") { arguments += " --window a={world.window_of_a.seconds()}s" }
-
-  result = run_command(arguments)
-  expect (result.exit_code, result.stderr) == (0, "")
-  result.stdout
-}
-
-fn steps_in(report: Str) -> Table { printed.table_in(report, "From claimed to real revenue") }
-
 test "the printed steps add up, down each column and across each line" (seed: u64) with scenarios {
   with_tool(() => {
     world = varied_world(seed)
-    steps = steps_in(output_for(world))
+    steps = printed.steps_in(output_for(world))
     labels = steps.lines.map(line => line[0])
     earned_at = labels.find("Earned by the platforms") else panic("that line is missing")
     lines = labels[1..earned_at].map(label => steps.amounts(label))
@@ -233,7 +267,7 @@ test "the printed amounts are the plain model's" (seed: u64) with scenarios {
   with_tool(() => {
     world = varied_world(seed)
     report = output_for(world)
-    steps = steps_in(report)
+    steps = printed.steps_in(report)
     expect steps.headings() == world.platforms() + ["Total"]
 
     figures = model.figures(world)
@@ -255,7 +289,7 @@ test "the printed amounts are the plain model's" (seed: u64) with scenarios {
 test "the rows of the details add up to the report's columns" (seed: u64) with scenarios {
   with_tool(() => {
     world = varied_world(seed)
-    steps = steps_in(output_for(world))
+    steps = printed.steps_in(output_for(world))
     rows = printed.details(output_for(world, "--details"))
     for (label, name) in printed.steps {
       amounts = world.platforms().map(platform => {
@@ -414,7 +448,7 @@ test "a character that can't be seen doesn't make a second platform" with scenar
     name = each("google\u{a0}ads", "google ads\u{200e}", "\u{feff}google ads")
     rest = "1,2026-11-10T09:00:00Z,2026-11-10T12:00:00Z,1000.00"
     write_file("ads.csv", "{meta_csv}\ngoogle ads,{rest}\n{name},{rest}")
-    expect line_of("orders.csv ads.csv", "Earned")
+    expect report_line("orders.csv ads.csv", "Earned")
       == "Earned by the platforms 500.00 500.00 1,000.00"
   })
 }
@@ -428,31 +462,16 @@ test "a character that can't be seen doesn't make a second order" with scenarios
   })
 }
 
-fn write_orders(rows: [Text]) {
-  header: List<Text> = ["order_ref,placed_at,subtotal,tax,shipping,refunded"]
-  write_file("orders.csv", (header + rows).join("\n") + "\n")
-}
-
-fn write_claims(name: Str, rows: [Text]) {
-  header: List<Text> = ["platform,order_ref,clicked_at,converted_at,value"]
-  write_file("./{name}", (header + rows).join("\n") + "\n")
-}
-
-// These columns of each row of the details.
-fn details_of(files: Str, columns: [Text]) -> List<Text> {
-  result = run_command("--details {files}")
-  expect (result.exit_code, result.stderr) == (0, "")
-  printed.details(result.stdout).map(row => columns.map(column => row[column]).join(" "))
-}
-
 test "a placeholder or a rounded click doesn't make an honest claim a duplicate" with scenarios {
   with_tool(() => {
     (first, second) = each(
       ("(not set),2026-11-03T10:10:00Z", "(not set),2026-11-03T11:20:00Z"),
       (",2026-11-03T11:00:00Z", ",2026-11-03T11:00:00Z"),
     )
-    write_orders(["1,2026-11-03T12:00:00Z,29.99,,,", "2,2026-11-03T12:05:00Z,29.99,,,"])
-    write_claims("meta.csv", [
+    write_csv("orders.csv", :orders, [
+      "1,2026-11-03T12:00:00Z,29.99,,,", "2,2026-11-03T12:05:00Z,29.99,,,",
+    ])
+    write_csv("meta.csv", :claims, [
       "meta,{first},2026-11-03T12:00:05Z,29.99",
       "meta,{second},2026-11-03T12:05:05Z,29.99",
     ])
@@ -463,8 +482,10 @@ test "a placeholder or a rounded click doesn't make an honest claim a duplicate"
 
 test "the details give a placeholder's row without quotes" with scenarios {
   with_tool(() => {
-    write_orders(["1,2026-11-03T12:00:00Z,29.99,,,", "2,2026-11-03T12:05:00Z,29.99,,,"])
-    write_claims("meta.csv", [
+    write_csv("orders.csv", :orders, [
+      "1,2026-11-03T12:00:00Z,29.99,,,", "2,2026-11-03T12:05:00Z,29.99,,,",
+    ])
+    write_csv("meta.csv", :claims, [
       "meta,(not set),2026-11-03T10:10:00Z,2026-11-03T12:00:05Z,29.99",
       "meta,(not set),2026-11-03T11:20:00Z,2026-11-03T12:05:05Z,29.99",
     ])
@@ -478,12 +499,12 @@ test "the details give a placeholder's row without quotes" with scenarios {
 
 test "a claim stays a repeat if an unclaimed order is only as near" with scenarios {
   with_tool(() => {
-    write_orders([
+    write_csv("orders.csv", :orders, [
       "1,2026-11-03T12:00:00Z,29.99,,,",
       "2,2026-11-03T12:04:00Z,29.99,,,",
       "3,2026-11-03T12:08:00Z,29.99,,,",
     ])
-    write_claims("meta.csv", [
+    write_csv("meta.csv", :claims, [
       "meta,,2026-11-03T11:00:00Z,2026-11-03T12:00:05Z,29.99",
       "meta,,2026-11-03T11:00:00Z,2026-11-03T12:02:00Z,29.99",
       "meta,,2026-11-03T11:00:00Z,2026-11-03T12:08:05Z,29.99",
@@ -495,7 +516,7 @@ test "a claim stays a repeat if an unclaimed order is only as near" with scenari
 
 test "a refund falls on goods and tax in proportion, and on shipping last" with scenarios {
   with_tool(() => {
-    write_orders([
+    write_csv("orders.csv", :orders, [
       "1,2026-11-03T12:00:00Z,100.00,20.00,5.00,60.00",
       "2,2026-11-03T13:00:00Z,100.00,20.00,5.00,120.00",
       "3,2026-11-03T14:00:00Z,10.00,2.00,,1.03",
@@ -503,7 +524,7 @@ test "a refund falls on goods and tax in proportion, and on shipping last" with 
       "5,2026-11-03T16:00:00Z,0.00,,5.00,5.00",
       "6,2026-11-03T17:00:00Z,10.00,2.00,,1.01",
     ])
-    write_claims("google.csv", [
+    write_csv("google.csv", :claims, [
       "google,1,2026-11-03T11:00:00Z,2026-11-03T12:00:05Z,100.00",
       "google,2,2026-11-03T11:00:00Z,2026-11-03T13:00:05Z,100.00",
       "google,3,2026-11-03T11:00:00Z,2026-11-03T14:00:05Z,10.00",
@@ -511,7 +532,7 @@ test "a refund falls on goods and tax in proportion, and on shipping last" with 
       "google,5,2026-11-03T11:00:00Z,2026-11-03T16:00:05Z,0.00",
       "google,6,2026-11-03T11:00:00Z,2026-11-03T17:00:05Z,10.00",
     ])
-    write_claims("meta.csv", ["meta,6,2026-11-03T11:30:00Z,2026-11-03T17:00:09Z,12.00"])
+    write_csv("meta.csv", :claims, ["meta,6,2026-11-03T11:30:00Z,2026-11-03T17:00:09Z,12.00"])
     columns: List<Text> = ["paired_with", "tax_and_shipping", "shared", "refunds", "earned"]
     expect details_of("orders.csv google.csv meta.csv", columns) == [
       "1 0.00 0.00 -50.00 50.00",
@@ -524,9 +545,10 @@ test "a refund falls on goods and tax in proportion, and on shipping last" with 
     ]
 
     // The orders are worth the same whether or not a platform earned them.
-    write_claims("empty.csv", [])
-    expect line_of("orders.csv empty.csv", "Orders") == "Orders that no platform earned +138.29"
-    expect line_of("orders.csv {each("empty.csv", "google.csv")}", "Real") == "Real revenue 138.29"
+    write_csv("empty.csv", :claims, [])
+    expect report_line("orders.csv empty.csv", "Orders") == "Orders that no platform earned +138.29"
+    expect report_line("orders.csv {each("empty.csv", "google.csv")}", "Real")
+      == "Real revenue 138.29"
   })
 }
 
@@ -538,8 +560,8 @@ test "a refund is divided exactly, even for the largest amounts" with scenarios 
       ("0.01", "-0.01 92233720368547758.06"),
       ("0", "0.00 92233720368547758.07"),
     )
-    write_orders(["1,2026-11-03T12:00:00Z,{most},{most},,{refunded}"])
-    write_claims("meta.csv", ["meta,1,2026-11-03T11:00:00Z,2026-11-03T12:00:05Z,{most}"])
+    write_csv("orders.csv", :orders, ["1,2026-11-03T12:00:00Z,{most},{most},,{refunded}"])
+    write_csv("meta.csv", :claims, ["meta,1,2026-11-03T11:00:00Z,2026-11-03T12:00:05Z,{most}"])
     expect details_of("orders.csv meta.csv", ["refunds", "earned"]) == [expected]
   })
 }
@@ -550,8 +572,8 @@ test "an amount that may mean something else is refused, and pointed out" with s
       ("19.990", "19990", "orders.csv: line 2: subtotal"),
       ("1234.50", "1.2E+3", "meta.csv: line 2: value"),
     )
-    write_orders(["1,2026-11-03T12:00:00Z,{subtotal},,,"])
-    write_claims("meta.csv", ["meta,1,2026-11-03T11:00:00Z,2026-11-03T12:00:05Z,{value}"])
+    write_csv("orders.csv", :orders, ["1,2026-11-03T12:00:00Z,{subtotal},,,"])
+    write_csv("meta.csv", :claims, ["meta,1,2026-11-03T11:00:00Z,2026-11-03T12:00:05Z,{value}"])
     result = run_command("orders.csv meta.csv")
     expect (result.exit_code, result.stdout) == (2, "")
     expect result.stderr.starts_with("claimed-twice: {place} ")
@@ -560,9 +582,9 @@ test "an amount that may mean something else is refused, and pointed out" with s
 
 test "a second download of a claims file is refused" with scenarios {
   with_tool(() => {
-    write_orders(["1,2026-11-03T12:00:00Z,29.99,,,"])
+    write_csv("orders.csv", :orders, ["1,2026-11-03T12:00:00Z,29.99,,,"])
     for name in ["meta.csv", "download.csv"] {
-      write_claims(name, ["meta,1,2026-11-03T11:00:00Z,2026-11-03T12:00:05Z,29.99"])
+      write_csv(name, :claims, ["meta,1,2026-11-03T11:00:00Z,2026-11-03T12:00:05Z,29.99"])
     }
 
     expect run_command("orders.csv meta.csv download.csv")
@@ -572,10 +594,10 @@ test "a second download of a claims file is refused" with scenarios {
 
 test "separate files may hold the same header alone" with scenarios {
   with_tool(() => {
-    write_orders(["1,2026-11-03T12:00:00Z,120.0000,24.0,5,"])
-    write_claims("meta.csv", ["meta,1,2026-11-03T11:00:00Z,2026-11-03T12:00:05Z,149"])
-    write_claims("google.csv", [])
-    write_claims("tiktok.csv", [])
+    write_csv("orders.csv", :orders, ["1,2026-11-03T12:00:00Z,120.0000,24.0,5,"])
+    write_csv("meta.csv", :claims, ["meta,1,2026-11-03T11:00:00Z,2026-11-03T12:00:05Z,149"])
+    write_csv("google.csv", :claims, [])
+    write_csv("tiktok.csv", :claims, [])
     columns: List<Text> = ["claimed", "tax_and_shipping", "earned"]
     expect details_of("orders.csv meta.csv google.csv tiktok.csv", columns)
       == ["149.00 -29.00 120.00"]
@@ -603,30 +625,20 @@ test "every file's claims are counted, unless two files are copies" (seed: u64) 
       }
     }
 
-    claimed = steps_in(run_command("orders.csv{names}").stdout).amounts("Claimed revenue")
+    claimed = printed.steps_in(run_command("orders.csv{names}").stdout).amounts("Claimed revenue")
     expect claimed.last() == files.flat_map(file => file.1).sum(each => i128(each.value))
   })
-}
-
-fn write_campaign_claims(name: Str, rows: [Text]) {
-  header: List<Text> = ["platform,campaign,order_ref,clicked_at,converted_at,value"]
-  write_file("./{name}", (header + rows).join("\n") + "\n")
-}
-
-fn write_spend(name: Str, rows: [Text]) {
-  header: List<Text> = ["platform,campaign,spend"]
-  write_file("./{name}", (header + rows).join("\n") + "\n")
 }
 
 test "a platform that has claims needs a row of spend, if only of 0" with scenarios {
   with_tool(() => {
     arguments = "--spend spend.csv orders.csv meta.csv {each("", "--details")}"
     lacking = "--spend: there are claims but no row of spend for"
-    write_spend("spend.csv", each(["facebook,brand,20.00"], []))
+    write_csv("spend.csv", :spend, each(["facebook,brand,20.00"], []))
     expect run_command(arguments) == refused("{lacking} meta")
     expect run_command("{arguments} google.csv") == refused("{lacking} google, meta")
 
-    write_spend("more.csv", ["META,,0"])
+    write_csv("more.csv", :spend, ["META,,0"])
     expect run_command("{arguments} --spend more.csv").exit_code == 0
   })
 }
@@ -635,10 +647,10 @@ test "a file of spend that's missing, wrong, given twice or a copy is refused" w
   with_tool(() => {
     arguments = "orders.csv meta.csv {each("", "--details")} --spend spend.csv --spend"
     for name in ["spend.csv", "download.csv"] {
-      write_spend(name, ["google,brand,10.00", "meta,,20.00"])
+      write_csv(name, :spend, ["google,brand,10.00", "meta,,20.00"])
     }
 
-    write_spend("costs.csv", ["meta,brand,20.00", "meta,video,19.990"])
+    write_csv("costs.csv", :spend, ["meta,brand,20.00", "meta,video,19.990"])
     expect run_command("{arguments} x.csv") == refused("x.csv: no such file or folder")
     expect run_command("{arguments} costs.csv") == refused(
       "costs.csv: line 3: spend has three digits after a point that may mark thousands, "
@@ -649,14 +661,14 @@ test "a file of spend that's missing, wrong, given twice or a copy is refused" w
     expect run_command("{arguments} download.csv")
       == refused("download.csv: that file is a copy of spend.csv")
 
-    for name in ["bing.csv", "tiktok.csv"] { write_spend(name, []) }
+    for name in ["bing.csv", "tiktok.csv"] { write_csv(name, :spend, []) }
     expect run_command("{arguments} bing.csv --spend tiktok.csv").exit_code == 0
   })
 }
 
 test "a platform that has only spend can't have a window" with scenarios {
   with_tool(() => {
-    write_spend("spend.csv", ["meta,,1", "bing,,1"])
+    write_csv("spend.csv", :spend, ["meta,,1", "bing,,1"])
     expect run_command("--spend spend.csv orders.csv meta.csv --window bing=1d")
       == refused("--window bing=1d: no claim is from that platform")
   })
@@ -664,13 +676,15 @@ test "a platform that has only spend can't have a window" with scenarios {
 
 test "with spend, and only then, the details end with each claim's campaign" with scenarios {
   with_tool(() => {
-    write_orders(["1,2026-11-10T12:00:00Z,100.01,,,", "2,2026-11-11T12:00:00Z,50.00,,,"])
-    write_campaign_claims("google.csv", [
+    write_csv("orders.csv", :orders, [
+      "1,2026-11-10T12:00:00Z,100.01,,,", "2,2026-11-11T12:00:00Z,50.00,,,",
+    ])
+    write_csv("google.csv", :campaign_claims, [
       "google,Shopping,1,2026-11-10T09:00:00Z,2026-11-10T12:00:00Z,100.01",
       "google,Brand,1,2026-11-10T09:00:00Z,2026-11-10T12:00:00Z,100.01",
     ])
-    write_claims("meta.csv", ["meta,,2026-11-11T09:00:00Z,2026-11-11T12:00:00Z,50.00"])
-    write_spend("spend.csv", ["google,brand,10.00", "meta,,20.00"])
+    write_csv("meta.csv", :claims, ["meta,,2026-11-11T09:00:00Z,2026-11-11T12:00:00Z,50.00"])
+    write_csv("spend.csv", :spend, ["google,brand,10.00", "meta,,20.00"])
 
     header = "platform,order_ref,clicked_at,converted_at,paired_with,paired_by,verdict,claimed,"
       + "duplicates,no_order,no_click,outside_window,tax_and_shipping,overstated,understated,"
@@ -693,17 +707,21 @@ test "with spend, and only then, the details end with each claim's campaign" wit
 
 test "of claims that differ only in campaign, the first by name is paired first" with scenarios {
   with_tool(() => {
-    write_orders(["1,2026-11-10T12:00:00Z,50.00,,,", "2,2026-11-10T12:01:00Z,50.00,,,"])
+    write_csv("orders.csv", :orders, [
+      "1,2026-11-10T12:00:00Z,50.00,,,", "2,2026-11-10T12:01:00Z,50.00,,,",
+    ])
     campaigns = each(["Video", "brand"], ["brand", "Video"])
-    write_campaign_claims(
+    write_csv(
       "meta.csv",
+      :campaign_claims,
       campaigns.map(name => "meta,{name},,2026-11-10T09:00:00Z,2026-11-10T12:00:00Z,50.00"),
     )
-    write_campaign_claims(
+    write_csv(
       "seen.csv",
+      :campaign_claims,
       campaigns.map(name => "meta,{name},,,2026-11-10T12:00:00Z,50.00"),
     )
-    write_spend("spend.csv", ["meta,,0"])
+    write_csv("spend.csv", :spend, ["meta,,0"])
     columns: List<Text> = ["paired_with", "campaign", "verdict"]
     expect details_of("--spend spend.csv orders.csv meta.csv", columns)
       == ["1 brand earned", "1 video duplicate"]
@@ -714,36 +732,29 @@ test "of claims that differ only in campaign, the first by name is paired first"
 
 test "a hostile campaign can't run as a formula or control the terminal" with scenarios {
   with_tool(() => {
-    write_campaign_claims("odd.csv", ["meta,=cmd()\u{1b}[2j,,,2026-11-10T12:00:00Z,1"])
-    write_spend("spend.csv", ["meta,,0"])
+    write_csv("odd.csv", :campaign_claims, ["meta,=cmd()\u{1b}[2j,,,2026-11-10T12:00:00Z,1"])
+    write_csv("spend.csv", :spend, ["meta,,0"])
     arguments = "--spend spend.csv orders.csv odd.csv"
     expect run_command("{arguments} --details").stdout.contains("'=cmd()")
     expect not run_command("{arguments} {each("", "--details")}").stdout.contains("\u{1b}")
   })
 }
 
-// What these options add to the end of the report, which must otherwise stay as it is.
-fn added_by(options: Str, files: Str) -> Text {
-  result = run_command("{options} {files}")
-  expect (result.exit_code, result.stderr) == (0, "")
-  result.stdout.strip_prefix(run_command(files).stdout) else panic("the other tables changed")
-}
-
 test "the report ends with each campaign's return on its spend" with scenarios {
   with_tool(() => {
-    write_orders([
+    write_csv("orders.csv", :orders, [
       "1,2026-11-10T12:00:00Z,200.00,40.00,5.00,",
       "2,2026-11-11T12:00:00Z,100.00,20.00,5.00,60.00",
       "3,2026-11-12T12:00:00Z,300.00,60.00,,",
       "4,2026-11-13T12:00:00Z,80.00,16.00,5.00,",
     ])
-    write_campaign_claims("google.csv", [
+    write_csv("google.csv", :campaign_claims, [
       "google,Brand,1,2026-11-10T11:00:00Z,2026-11-10T12:00:00Z,200.00",
       "google,Shopping,1,2026-11-09T11:00:00Z,2026-11-10T12:00:00Z,200.00",
       "google,Shopping,2,2026-11-11T09:00:00Z,2026-11-11T12:00:00Z,100.00",
       "google,Shopping,4,2026-11-01T09:00:00Z,2026-11-13T12:00:00Z,80.00",
     ])
-    write_campaign_claims("meta.csv", [
+    write_csv("meta.csv", :campaign_claims, [
       "meta,Retargeting,,2026-11-10T08:00:00Z,2026-11-10T12:00:05Z,245.00",
       "meta,Retargeting,,,2026-11-11T12:00:05Z,125.00",
       "meta,Brand,,2026-11-11T20:00:00Z,2026-11-12T12:00:05Z,360.00",
@@ -757,7 +768,7 @@ test "the report ends with each campaign's return on its spend" with scenarios {
         2026-11-10,Google, BRAND ,30.00
         """,
     )
-    write_spend("meta-spend.csv", ["meta,Brand,70.00", "meta,Retargeting,120.00"])
+    write_csv("meta-spend.csv", :spend, ["meta,Brand,70.00", "meta,Retargeting,120.00"])
     added =
       added_by("--spend google-spend.csv --spend meta-spend.csv", "orders.csv google.csv meta.csv")
     expect added == """
@@ -778,20 +789,20 @@ test "the report ends with each campaign's return on its spend" with scenarios {
 test "every campaign is listed, by spend and then name, and returns are rounded down"
     with scenarios {
   with_tool(() => {
-    write_orders([
+    write_csv("orders.csv", :orders, [
       "1,2026-11-10T12:00:00Z,999.99,,,",
       "2,2026-11-11T12:00:00Z,50.00,,,",
       "3,2026-11-12T12:00:00Z,20.00,,,",
       "4,2026-11-13T12:00:00Z,10.00,,,",
     ])
-    write_campaign_claims("claims.csv", [
+    write_csv("claims.csv", :campaign_claims, [
       "google,Winter  Sale,1,2026-11-10T11:00:00Z,2026-11-10T12:00:00Z,999.99",
       "google,Test,2,2026-11-11T11:00:00Z,2026-11-11T12:00:00Z,50.00",
       "google,Paused,3,2026-11-12T11:00:00Z,2026-11-12T12:00:00Z,20.00",
       "google,,4,2026-11-13T11:00:00Z,2026-11-13T12:00:00Z,10.00",
       "google,Paused,9,2026-11-14T11:00:00Z,2026-11-14T12:00:00Z,7.00",
     ])
-    write_spend("spend.csv", [
+    write_csv("spend.csv", :spend, [
       "google,winter sale,500.00",
       "google,winter sale,500.00",
       "google,video,1000.00",
@@ -818,11 +829,11 @@ test "every campaign is listed, by spend and then name, and returns are rounded 
 
 test "a platform that names no campaign has just its own row" with scenarios {
   with_tool(() => {
-    write_orders([
+    write_csv("orders.csv", :orders, [
       "1,2026-11-10T12:00:00Z,100.01,,,",
       "2,2026-11-11T12:00:00Z,50.00,,,",
     ])
-    write_claims("claims.csv", [
+    write_csv("claims.csv", :claims, [
       "google,1,2026-11-10T09:00:00Z,2026-11-10T12:00:00Z,100.01",
       "email,1,2026-11-10T11:00:00Z,2026-11-10T12:00:00Z,100.01",
       "google,2,2026-11-11T09:00:00Z,2026-11-11T12:00:00Z,50.00",
@@ -842,43 +853,38 @@ test "a platform that names no campaign has just its own row" with scenarios {
 
 test "spend is shown even if nothing was claimed" with scenarios {
   with_tool(() => {
-    write_claims("empty.csv", [])
+    write_csv("empty.csv", :claims, [])
     arguments = "--spend spend.csv orders.csv empty.csv"
-    write_spend("spend.csv", ["bing,,5"])
-    expect line_of(arguments, "Total") == "Total 5.00 0.00 0.00 0.00 0.00 0.00"
-    write_spend("spend.csv", [])
-    expect line_of(arguments, "Total") == "Total 0.00 0.00 0.00 0.00 - -"
+    write_csv("spend.csv", :spend, ["bing,,5"])
+    expect report_line(arguments, "Total") == "Total 5.00 0.00 0.00 0.00 0.00 0.00"
+    write_csv("spend.csv", :spend, [])
+    expect report_line(arguments, "Total") == "Total 0.00 0.00 0.00 0.00 - -"
   })
 }
 
 test "returns are exact for the largest amounts" with scenarios {
   with_tool(() => {
     most = "92233720368547758.07"
-    write_orders([1, 2].map(number => "{number},2026-11-03T12:00:00Z,{most},,,"))
-    write_claims(
+    write_csv(
+      "orders.csv",
+      :orders,
+      [1, 2].map(number => "{number},2026-11-03T12:00:00Z,{most},,,"),
+    )
+    write_csv(
       "meta.csv",
+      :claims,
       [1, 2].map(number => "meta,{number},2026-11-03T11:00:00Z,2026-11-03T12:00:05Z,{most}"),
     )
     arguments = "--spend spend.csv orders.csv meta.csv"
     revenues = " 184,467,440,737,095,516.14".repeat(3)
 
-    write_spend("spend.csv", ["meta,,0.01"])
-    expect line_of(arguments, "Total")
+    write_csv("spend.csv", :spend, ["meta,,0.01"])
+    expect report_line(arguments, "Total")
       == "Total 0.01{revenues}{" 18,446,744,073,709,551,614.00".repeat(2)}"
 
-    write_spend("spend.csv", ["meta,,{most}", "meta,,{most}", "meta,,0.01"])
-    expect line_of(arguments, "Total") == "Total 184,467,440,737,095,516.15{revenues} 0.99 0.99"
+    write_csv("spend.csv", :spend, ["meta,,{most}", "meta,,{most}", "meta,,0.01"])
+    expect report_line(arguments, "Total") == "Total 184,467,440,737,095,516.15{revenues} 0.99 0.99"
   })
-}
-
-// What the program prints for this world, whose spend is split between two files.
-fn output_with_spend(world: World, options: Str = "") -> Text {
-  half = world.spent.size / 2
-  write_file("shop.csv", exports.text(exports.of_orders(world.orders)))
-  write_file("ads.csv", exports.text(exports.of_campaign_claims(world.claims)))
-  write_file("one.csv", exports.text(exports.of_spend(world.spent[..half])))
-  write_file("two.csv", exports.text(exports.of_spend(world.spent[half..])) + "\n")
-  output_with_times(world, "shop.csv ads.csv --spend one.csv --spend two.csv {options}")
 }
 
 // Each line that the table of returns should have, with its indent, and the postings behind it.
@@ -900,7 +906,7 @@ fn expected_returns(all: [Posting]) -> List<(Text, List<Posting>)> {
 test "the printed returns are the plain model's" (seed: u64) with scenarios {
   with_tool(() => {
     world = campaign_world(seed)
-    report = output_with_spend(world)
+    report = output_for(world)
     shown = printed.table_in(report, "Return on spend")
     expected = expected_returns(model.postings(world))
     expect shown.lines.size == expected.size + 1
@@ -921,7 +927,8 @@ test "the printed returns are the plain model's" (seed: u64) with scenarios {
 test "neither campaigns nor spend change the other tables" (seed: u64) with scenarios {
   with_tool(() => {
     world = campaign_world(seed)
-    expect output_with_spend(world).cut_text("\nReturn on spend").0 == output_for(world)
+    expect output_for(world).cut_text("\nReturn on spend").0
+      == output_for(World { ..world, spent: [] })
   })
 }
 
@@ -932,7 +939,7 @@ test "the order of the rows changes no return" (seed: u64) with scenarios {
     rng.shuffle(edit shuffled.orders)
     rng.shuffle(edit shuffled.claims)
     rng.shuffle(edit shuffled.spent)
-    expect output_with_spend(shuffled) == output_with_spend(world)
+    expect output_for(shuffled) == output_for(world)
   })
 }
 
@@ -940,7 +947,7 @@ test "the details give each campaign's claims the model's order and verdict" (se
     with scenarios {
   with_tool(() => {
     world = campaign_world(seed)
-    listed = printed.details(output_with_spend(world, "--details")).map(row => Outcome {
+    listed = printed.details(output_for(world, "--details")).map(row => Outcome {
       conversion: Conversion { ..conversion_in(row), campaign: Frozen.of(row["campaign"]) },
       paired_with: row["paired_with"],
       paired_by: row["paired_by"],
@@ -957,8 +964,8 @@ test "the details give each campaign's claims the model's order and verdict" (se
 
 // One order that google earns, and two days of its spend.
 fn write_small_shop() {
-  write_orders(["1,2026-11-10T12:00:00Z,22.54,,,"])
-  write_claims("claims.csv", ["google,1,2026-11-10T11:00:00Z,2026-11-10T12:00:00Z,22.54"])
+  write_csv("orders.csv", :orders, ["1,2026-11-10T12:00:00Z,22.54,,,"])
+  write_csv("claims.csv", :claims, ["google,1,2026-11-10T11:00:00Z,2026-11-10T12:00:00Z,22.54"])
   write_file("spend.csv", "day,platform,spend\n2026-11-09,google,10.02\n2026-11-10,google,10.02\n")
 }
 
@@ -991,7 +998,7 @@ test "a fee that's wrong, given twice or without spend is refused" with scenario
 test "neither a file called --fee nor another repeated option is a second fee" with scenarios {
   with_tool(() => {
     write_small_shop()
-    write_claims("--fee", [])
+    write_csv("--fee", :claims, [])
     rest = each("-- --fee", "--tolerance 1m --tolerance 2m")
     expect run_command("--fee=15% --spend spend.csv orders.csv claims.csv {rest}").exit_code == 0
   })
@@ -1012,20 +1019,20 @@ test "a fee changes nothing in the details" with scenarios {
 
 test "a fee raises each spend, and lowers both returns" with scenarios {
   with_tool(() => {
-    write_orders([
+    write_csv("orders.csv", :orders, [
       "1,2026-11-10T12:00:00Z,212.00,42.40,5.00,",
       "2,2026-11-11T12:00:00Z,100.00,20.00,5.00,60.00",
       "3,2026-11-12T12:00:00Z,300.00,60.00,,",
     ])
-    write_campaign_claims("google.csv", [
+    write_csv("google.csv", :campaign_claims, [
       "google,Shopping,1,2026-11-10T11:00:00Z,2026-11-10T12:00:00Z,212.00",
       "google,Brand,2,2026-11-11T09:00:00Z,2026-11-11T12:00:00Z,100.00",
     ])
-    write_campaign_claims("meta.csv", [
+    write_csv("meta.csv", :campaign_claims, [
       "meta,Retargeting,2,2026-11-11T08:00:00Z,2026-11-11T12:00:05Z,125.00",
       "meta,Prospecting,3,2026-11-11T20:00:00Z,2026-11-12T12:00:05Z,360.00",
     ])
-    write_spend("spend.csv", [
+    write_csv("spend.csv", :spend, [
       "google,Shopping,120.00",
       "google,Shopping,80.00",
       "google,Brand,20.00",
@@ -1080,7 +1087,7 @@ test "a fee of 0% changes only the heading" with scenarios {
 test "a fee is exact for the largest amounts" with scenarios {
   with_tool(() => {
     write_small_shop()
-    write_spend("spend.csv", [
+    write_csv("spend.csv", :spend, [
       "google,Brand,92233720368547758.07",
       "google,Brand,92233720368547758.07",
       "google,Video,0.01",
@@ -1103,8 +1110,8 @@ test "a fee is exact for the largest amounts" with scenarios {
 
 // The label and the spend of each row under Return on spend, for these rows of spend and no claims.
 fn spend_with_fee(fee: Str, rows: [Text]) -> Text {
-  write_claims("empty.csv", [])
-  write_spend("spend.csv", rows)
+  write_csv("empty.csv", :claims, [])
+  write_csv("spend.csv", :spend, rows)
   report = run_command("--fee {fee} --spend spend.csv orders.csv empty.csv").stdout
   lines = printed.table_in(report, "Return on spend").lines
   lines[1..].map(line => "{line[0]} {line[1]}").join(", ")
@@ -1161,7 +1168,7 @@ test "the printed returns with a fee are the plain model's" (seed: u64) with sce
   with_tool(() => {
     world = campaign_world(seed)
     rate = random_rate(seed)
-    shown = printed.table_in(output_with_spend(world, fee_option(rate)), "Return on spend")
+    shown = printed.table_in(output_for(world, fee_option(rate)), "Return on spend")
     all = model.postings(world)
     spends = expected_spends(all, rate)
     expected = expected_returns(all)
@@ -1187,8 +1194,8 @@ test "a fee never flatters a row, and changes only its spend and returns" (seed:
     with scenarios {
   with_tool(() => {
     world = campaign_world(seed)
-    plain = output_with_spend(world)
-    with_fee = output_with_spend(world, fee_option(random_rate(seed)))
+    plain = output_for(world)
+    with_fee = output_for(world, fee_option(random_rate(seed)))
     expect with_fee.cut_text("\nReturn on spend").0 == plain.cut_text("\nReturn on spend").0
 
     before = printed.table_in(plain, "Return on spend").lines[1..]
@@ -1216,36 +1223,38 @@ test "the order of the rows moves no cent of a fee" (seed: u64) with scenarios {
     var shuffled = copy world, rng = random.new(seed)
     rng.shuffle(edit shuffled.spent)
     fee = fee_option(random_rate(seed))
-    expect output_with_spend(shuffled, fee) == output_with_spend(world, fee)
+    expect output_for(shuffled, fee) == output_for(world, fee)
   })
 }
 
 test "a sale that's claimed twice is shared, though a later order has the same value"
     with scenarios {
   with_tool(() => {
-    write_orders(["1,2026-11-10T12:00:00Z,20.00,,5.00,", "2,2026-11-10T12:09:00Z,25.00,,5.00,"])
-    write_claims("claims.csv", [
+    write_csv("orders.csv", :orders, [
+      "1,2026-11-10T12:00:00Z,20.00,,5.00,", "2,2026-11-10T12:09:00Z,25.00,,5.00,",
+    ])
+    write_csv("claims.csv", :claims, [
       "google,1,2026-11-10T10:00:00Z,2026-11-10T12:00:00Z,20.00",
       "meta,,2026-11-10T11:00:00Z,2026-11-10T12:00:00Z,25.00",
     ])
     files = "orders.csv claims.csv"
-    expect line_of(files, "Earned") == "Earned by the platforms 10.00 10.00 20.00"
-    expect line_of(files, "Tax and shipping") == "Tax and shipping 0.00 -5.00 -5.00"
-    expect line_of(files, "Orders") == "Orders that no platform earned +25.00"
-    expect line_of(files, "Shipping") == "Shipping no unclear"
+    expect report_line(files, "Earned") == "Earned by the platforms 10.00 10.00 20.00"
+    expect report_line(files, "Tax and shipping") == "Tax and shipping 0.00 -5.00 -5.00"
+    expect report_line(files, "Orders") == "Orders that no platform earned +25.00"
+    expect report_line(files, "Shipping") == "Shipping no unclear"
   })
 }
 
 test "a habit wins by most claims, then by least total distance, then by coming first"
     with scenarios {
   with_tool(() => {
-    write_orders([
+    write_csv("orders.csv", :orders, [
       "1,2026-11-10T12:00:00Z,20.00,,5.00,",
       "2,2026-11-10T12:08:00Z,25.00,,5.00,",
       "3,2026-11-10T15:00:00Z,40.00,,5.00,",
       "4,2026-11-10T15:08:00Z,45.00,,5.00,",
     ])
-    write_claims("claims.csv", [
+    write_csv("claims.csv", :claims, [
       "bing,,2026-11-10T09:00:00Z,2026-11-10T12:00:00Z,25.00",
       "bing,3,2026-11-10T09:30:00Z,2026-11-10T15:00:00Z,40.00",
       "meta,,2026-11-10T10:00:00Z,2026-11-10T12:04:00Z,25.00",
@@ -1253,10 +1262,10 @@ test "a habit wins by most claims, then by least total distance, then by coming 
       "tiktok,,2026-11-10T09:15:00Z,2026-11-10T15:07:00Z,45.00",
     ])
     files = "orders.csv claims.csv"
-    expect line_of(files, "Earned") == "Earned by the platforms 32.50 12.50 40.00 85.00"
-    expect line_of(files, "Tax and shipping") == "Tax and shipping 0.00 0.00 -10.00 -10.00"
-    expect line_of(files, "Shipping") == "Shipping no unclear unclear"
-    expect line_of(files, "Claims that fit") == "Claims that fit this 2 1 2"
+    expect report_line(files, "Earned") == "Earned by the platforms 32.50 12.50 40.00 85.00"
+    expect report_line(files, "Tax and shipping") == "Tax and shipping 0.00 0.00 -10.00 -10.00"
+    expect report_line(files, "Shipping") == "Shipping no unclear unclear"
+    expect report_line(files, "Claims that fit") == "Claims that fit this 2 1 2"
   })
 }
 
@@ -1305,7 +1314,7 @@ test "a heading that's nearly campaign is refused, where campaigns are read" wit
     write_file("spend.csv", "platform,Campaign name,spend\nmeta,a,10\n")
     expect run_command("orders.csv meta.csv {options}") == refused("spend.csv: {reason}")
 
-    write_spend("spend.csv", ["meta,a,10"])
+    write_csv("spend.csv", :spend, ["meta,a,10"])
     write_file("ads.csv", "Campaign name,{meta_csv.replace("\n", "\na,")}")
     expect run_command("orders.csv ads.csv {options}") == refused("ads.csv: {reason}")
     expect run_command("orders.csv ads.csv") == run_command("orders.csv meta.csv")
@@ -1319,7 +1328,9 @@ test "a campaign keeps its cost, under a heading with a direction mark" with sce
       "order_ref,placed_at,subtotal,tax,shipping,refunded,Note,note,utm_campaign\n"
         + "1,2026-11-10T12:00:00Z,100.00,,,,\"\nFlat 2, High Street\n\",gift,x\n",
     )
-    write_campaign_claims("meta.csv", ["meta,a,1,2026-11-10T11:00:00Z,2026-11-10T12:00:00Z,100.00"])
+    write_csv("meta.csv", :campaign_claims, [
+      "meta,a,1,2026-11-10T11:00:00Z,2026-11-10T12:00:00Z,100.00",
+    ])
     write_file("spend.csv", "platform,\u{200e}campaign,campaign_id,spend, , \nmeta,a,77,40,,\n")
     expect added_by("--spend spend.csv", "orders.csv meta.csv") == """
 
@@ -1334,11 +1345,11 @@ test "a campaign keeps its cost, under a heading with a direction mark" with sce
 
 test "the flags of England, Scotland and Wales tell campaigns apart" with scenarios {
   with_tool(() => {
-    write_orders(["1,2026-11-10T12:00:00Z,100.00,,,"])
-    write_campaign_claims("meta.csv", [
+    write_csv("orders.csv", :orders, ["1,2026-11-10T12:00:00Z,100.00,,,"])
+    write_csv("meta.csv", :campaign_claims, [
       "meta,sale {england},1,2026-11-10T11:00:00Z,2026-11-10T12:00:00Z,100.00",
     ])
-    write_spend("spend.csv", [
+    write_csv("spend.csv", :spend, [
       "meta,sale {england},10",
       "meta,sale {scotland},50",
       "meta,sale {wales},3",
@@ -1369,12 +1380,10 @@ fn output_with_flags(flags: [Str], seed: u64, options: Str) -> Text {
     }
   }
 
-  write_orders(flags.map(flag => "#{flag},2026-11-10T12:00:00Z,100,,,"))
-  write_campaign_claims("ads.csv", claims)
-  write_spend("spend.csv", spend)
-  result = run_command("orders.csv ads.csv --spend spend.csv --window {flags[0]}=1m {options}")
-  expect (result.exit_code, result.stderr) == (0, "")
-  result.stdout
+  write_csv("orders.csv", :orders, flags.map(flag => "#{flag},2026-11-10T12:00:00Z,100,,,"))
+  write_csv("ads.csv", :campaign_claims, claims)
+  write_csv("spend.csv", :spend, spend)
+  output_of("orders.csv ads.csv --spend spend.csv --window {flags[0]}=1m {options}")
 }
 
 test "those flags are counted, printed and lined up as other flags are" (seed: u64) with scenarios {

@@ -15,6 +15,8 @@ pub fn table_in(report: Str, title: Str) -> Table {
   Table { lines }
 }
 
+pub fn steps_in(report: Str) -> Table { table_in(report, "From claimed to real revenue") }
+
 pub fn Table.headings(self) -> List<Text> { copy @lines[0][1..] }
 
 // The cells of the line with this label.
