@@ -4,7 +4,7 @@ import random
 import time
 import server/scenarios { CommandResult, run_command, write_file }
 import ./exports
-import ./model { Outcome, Posting, World }
+import ./model { Outcome, World }
 import ./printed
 import ./samples { england, scotland, wales }
 import ./worlds { campaign_world, varied_world }
@@ -306,33 +306,45 @@ test "the rows of the details add up to the report's columns" (seed: u64) with s
   })
 }
 
-fn conversion_in(row: Map<Text, Text>) -> Conversion {
-  Conversion {
+// Without spend, a row has no campaign.
+fn outcome_in(row: Map<Text, Text>) -> Outcome {
+  conversion = Conversion {
     platform: row["platform"],
     reference: if row["order_ref"].is_empty() { none } else { row["order_ref"] },
     clicked_at: time.parse(row["clicked_at"]),
     converted_at: time.parse(row["converted_at"]) else panic("every claim has a time"),
     value: printed.cents(row["claimed"]),
+    campaign: Frozen.of(row.get("campaign") else "(no campaign)"),
+  }
+
+  Outcome {
+    conversion,
+    paired_with: row["paired_with"],
+    paired_by: row["paired_by"],
+    verdict: row["verdict"],
+  }
+}
+
+fn expect_details_as_modeled(world: World) {
+  rows = printed.details(output_for(world, "--details"))
+  expect rows.all(row => row.has("campaign") == not world.spent.is_empty())
+
+  listed = rows.map(outcome_in)
+  expected = model.outcomes(world)
+  expect listed.size == expected.size == world.claims.size
+  for outcome in expected {
+    expect listed.count(each => each == outcome) == expected.count(each => each == outcome)
   }
 }
 
 test "the details list each claim once, with the model's order and verdict" (seed: u64)
     with scenarios {
-  with_tool(() => {
-    world = varied_world(seed)
-    listed = printed.details(output_for(world, "--details")).map(row => Outcome {
-      conversion: conversion_in(row),
-      paired_with: row["paired_with"],
-      paired_by: row["paired_by"],
-      verdict: row["verdict"],
-    })
+  with_tool(() => expect_details_as_modeled(varied_world(seed)))
+}
 
-    expected = model.outcomes(world)
-    expect listed.size == world.claims.size
-    for outcome in expected {
-      expect listed.count(each => each == outcome) == expected.count(each => each == outcome)
-    }
-  })
+test "the details give each campaign's claims the model's order and verdict" (seed: u64)
+    with scenarios {
+  with_tool(() => expect_details_as_modeled(campaign_world(seed)))
 }
 
 test "the details credit no order with more than was kept, or for a late click" (seed: u64)
@@ -887,40 +899,31 @@ test "returns are exact for the largest amounts" with scenarios {
   })
 }
 
-// Each line that the table of returns should have, with its indent, and the postings behind it.
-fn expected_returns(all: [Posting]) -> List<(Text, List<Posting>)> {
-  var lines = List<(Text, List<Posting>)>()
-  for platform in Set.of(all.map(each => each.platform)).keys().sorted() {
-    own = all.filter(each => each.platform == platform)
-    lines.push((platform, own))
-    if own.all(each => each.campaign == "(no campaign)") { continue }
+// `rate` is the fee that the report was printed with, or 0 if it had none.
+fn expect_returns_as_modeled(report: Str, world: World, rate: Int) {
+  shown = printed.table_in(report, "Return on spend").lines[1..]
+  expected = model.return_lines(world, rate)
+  expect shown.size == expected.size
+  for at, line in expected {
+    expect report.lines().last_items(expected.size)[at].starts_with("{line.label}  ")
+    expect shown[at][0] == line.label.trim()
+    expect shown[at][1..5].map(printed.cents)
+      == [line.spend, line.claimed, line.earned, line.earned_alone]
 
-    names = Set.of(own.map(each => each.campaign)).keys().sorted()
-    campaigns = names.map(name => ("  {name}", own.filter(each => each.campaign == name)))
-    lines.append(campaigns.sorted_by(((_, postings)) => -postings.sum(each => each.amounts[0])))
+    ratios = shown[at][5..]
+    if line.spend == 0 {
+      expect ratios == ["-", "-"]
+    } else {
+      expect ratios.map(printed.cents)
+        == [line.claimed, line.earned].map(revenue => 100 * revenue / line.spend)
+    }
   }
-
-  lines + [("Total", copy all)]
 }
 
 test "the printed returns are the plain model's" (seed: u64) with scenarios {
   with_tool(() => {
     world = campaign_world(seed)
-    report = output_for(world)
-    shown = printed.table_in(report, "Return on spend")
-    expected = expected_returns(model.postings(world))
-    expect shown.lines.size == expected.size + 1
-    for at, (label, postings) in expected {
-      expect report.lines().last_items(expected.size)[at].starts_with("{label}  ")
-      cells = shown.lines[at + 1][1..]
-      sums = List.filled_by(4, column => postings.sum(each => each.amounts[column]))
-      expect cells[..4].map(printed.cents) == sums
-      if sums[0] == 0 {
-        expect cells[4..] == ["-", "-"]
-      } else {
-        expect cells[4..].map(printed.cents) == [100 * sums[1] / sums[0], 100 * sums[2] / sums[0]]
-      }
-    }
+    expect_returns_as_modeled(output_for(world), world, 0)
   })
 }
 
@@ -940,25 +943,6 @@ test "the order of the rows changes no return" (seed: u64) with scenarios {
     rng.shuffle(edit shuffled.claims)
     rng.shuffle(edit shuffled.spent)
     expect output_for(shuffled) == output_for(world)
-  })
-}
-
-test "the details give each campaign's claims the model's order and verdict" (seed: u64)
-    with scenarios {
-  with_tool(() => {
-    world = campaign_world(seed)
-    listed = printed.details(output_for(world, "--details")).map(row => Outcome {
-      conversion: Conversion { ..conversion_in(row), campaign: Frozen.of(row["campaign"]) },
-      paired_with: row["paired_with"],
-      paired_by: row["paired_by"],
-      verdict: row["verdict"],
-    })
-
-    expected = model.outcomes(world)
-    expect listed.size == expected.size
-    for outcome in expected {
-      expect listed.count(each => each == outcome) == expected.count(each => each == outcome)
-    }
   })
 }
 
@@ -1142,51 +1126,11 @@ fn random_rate(seed: u64) -> Int {
 
 fn fee_option(rate: Int) -> Text { "--fee {rate / 100}.{(rate % 100).zero_pad(2)}%" }
 
-// What each line under Return on spend should cost, by its platform and its label.
-fn expected_spends(all: [Posting], rate: Int) -> Map<(Text, Text), i128> {
-  total = model.raised(all.sum(each => each.amounts[0]), rate)
-  var spends = Map<(Text, Text), i128>()
-  spends[("Total", "Total")] = total
-  for (platform, cost) in raised_by_name(total, all.group_by(each => each.platform), rate) {
-    spends[(platform, platform)] = cost
-    campaigns = all.filter(each => each.platform == platform).group_by(each => each.campaign)
-    for (campaign, part) in raised_by_name(cost, campaigns, rate) {
-      spends[(platform, "  {campaign}")] = part
-    }
-  }
-
-  spends
-}
-
-fn raised_by_name(total: i128, groups: Map<Text, List<Posting>>, rate: Int) -> List<(Text, i128)> {
-  names = groups.keys().sorted()
-  costs = model.raised_to(total, names.map(name => groups[name].sum(each => each.amounts[0])), rate)
-  List.filled_by(names.size, at => (names[at], costs[at]))
-}
-
 test "the printed returns with a fee are the plain model's" (seed: u64) with scenarios {
   with_tool(() => {
     world = campaign_world(seed)
     rate = random_rate(seed)
-    shown = printed.table_in(output_for(world, fee_option(rate)), "Return on spend")
-    all = model.postings(world)
-    spends = expected_spends(all, rate)
-    expected = expected_returns(all)
-    expect shown.lines.size == expected.size + 1
-
-    var platform = ""
-    for at, (label, postings) in expected {
-      if not label.starts_with(" ") { platform = label }
-      spend = spends[(platform, label)]
-      line = shown.lines[at + 1]
-      expect line[0] == label.trim() and printed.cents(line[1]) == spend
-      if spend == 0 {
-        expect line[5..] == ["-", "-"]
-      } else {
-        expect line[5..].map(printed.cents)
-          == [1, 2].map(column => 100 * postings.sum(each => each.amounts[column]) / spend)
-      }
-    }
+    expect_returns_as_modeled(output_for(world, fee_option(rate)), world, rate)
   })
 }
 

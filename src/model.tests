@@ -69,17 +69,20 @@ pub fn outcomes(world: World) -> List<Outcome> {
   all
 }
 
-// What one claim or row of spend adds to its campaign's Spend, Claimed, Earned and Earned alone.
-pub data Posting { platform: Text, campaign: Text, amounts: [i128; 4] }
+// What one claim or row of spend adds to its campaign.
+data Posting {
+  platform: Text,
+  campaign: Text,
+  spend: i128 = 0,
+  claimed: i128 = 0,
+  earned: i128 = 0,
+  earned_alone: i128 = 0,
+}
 
-pub fn postings(world: World) -> List<Posting> {
-  var all = world.claims.map(each => posting(each, [0, each.value, 0, 0]))
+fn postings(world: World) -> List<Posting> {
+  var all = world.claims.map(each => Posting { ..empty_posting(each), claimed: each.value })
   for row in world.spent {
-    all.push(Posting {
-      platform: row.platform,
-      campaign: row.campaign,
-      amounts: [row.amount, 0, 0, 0],
-    })
+    all.push(Posting { platform: row.platform, campaign: row.campaign, spend: row.amount })
   }
 
   paired = pair_all(world)
@@ -88,18 +91,60 @@ pub fn postings(world: World) -> List<Posting> {
     good = judge(world, order, claims).filter(((_, verdict)) => verdict is "earned" | "duplicate")
     earners = good.filter(((_, verdict)) => verdict == "earned")
     for rank, (each, _) in earners {
-      kept = dealt(after_refunds(order), earners.size, rank)
+      earned = dealt(after_refunds(order), earners.size, rank)
       is_alone = good.all(((other, _)) => other.platform == each.platform)
-      all.push(posting(each, [0, 0, kept, if is_alone { kept } else { 0 }]))
+      earned_alone = if is_alone { earned } else { 0 }
+      all.push(Posting { ..empty_posting(each), earned, earned_alone })
     }
   }
 
   all
 }
 
-fn posting(conversion: Conversion, amounts: [i128; 4]) -> Posting {
-  Posting { platform: conversion.platform, campaign: conversion.campaign.value, amounts }
+fn empty_posting(conversion: Conversion) -> Posting {
+  Posting { platform: conversion.platform, campaign: conversion.campaign.value }
 }
+
+// A line under Return on spend. A campaign's label is indented.
+pub data ReturnLine { label: Text, spend: i128, claimed: i128, earned: i128, earned_alone: i128 }
+
+// The lines in order, with a fee of this many hundredths of a percent.
+pub fn return_lines(world: World, rate: Int) -> List<ReturnLine> {
+  all = postings(world)
+  total = return_line("Total", raised(spend_of(all), rate), all)
+  platforms = all.group_by(each => each.platform)
+  var lines = List<ReturnLine>()
+  for platform in lines_by_name(platforms, total.spend, rate) {
+    lines.push(platform)
+    campaigns = platforms[platform.label].group_by(each => "  {each.campaign}")
+    if campaigns.keys() == ["  (no campaign)"] { continue }
+
+    // They're in the order of their spend before the fee.
+    by_name = lines_by_name(campaigns, platform.spend, rate)
+    lines.append(by_name.sorted_by(line => -spend_of(campaigns[line.label])))
+  }
+
+  lines + [total]
+}
+
+// A line for each group, with a fee that brings their spends to this total.
+fn lines_by_name(groups: Map<Text, List<Posting>>, total: i128, rate: Int) -> List<ReturnLine> {
+  labels = groups.keys().sorted()
+  costs = raised_to(total, labels.map(label => spend_of(groups[label])), rate)
+  List.filled_by(labels.size, at => return_line(labels[at], costs[at], groups[labels[at]]))
+}
+
+fn return_line(label: Str, spend: i128, group: [Posting]) -> ReturnLine {
+  ReturnLine {
+    label,
+    spend,
+    claimed: group.sum(each => each.claimed),
+    earned: group.sum(each => each.earned),
+    earned_alone: group.sum(each => each.earned_alone),
+  }
+}
+
+fn spend_of(group: [Posting]) -> i128 { group.sum(each => each.spend) }
 
 // The time from click to order of each of a platform's paired claims that has a click.
 pub fn lags(world: World, platform: Str) -> List<Duration> {
@@ -275,14 +320,14 @@ fn repeated_order(fitting: [Order], originals: [Paired]) -> Order? {
 }
 
 // A spend with a fee of this many hundredths of a percent, to the nearest cent.
-pub fn raised(spend: i128, rate: Int) -> i128 {
+fn raised(spend: i128, rate: Int) -> i128 {
   exact = spend * (10_000 + rate)
   exact / 10_000 + if exact % 10_000 >= 5000 { 1 } else { 0 }
 }
 
 // The spends, which are in order of name, with a fee that brings them to this total. Each starts at
 // its nearest cent. While they don't add up, the one that rounding moved furthest goes back a cent.
-pub fn raised_to(total: i128, spends: [i128], rate: Int) -> List<i128> {
+fn raised_to(total: i128, spends: [i128], rate: Int) -> List<i128> {
   var shown = spends.map(spend => raised(spend, rate))
   while shown.sum() != total {
     gains = List.filled_by(shown.size, at => shown[at] * 10_000 - spends[at] * (10_000 + rate))
