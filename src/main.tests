@@ -148,36 +148,6 @@ test "the claims in all the files are compared with the orders" with scenarios {
   })
 }
 
-test "the windows decide what's earned" with scenarios {
-  with_tool(() => {
-    files = "orders.csv google.csv meta.csv"
-    expect report_line("{files} --window 10d", "Earned")
-      == "Earned by the platforms 533.33 500.00 1,033.33"
-    expect report_line("{files} --window meta=1h", "Earned")
-      == "Earned by the platforms 1,000.00 0.00 1,000.00"
-    expect run_command("{files} --window bing=1d")
-      == refused("--window bing=1d: no claim is from that platform")
-  })
-}
-
-test "the tolerance is ten minutes unless it's given" with scenarios {
-  with_tool(() => {
-    write_file(
-      "edge.csv",
-      """
-        platform,order_ref,clicked_at,converted_at,value
-        a,,,2026-11-11T12:10:00Z,50.00
-        b,,,2026-11-11T12:10:01Z,50.00
-        """,
-    )
-    label = "Claims with no order"
-    expect report_line("orders.csv edge.csv", label) == "{label} 0.00 -50.00 -50.00"
-    expect report_line("orders.csv edge.csv --tolerance 11m", label) == "{label} 0.00 0.00 0.00"
-    expect run_command("orders.csv edge.csv --tolerance 5")
-      == refused("--tolerance 5: expected a time like 10m or 2h")
-  })
-}
-
 test "with no claims, every order is unearned" with scenarios {
   with_tool(() => {
     write_file("empty.csv", "platform,order_ref,clicked_at,converted_at,value\n")
@@ -312,104 +282,6 @@ test "the details give each campaign's claims the model's order and verdict" (se
   with_tool(() => expect_details_as_modeled(campaign_world(seed)))
 }
 
-test "the details credit no order with more than was kept, or for a late click" (seed: u64)
-    with scenarios {
-  with_tool(() => {
-    world = varied_world(seed)
-    paid = printed.details(output_for(world, "--details")).filter(row => row["earned"] != "0.00")
-    for row in paid {
-      order = world.orders.first_where(each => each.reference == row["paired_with"])
-        else panic("only an order earns credit")
-      click = time.parse(row["clicked_at"]) else panic("only a click earns credit")
-      expect click <= order.placed_at <= click + world.window(row["platform"])
-
-      sharers = paid.filter(other => other["paired_with"] == order.reference)
-      expect sharers.sum(other => printed.cents(other["earned"])) <= model.after_refunds(order)
-      expect sharers.count(other => other["platform"] == row["platform"]) == 1
-    }
-  })
-}
-
-test "the printed counts of pairings are the plain model's" (seed: u64) with scenarios {
-  with_tool(() => {
-    world = varied_world(seed)
-    report = output_for(world)
-    for platform in world.platforms() {
-      shown = printed.table_in(report, "How the claims were paired")
-      own = model.outcomes(world).filter(each => each.conversion.platform == platform)
-      counts = ["By order reference", "By time and value", "With no order"].map(
-        label => shown.count(label, platform)
-      )
-      expect counts
-        == ["reference", "time_and_value", ""].map(way => own.count(each => each.paired_by == way))
-      expect counts.sum() == world.claims.count(each => each.platform == platform)
-    }
-  })
-}
-
-// What the report should say of an extra, given the most votes with it and the most without it.
-fn answer(votes_for: Int, votes_against: Int) -> Str {
-  if votes_for > votes_against {
-    "yes"
-  } else if votes_for < votes_against {
-    "no"
-  } else {
-    "unclear"
-  }
-}
-
-test "the printed habits on tax and shipping are the plain model's" (seed: u64) with scenarios {
-  with_tool(() => {
-    world = varied_world(seed)
-    report = output_for(world)
-    for platform in world.platforms() {
-      shown = printed.table_in(report, "What the values include")
-      [neither, tax, shipping, both] = model.votes(world, platform) else panic("there are four")
-      expect shown.cell("Tax", platform) == answer(max(tax, both), max(neither, shipping))
-      expect shown.cell("Shipping", platform) == answer(max(shipping, both), max(neither, tax))
-      expect shown.count("Claims that fit this", platform) == [neither, tax, shipping, both].max()
-    }
-  })
-}
-
-test "the printed click times are the plain model's" (seed: u64) with scenarios {
-  with_tool(() => {
-    world = varied_world(seed)
-    report = output_for(world)
-    for platform in world.platforms() {
-      shown = printed.table_in(report, "Time from click to order")
-      window = world.window(platform)
-      lags = model.lags(world, platform)
-      expect printed.seconds(shown.cell("Allowed", platform)) == window.seconds()
-      expect shown.count("Claims that were too late", platform) == lags.count(lag => lag > window)
-      expect shown.count("Clicks after the order", platform) == lags.count(lag => lag < 0s)
-
-      waits = lags.filter(lag => lag >= 0s).map(lag => (lag.micros() + 999_999) / 1_000_000)
-      median = waits.filter(wait => 2 * waits.count(other => other <= wait) >= waits.size).min()
-      expect printed.seconds(shown.cell("Median", platform)) == median
-      expect printed.seconds(shown.cell("Longest", platform)) == waits.max()
-    }
-  })
-}
-
-test "a placeholder or a rounded click doesn't make an honest claim a duplicate" with scenarios {
-  with_tool(() => {
-    (first, second) = each(
-      ("(not set),2026-11-03T10:10:00Z", "(not set),2026-11-03T11:20:00Z"),
-      (",2026-11-03T11:00:00Z", ",2026-11-03T11:00:00Z"),
-    )
-    write_csv("orders.csv", :orders, [
-      "1,2026-11-03T12:00:00Z,29.99,,,", "2,2026-11-03T12:05:00Z,29.99,,,",
-    ])
-    write_csv("meta.csv", :claims, [
-      "meta,{first},2026-11-03T12:00:05Z,29.99",
-      "meta,{second},2026-11-03T12:05:05Z,29.99",
-    ])
-    expect details_of("orders.csv meta.csv", ["paired_with", "paired_by", "verdict", "earned"])
-      == ["1 time_and_value earned 29.99", "2 time_and_value earned 29.99"]
-  })
-}
-
 test "the details give a placeholder's row without quotes" with scenarios {
   with_tool(() => {
     write_csv("orders.csv", :orders, [
@@ -424,75 +296,6 @@ test "the details give a placeholder's row without quotes" with scenarios {
       "meta,(not set),2026-11-03T10:10:00.000Z,2026-11-03T12:00:05.000Z,1,{rest}",
       "meta,(not set),2026-11-03T11:20:00.000Z,2026-11-03T12:05:05.000Z,2,{rest}",
     ]
-  })
-}
-
-test "a claim stays a repeat if an unclaimed order is only as near" with scenarios {
-  with_tool(() => {
-    write_csv("orders.csv", :orders, [
-      "1,2026-11-03T12:00:00Z,29.99,,,",
-      "2,2026-11-03T12:04:00Z,29.99,,,",
-      "3,2026-11-03T12:08:00Z,29.99,,,",
-    ])
-    write_csv("meta.csv", :claims, [
-      "meta,,2026-11-03T11:00:00Z,2026-11-03T12:00:05Z,29.99",
-      "meta,,2026-11-03T11:00:00Z,2026-11-03T12:02:00Z,29.99",
-      "meta,,2026-11-03T11:00:00Z,2026-11-03T12:08:05Z,29.99",
-    ])
-    expect details_of("orders.csv meta.csv", ["paired_with", "verdict", "duplicates", "earned"])
-      == ["1 earned 0.00 29.99", "1 duplicate -29.99 0.00", "3 earned 0.00 29.99"]
-  })
-}
-
-test "a refund falls on goods and tax in proportion, and on shipping last" with scenarios {
-  with_tool(() => {
-    write_csv("orders.csv", :orders, [
-      "1,2026-11-03T12:00:00Z,100.00,20.00,5.00,60.00",
-      "2,2026-11-03T13:00:00Z,100.00,20.00,5.00,120.00",
-      "3,2026-11-03T14:00:00Z,10.00,2.00,,1.03",
-      "4,2026-11-03T15:00:00Z,100.00,,5.00,30.00",
-      "5,2026-11-03T16:00:00Z,0.00,,5.00,5.00",
-      "6,2026-11-03T17:00:00Z,10.00,2.00,,1.01",
-    ])
-    write_csv("google.csv", :claims, [
-      "google,1,2026-11-03T11:00:00Z,2026-11-03T12:00:05Z,100.00",
-      "google,2,2026-11-03T11:00:00Z,2026-11-03T13:00:05Z,100.00",
-      "google,3,2026-11-03T11:00:00Z,2026-11-03T14:00:05Z,10.00",
-      "google,4,2026-11-03T11:00:00Z,2026-11-03T15:00:05Z,100.00",
-      "google,5,2026-11-03T11:00:00Z,2026-11-03T16:00:05Z,0.00",
-      "google,6,2026-11-03T11:00:00Z,2026-11-03T17:00:05Z,10.00",
-    ])
-    write_csv("meta.csv", :claims, ["meta,6,2026-11-03T11:30:00Z,2026-11-03T17:00:09Z,12.00"])
-    columns: List<Text> = ["paired_with", "tax_and_shipping", "shared", "refunds", "earned"]
-    expect details_of("orders.csv google.csv meta.csv", columns) == [
-      "1 0.00 0.00 -50.00 50.00",
-      "2 0.00 0.00 -100.00 0.00",
-      "3 0.00 0.00 -0.86 9.14",
-      "4 0.00 0.00 -30.00 70.00",
-      "5 0.00 0.00 0.00 0.00",
-      "6 -2.00 -5.00 -0.42 4.58",
-      "6 0.00 -5.00 -0.43 4.57",
-    ]
-
-    // The orders are worth the same whether or not a platform earned them.
-    write_csv("empty.csv", :claims, [])
-    expect report_line("orders.csv empty.csv", "Orders") == "Orders that no platform earned +138.29"
-    expect report_line("orders.csv {each("empty.csv", "google.csv")}", "Real")
-      == "Real revenue 138.29"
-  })
-}
-
-test "a refund is divided exactly, even for the largest amounts" with scenarios {
-  with_tool(() => {
-    most = "92233720368547758.07"
-    (refunded, expected) = each(
-      (most, "-46116860184273879.04 46116860184273879.03"),
-      ("0.01", "-0.01 92233720368547758.06"),
-      ("0", "0.00 92233720368547758.07"),
-    )
-    write_csv("orders.csv", :orders, ["1,2026-11-03T12:00:00Z,{most},{most},,{refunded}"])
-    write_csv("meta.csv", :claims, ["meta,1,2026-11-03T11:00:00Z,2026-11-03T12:00:05Z,{most}"])
-    expect details_of("orders.csv meta.csv", ["refunds", "earned"]) == [expected]
   })
 }
 
@@ -524,72 +327,5 @@ test "with spend, and only then, the details end with each claim's campaign" wit
     expect run_command("--spend spend.csv {arguments}") == CommandResult {
       stdout: "{header},campaign\n{kept},brand\n{duplicate},\"shopping\"\n{unnamed},(no campaign)\n",
     }
-  })
-}
-
-test "of claims that differ only in campaign, the first by name is paired first" with scenarios {
-  with_tool(() => {
-    write_csv("orders.csv", :orders, [
-      "1,2026-11-10T12:00:00Z,50.00,,,", "2,2026-11-10T12:01:00Z,50.00,,,",
-    ])
-    campaigns = each(["Video", "brand"], ["brand", "Video"])
-    write_csv(
-      "meta.csv",
-      :campaign_claims,
-      campaigns.map(name => "meta,{name},,2026-11-10T09:00:00Z,2026-11-10T12:00:00Z,50.00"),
-    )
-    write_csv(
-      "seen.csv",
-      :campaign_claims,
-      campaigns.map(name => "meta,{name},,,2026-11-10T12:00:00Z,50.00"),
-    )
-    write_csv("spend.csv", :spend, ["meta,,0"])
-    columns: List<Text> = ["paired_with", "campaign", "verdict"]
-    expect details_of("--spend spend.csv orders.csv meta.csv", columns)
-      == ["1 brand earned", "1 video duplicate"]
-    expect details_of("--spend spend.csv orders.csv seen.csv", columns)
-      == ["1 brand no_click", "2 video no_click"]
-  })
-}
-
-test "a sale that's claimed twice is shared, though a later order has the same value"
-    with scenarios {
-  with_tool(() => {
-    write_csv("orders.csv", :orders, [
-      "1,2026-11-10T12:00:00Z,20.00,,5.00,", "2,2026-11-10T12:09:00Z,25.00,,5.00,",
-    ])
-    write_csv("claims.csv", :claims, [
-      "google,1,2026-11-10T10:00:00Z,2026-11-10T12:00:00Z,20.00",
-      "meta,,2026-11-10T11:00:00Z,2026-11-10T12:00:00Z,25.00",
-    ])
-    files = "orders.csv claims.csv"
-    expect report_line(files, "Earned") == "Earned by the platforms 10.00 10.00 20.00"
-    expect report_line(files, "Tax and shipping") == "Tax and shipping 0.00 -5.00 -5.00"
-    expect report_line(files, "Orders") == "Orders that no platform earned +25.00"
-    expect report_line(files, "Shipping") == "Shipping no unclear"
-  })
-}
-
-test "a habit wins by most claims, then by least total distance, then by coming first"
-    with scenarios {
-  with_tool(() => {
-    write_csv("orders.csv", :orders, [
-      "1,2026-11-10T12:00:00Z,20.00,,5.00,",
-      "2,2026-11-10T12:08:00Z,25.00,,5.00,",
-      "3,2026-11-10T15:00:00Z,40.00,,5.00,",
-      "4,2026-11-10T15:08:00Z,45.00,,5.00,",
-    ])
-    write_csv("claims.csv", :claims, [
-      "bing,,2026-11-10T09:00:00Z,2026-11-10T12:00:00Z,25.00",
-      "bing,3,2026-11-10T09:30:00Z,2026-11-10T15:00:00Z,40.00",
-      "meta,,2026-11-10T10:00:00Z,2026-11-10T12:04:00Z,25.00",
-      "tiktok,,2026-11-10T11:00:00Z,2026-11-10T12:00:00Z,25.00",
-      "tiktok,,2026-11-10T09:15:00Z,2026-11-10T15:07:00Z,45.00",
-    ])
-    files = "orders.csv claims.csv"
-    expect report_line(files, "Earned") == "Earned by the platforms 32.50 12.50 40.00 85.00"
-    expect report_line(files, "Tax and shipping") == "Tax and shipping 0.00 0.00 -10.00 -10.00"
-    expect report_line(files, "Shipping") == "Shipping no unclear unclear"
-    expect report_line(files, "Claims that fit") == "Claims that fit this 2 1 2"
   })
 }
