@@ -1,7 +1,7 @@
 // What a claim earns, given its window and the order's refunds.
 import time
 import server/scenarios { run_command }
-import ../main { details_of, output_for, refused, report_line, with_tool, write_csv }
+import ../main { details_of, output_for, output_of, refused, report_line, with_tool, write_csv }
 import ../model
 import ../printed
 import ../worlds { varied_world }
@@ -15,6 +15,58 @@ test "the windows decide what's earned" with scenarios {
       == "Earned by the platforms 1,000.00 0.00 1,000.00"
     expect run_command("{files} --window bing=1d")
       == refused("--window bing=1d: no claim is from that platform")
+  })
+}
+
+test "each platform's window runs from the click to the order, to the second" with scenarios {
+  with_tool(() => {
+    write_csv("orders.csv", :orders, [
+      "1,2026-11-20T12:00:00Z,100.00,,,",
+      "2,2026-11-21T12:00:00Z,50.00,,,",
+      "3,2026-11-22T12:00:00Z,30.00,,,",
+    ])
+    write_csv("claims.csv", :claims, [
+      "google,1,2026-11-10T12:00:00Z,2026-11-20T12:00:00Z,100.00",
+      "meta,1,2026-11-19T12:00:00Z,2026-11-20T12:00:00Z,100.00",
+      "meta,2,2026-11-20T11:59:59Z,2026-11-21T12:00:00Z,50.00",
+      "google,3,2026-11-22T12:00:01Z,2026-11-22T12:00:05Z,30.00",
+    ])
+    expect output_of("--window Meta=1d --window 10d orders.csv claims.csv") == """
+      The platforms claim 280.00, which is 100.00 more than the 180.00 really sold.
+
+      From claimed to real revenue          google    meta    Total
+      Claimed revenue                       130.00  150.00   280.00
+        Duplicates                            0.00    0.00     0.00
+        Claims with no order                  0.00    0.00     0.00
+        Claims with no click                  0.00    0.00     0.00
+        Outside the click window            -30.00  -50.00   -80.00
+        Tax and shipping                      0.00    0.00     0.00
+        Values overstated                     0.00    0.00     0.00
+        Values understated                    0.00    0.00     0.00
+        Credit shared with other platforms  -50.00  -50.00  -100.00
+        Refunds                               0.00    0.00     0.00
+      Earned by the platforms                50.00   50.00   100.00
+        Orders that no platform earned                       +80.00
+      Real revenue                                           180.00
+
+      How the claims were paired  google  meta
+        By order reference             2     2
+        By time and value              0     0
+        With no order                  0     0
+
+      What the values include   google     meta
+        Tax                    unclear  unclear
+        Shipping               unclear  unclear
+        Claims that fit this         2        2
+
+      Time from click to order     google   meta
+        Allowed                       10d     1d
+        Median                        10d     1d
+        Longest                       10d  1d 1s
+        Claims that were too late       0      1
+        Clicks after the order          1      0
+
+      """
   })
 }
 

@@ -1,9 +1,9 @@
 // The rows that --details prints.
 import csv
 import time
-import server/scenarios { CommandResult, run_command }
+import server/scenarios { CommandResult, run_command, write_file }
 import ../conversions { Conversion }
-import ../main { output_for, with_tool, write_csv }
+import ../main { output_for, output_of, with_tool, write_csv }
 import ../model { Outcome, World }
 import ../printed
 import ../worlds { campaign_world, varied_world }
@@ -76,6 +76,29 @@ test "with spend, and only then, the details end with each claim's campaign" wit
     expect run_command("--spend spend.csv {arguments}") == CommandResult {
       stdout: "{header},campaign\n{kept},brand\n{duplicate},\"shopping\"\n{unnamed},(no campaign)\n",
     }
+  })
+}
+
+test "the details show equal shares, whatever value each platform claimed" with scenarios {
+  with_tool(() => {
+    write_csv("orders.csv", :orders, ["1,2026-11-10T12:00:00Z,100.00,,,"])
+    write_csv("claims.csv", :campaign_claims, [
+      "bing,=sale,1,2026-11-10T09:00:00Z,2026-11-10T12:00:00Z,100.00",
+      "google,brand,1,2026-11-10T10:00:00Z,2026-11-10T12:00:00Z,130.00",
+      "meta,video,# 1,2026-11-10T11:00:00Z,2026-11-10T12:00:00Z,7.50",
+    ])
+    write_file("spend.csv", "platform,spend\nbing,1\ngoogle,1\nmeta,1\n")
+    expect output_of("--details --spend spend.csv orders.csv claims.csv").lines()[1..] == [
+      `"meta","1","2026-11-10T11:00:00.000Z","2026-11-10T12:00:00.000Z","1","reference",`
+        + `"earned","7.50","0.00","0.00","0.00","0.00","0.00","0.00","92.50","-66.66","0.00",`
+        + `"33.34","video"`,
+      `"google","1","2026-11-10T10:00:00.000Z","2026-11-10T12:00:00.000Z","1","reference",`
+        + `"earned","130.00","0.00","0.00","0.00","0.00","0.00","-30.00","0.00","-66.67","0.00",`
+        + `"33.33","brand"`,
+      `"bing","1","2026-11-10T09:00:00.000Z","2026-11-10T12:00:00.000Z","1","reference",`
+        + `"earned","100.00","0.00","0.00","0.00","0.00","0.00","0.00","0.00","-66.67","0.00",`
+        + `"33.33","'=sale"`,
+    ]
   })
 }
 

@@ -22,7 +22,14 @@ test "a fee that's wrong, given twice or without spend is refused" with scenario
         == refused("--fee {written}: expected a percentage from 0% to 100%, like 15% or 7.25%")
     }
 
-    for twice in ["--fee 15% --fee 15%", "--fee=x --fee 15%", "--fee 5% --window 1d --fee=15%"] {
+    repeats = [
+      "--fee 15% --fee 15%",
+      "--fee 15% --fee=15%",
+      "--fee=x --fee 15%",
+      "--fee 5% --window 1d --fee=15%",
+    ]
+
+    for twice in repeats {
       expect run_command("{twice} --spend spend.csv {files}")
         == refused("--fee: that option is given twice")
     }
@@ -175,6 +182,33 @@ test "the rows add up with a fee, even where their nearest cents wouldn't" with 
     expect spend_with_fee("15%", ["p,,0.10", "q,a,0.10", "q,b,1.00"])
       == "p 0.12, q 1.26, b 1.15, a 0.11, Total 1.38"
     expect spend_with_fee("15%", []) == "Total 0.00"
+  })
+}
+
+test "of equal spends, the first by name get a fee's odd cents" with scenarios {
+  with_tool(() => {
+    write_csv("orders.csv", :orders, ["1,2026-11-10T12:00:00Z,100.00,,,"])
+    write_csv("claims.csv", :campaign_claims, [
+      "google,brand,1,2026-11-10T11:00:00Z,2026-11-10T12:00:00Z,100.00",
+    ])
+    write_csv("spend.csv", :spend, [
+      "google,shopping,100.10",
+      "google,brand,100.10",
+      "meta,video,100.10",
+      "tiktok,,100.10",
+    ])
+    expect added_by("--fee 15% --spend spend.csv", "orders.csv claims.csv") == """
+
+      Return on spend  Spend with fee  Claimed  Earned  Earned alone  Claimed return  Real return
+      google                   230.23   100.00  100.00        100.00            0.43         0.43
+        brand                  115.12   100.00  100.00        100.00            0.86         0.86
+        shopping               115.11     0.00    0.00          0.00            0.00         0.00
+      meta                     115.12     0.00    0.00          0.00            0.00         0.00
+        video                  115.12     0.00    0.00          0.00            0.00         0.00
+      tiktok                   115.11     0.00    0.00          0.00            0.00         0.00
+      Total                    460.46   100.00  100.00        100.00            0.21         0.21
+
+      """
   })
 }
 

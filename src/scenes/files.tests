@@ -22,6 +22,18 @@ test "a file that's missing or wrong gives no report" with scenarios {
   })
 }
 
+test "two orders with one reference are refused, with both their lines" with scenarios {
+  with_tool(() => {
+    write_csv("orders.csv", :orders, [
+      "1,2026-11-10T12:00:00Z,100.00,,,",
+      "",
+      "#1,2026-11-11T12:00:00Z,50.00,,,",
+    ])
+    expect run_command("orders.csv meta.csv")
+      == refused("orders.csv: line 4: order_ref is the same as on line 2")
+  })
+}
+
 test "an amount that may mean something else is refused, and pointed out" with scenarios {
   with_tool(() => {
     (subtotal, value, place) = each(

@@ -1,6 +1,6 @@
 // Each platform's habit on tax and shipping, and the order that each claim is paired with.
 import server/scenarios { run_command, write_file }
-import ../main { details_of, output_for, refused, report_line, with_tool, write_csv }
+import ../main { details_of, output_for, output_of, refused, report_line, with_tool, write_csv }
 import ../model
 import ../printed
 import ../worlds { varied_world }
@@ -87,6 +87,26 @@ test "the tolerance is ten minutes unless it's given" with scenarios {
     expect report_line("orders.csv edge.csv --tolerance 11m", label) == "{label} 0.00 0.00 0.00"
     expect run_command("orders.csv edge.csv --tolerance 5")
       == refused("--tolerance 5: expected a time like 10m or 2h")
+  })
+}
+
+test "the last tolerance wins, and is measured across time zones" with scenarios {
+  with_tool(() => {
+    write_csv("orders.csv", :orders, [
+      "#1001,2026-11-10T13:00:00+01:00,40.00,,,",
+      "#1002,2026-11-11T13:00:00+01:00,60.00,,,",
+    ])
+    write_csv("meta.csv", :claims, [
+      "meta,,2026-11-10T03:00:00-08:00,2026-11-10T05:00:00-08:00,40.00",
+      "meta,,2026-11-11T03:00:00-08:00,2026-11-11T05:00:01-08:00,60.00",
+    ])
+    expect output_of("--details --tolerance 1s --tolerance 1h orders.csv meta.csv").lines()[1..]
+      == [
+        "meta,,2026-11-10T11:00:00.000Z,2026-11-10T13:00:00.000Z,1001,time_and_value,earned,"
+          + "40.00,0.00,0.00,0.00,0.00,0.00,0.00,0.00,0.00,0.00,40.00",
+        `"meta","","2026-11-11T11:00:00.000Z","2026-11-11T13:00:01.000Z","","","no_order",`
+          + `"60.00","0.00","-60.00","0.00","0.00","0.00","0.00","0.00","0.00","0.00","0.00"`,
+      ]
   })
 }
 

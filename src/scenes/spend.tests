@@ -1,7 +1,7 @@
 // Spend, and the table of each campaign's return on it.
 import random
 import server/scenarios { run_command, write_file }
-import ../main { added_by, output_for, refused, report_line, with_tool, write_csv }
+import ../main { added_by, output_for, output_of, refused, report_line, with_tool, write_csv }
 import ../model { World }
 import ../printed
 import ../worlds { campaign_world }
@@ -21,7 +21,7 @@ test "a platform that has claims needs a row of spend, if only of 0" with scenar
 
 test "a platform that has only spend can't have a window" with scenarios {
   with_tool(() => {
-    write_csv("spend.csv", :spend, ["meta,,1", "bing,,1"])
+    write_csv("spend.csv", :spend, each(["meta,,1", "bing,,1"], ["meta,brand,10", "bing,brand,5"]))
     expect run_command("--spend spend.csv orders.csv meta.csv --window bing=1d")
       == refused("--window bing=1d: no claim is from that platform")
   })
@@ -146,6 +146,39 @@ test "spend is shown even if nothing was claimed" with scenarios {
     expect report_line(arguments, "Total") == "Total 5.00 0.00 0.00 0.00 0.00 0.00"
     write_csv("spend.csv", :spend, [])
     expect report_line(arguments, "Total") == "Total 0.00 0.00 0.00 0.00 - -"
+  })
+}
+
+test "campaigns of equal spend are sorted by their characters' codes" with scenarios {
+  with_tool(() => {
+    write_csv("orders.csv", :orders, ["1,2026-11-10T12:00:00Z,100.00,,,"])
+    write_csv("claims.csv", :claims, [])
+    write_csv("spend.csv", :spend, ["bing,sale 9,5.00", "bing,sale 10,5.00"])
+    expect output_of("--spend spend.csv orders.csv claims.csv") == """
+      The platforms claim 0.00, which is 100.00 less than the 100.00 really sold.
+
+      From claimed to real revenue            Total
+      Claimed revenue                          0.00
+        Duplicates                             0.00
+        Claims with no order                   0.00
+        Claims with no click                   0.00
+        Outside the click window               0.00
+        Tax and shipping                       0.00
+        Values overstated                      0.00
+        Values understated                     0.00
+        Credit shared with other platforms     0.00
+        Refunds                                0.00
+      Earned by the platforms                  0.00
+        Orders that no platform earned      +100.00
+      Real revenue                           100.00
+
+      Return on spend  Spend  Claimed  Earned  Earned alone  Claimed return  Real return
+      bing             10.00     0.00    0.00          0.00            0.00         0.00
+        sale 10         5.00     0.00    0.00          0.00            0.00         0.00
+        sale 9          5.00     0.00    0.00          0.00            0.00         0.00
+      Total            10.00     0.00    0.00          0.00            0.00         0.00
+
+      """
   })
 }
 
