@@ -8,6 +8,7 @@ import ./money { Amount }
 import ./names
 import ./orders { Order }
 import ./spending { Spend }
+import ./stray_quotes
 
 pub data BadInput { line: Int, reason: Text }
 
@@ -176,23 +177,16 @@ fn find_columns(header: Reader, wanted: [Text]) -> Map<Text, Size> {
 // that stray quotes joined to theirs.
 fn refuse_lost_campaigns(header: Reader) {
   heading = header.csv.row.first_where(each => column_name(each).contains("campaign")) else return
-  var shown = seen_heading(heading), advice = "rename or remove it"
-  if runs_on(heading) {
-    shown = unicode.truncate(shown, 60)  // It may hold most of the file.
-    advice += ", or look for a stray quote"
-  }
-
-  fail problem(header, "the header lacks campaign but has \"{shown}\", so {advice}")
+  (shown, hint) = stray_quotes.describe_heading(seen_heading(heading))
+  fail problem(
+    header,
+    "the header lacks campaign but has \"{shown}\", so rename or remove it{hint}",
+  )
 }
 
 fn column_name(heading: Str) -> Text { seen_heading(heading).lower_ascii() }
 
-// A line break is kept, since it may be all that shows that stray quotes joined a row to the
-// header.
-fn seen_heading(heading: Str) -> Text {
-  visible = names.visible(heading)
-  unicode.trim_where(visible, letter => letter.is_space() and letter != '\n')
-}
+fn seen_heading(heading: Str) -> Text { stray_quotes.trim_heading(names.visible(heading)) }
 
 fn next_row(edit reader: Reader) -> Bool {
   has_row = reader.csv.next() catch e { fail malformed(e) }
@@ -209,20 +203,10 @@ fn next_row(edit reader: Reader) -> Bool {
 // repeated. `cell` is stricter with the others.
 fn refuse_hidden_rows(row: Reader) {
   for at, written in row.csv.row {
-    if looks_like_rows(written, row.width) and not row.columns.values().has(at) {
-      fail stray_quote(row, "column {at + 1}")
+    if stray_quotes.are_in_ignored_cell(written, row.width) and not row.columns.values().has(at) {
+      fail problem(row, stray_quotes.reason("column {at + 1}"))
     }
   }
-}
-
-// Whether this could be what lies between two ditto marks in one column, unlike a note or an
-// address that spans lines.
-fn looks_like_rows(written: Str, width: Size) -> Bool {
-  edges = [",", "\n", "\r\n"]
-  written.has('\n')
-    and edges.any(edge => written.starts_with(edge))
-    and edges.any(edge => written.ends_with(edge))
-    and written.count(",") >= width - 1
 }
 
 // The only limit on a row's cells is the header's width.
@@ -236,15 +220,8 @@ fn problem(row: Reader, reason: Str) -> BadInput { BadInput { line: row.csv.line
 fn cell(row: Reader, column: Str) -> Text {
   at = row.columns.get(column) else panic("the header was checked for each column")
   written = row.csv.row[at]
-  if runs_on(written) { fail stray_quote(row, column) }
+  if stray_quotes.are_in_read_cell(written) { fail problem(row, stray_quotes.reason(column)) }
   unicode.trim(written)
-}
-
-// Two stray quotes make one valid cell of all the rows between them.
-fn runs_on(written: Str) -> Bool { written.has('\n') and written.has(',') }
-
-fn stray_quote(row: Reader, column: Str) -> BadInput {
-  problem(row, "{column} runs on into another row, so look for a stray quote")
 }
 
 fn platform_name(row: Reader) -> Text {
