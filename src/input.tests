@@ -1,4 +1,5 @@
 import random
+import ./csv_table { BadInput }
 import ./exports
 import ./samples { noon }
 import ./worlds { campaign_world, varied_world }

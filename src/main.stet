@@ -6,6 +6,7 @@ import io
 import system
 import ./audit
 import ./conversions { Conversion }
+import ./csv_table { BadInput }
 import ./details
 import ./fees { Rate }
 import ./input
@@ -46,7 +47,7 @@ fn text_of(file: cli.File) -> Text {
   io.read_text(file.path()) catch e { fail Refusal { message: e.unquoted() } }
 }
 
-fn bad_file(file: cli.File, problem: input.BadInput) -> Refusal {
+fn bad_file(file: cli.File, problem: BadInput) -> Refusal {
   Refusal { message: "{file}: line {problem.line}: {problem.reason}" }
 }
 
@@ -56,10 +57,7 @@ fn load_orders(file: cli.File) -> List<Order> {
 }
 
 // Each file is read only once, since it may be a pipe.
-fn load_rows<T: Owned>(
-  files: [cli.File],
-  parse: fn(Str) -> List<T> fails input.BadInput,
-) -> List<T> {
+fn load_rows<T: Owned>(files: [cli.File], parse: fn(Str) -> List<T> fails BadInput) -> List<T> {
   var loaded = List<T>(), names_by_text = Map<Text, Text>()
   for file in files {
     text = text_of(file)
