@@ -4,36 +4,12 @@ import ./exports
 import ./samples { noon }
 import ./worlds { campaign_world, varied_world }
 
-const order_header = "order_ref,placed_at,subtotal,tax,shipping,refunded\n"
+pub const order_header = "order_ref,placed_at,subtotal,tax,shipping,refunded\n"
 
 // Returns why these rows of orders are refused.
-fn order_problem(rows: Str) -> Text {
+pub fn order_problem(rows: Str) -> Text {
   _ = parse_orders(order_header + rows) catch e { return "{e.line}: {e.reason}" }
   "accepted"
-}
-
-test "columns are found by name, whatever their order, case and company" {
-  text = "\u{feff}Refunded, Order_Ref ,note,shipping,tax,subtotal,placed_at\r\n"
-    + "1.5,#1001,\"a, b\",,2.00, 10 ,1970-01-01T02:00:00+01:00\r\n"
-  expect parse_orders(text) == [
-    Order {
-      reference: "1001",
-      placed_at: Moment.epoch() + 1h,
-      goods: 1000,
-      tax: 200,
-      refunded: 150,
-    },
-  ]
-}
-
-test "a header alone has no orders, and a missing column is named" {
-  expect parse_orders(order_header).is_empty()
-  expect parse_orders("order_ref,placed_at,subtotal,taxes,shipping,refunds\n") fails BadInput {
-    line: 1,
-    reason: "the header lacks tax, refunded",
-  }
-
-  expect parse_orders("") fails BadInput { line: 1, .. }
 }
 
 test "an order that can't be understood is refused, with its line" {
@@ -57,9 +33,9 @@ test "a refund may be all that was paid, and no more" {
     == "2: refunded is more than subtotal, tax and shipping together"
 }
 
-const conversion_header = "platform,order_ref,clicked_at,converted_at,value\n"
+pub const conversion_header = "platform,order_ref,clicked_at,converted_at,value\n"
 
-fn conversion_problem(rows: Str) -> Text {
+pub fn conversion_problem(rows: Str) -> Text {
   _ = parse_conversions(conversion_header + rows) catch e { return "{e.line}: {e.reason}" }
   "accepted"
 }
@@ -159,65 +135,6 @@ test "a time is read with its offset" (hours: Hours, minutes: Minutes) {
   expect parse_orders("{order_header}1,{written},1,,,")[0].placed_at == expected
 }
 
-test "a row with a cell too few or too many is refused, wherever it is" (seed: u64) {
-  var sheet = exports.of_claims(varied_world(seed).claims), rng = random.new(seed)
-  if sheet.size == 1 { return }
-  row = rng.between(1, sheet.size - 1)
-  if each(true, false) { sheet[row].push("") } else { _ = sheet[row].pop() }
-  expect parse_conversions(exports.text(sheet)) fails BadInput {
-    line: row + 1,
-    reason: "a row has a different number of cells than the header",
-  }
-}
-
-test "an unclosed quote or a repeated heading is refused" {
-  row = "meta,7,,2026-11-03T14:05:00Z,1\n"
-  expect conversion_problem("{row}\"{row}{row}").starts_with("3: ")
-  expect parse_conversions("Value,{conversion_header}2,{row}") fails BadInput { line: 1, .. }
-}
-
-test "two stray quotes don't swallow the orders between them" {
-  rest = ",2026-11-03T14:05:00Z,500,,,\n"
-  expect order_problem("\"1{rest}2{rest}3\"{rest}")
-    == "2: order_ref runs on into another row, so look for a stray quote"
-}
-
-test "stray quotes in any two cells lose no row unnoticed" (seed: u64) {
-  world = varied_world(seed)
-  is_shop = each(true, false)
-  var sheet = if is_shop {
-    exports.of_orders(world.orders)
-  } else {
-    exports.of_claims(world.claims)
-  }
-
-  var rng = random.new(seed)
-  if each(true, false) {
-    for edit row in sheet { row.reverse() }
-  }
-
-  first = rng.below(sheet.size)
-  last = rng.between(first, sheet.size - 1)
-  opened = rng.below(sheet[0].size)
-  closed = each(0..sheet[0].size)
-  is_ditto = rng.below(2) == 0
-  sheet[first][opened] = if is_ditto { "\"" } else { "\"{sheet[first][opened]}" }
-  sheet[last][closed] = if is_ditto { "\"" } else { "{sheet[last][closed]}\"" }
-
-  text = exports.text(sheet)
-  count = (if is_shop { parse_orders(text).size } else { parse_conversions(text).size }) catch e {
-    expect first + 1 <= e.line <= last + 1
-    return
-  }
-
-  expect count == sheet.size - 1
-}
-
-test "two stray quotes don't make a row part of the header" {
-  text = "refunded,shipping,tax,subtotal,placed_at,\"order_ref\n\",5,2,10,2026-11-03T14:05:00Z,1"
-  expect parse_orders(text) fails BadInput { line: 1, reason: "the header lacks order_ref" }
-}
-
 test "a row of spend may lack a campaign, in its cell or in the header" {
   expect parse_spend("Day,Spend,Campaign,Platform\nmon,4.5, Winter  SALE ,Meta\ntue,0,,meta") == [
     Spend { platform: "meta", campaign: "winter sale", amount: 450 },
@@ -267,27 +184,6 @@ test "a campaign has one spelling in both kinds of file" (seed: u64) {
   expect parse_spend(spend)[0].campaign == name
 }
 
-test "two stray quotes don't hide rows in the heading of the campaigns" {
-  expect parse_spend("platform,spend,\"Campaign\nmeta,500,brand\"\nmeta,1,video") fails BadInput {
-    line: 1,
-    reason: "the header lacks campaign but has \"Campaign\nmeta,500,brand\", "
-      + "so rename or remove it, or look for a stray quote",
-  }
-
-  expect parse_spend("platform,spend,\"Campaign\nID\"\nmeta,1,77") fails BadInput {
-    line: 1,
-    reason: "the header lacks campaign but has \"Campaign\nID\", so rename or remove it",
-  }
-
-  expect parse_spend("platform,spend,\"Ad\nID\"\nmeta,1,77")[0].campaign == "(no campaign)"
-}
-
-test "a heading that has swallowed the file isn't printed whole" {
-  text = "platform,spend,\"Campaign{"\nmeta,500,brand".repeat(1000)}\""
-  reason = "{parse_spend(text).size} rows" catch e { e.reason }
-  expect reason.size < 200 and reason.ends_with("look for a stray quote")
-}
-
 test "campaigns and spend are read back as they were, however untidy the file" (seed: u64) {
   world = campaign_world(seed)
   var rng = random.new(seed)
@@ -306,10 +202,10 @@ test "one bad cell of spend is refused, and pointed out" (seed: u64) {
 }
 
 // The ways that a run reads a file.
-type Kind = orders | claims | campaign_claims | spend
+pub type Kind = orders | claims | campaign_claims | spend
 
 // A random sheet that has just the columns that are read.
-fn Kind.sheet(self, seed: u64) -> exports.Sheet {
+pub fn Kind.sheet(self, seed: u64) -> exports.Sheet {
   world = campaign_world(seed)
   match self {
     :orders => exports.of_orders(world.orders)
@@ -319,101 +215,13 @@ fn Kind.sheet(self, seed: u64) -> exports.Sheet {
   }
 }
 
-type Reading = orders(List<Order>) | claims(List<Conversion>) | spend(List<Spend>)
+pub type Reading = orders(List<Order>) | claims(List<Conversion>) | spend(List<Spend>)
 
-fn Kind.parse(self, text: Str) -> Reading {
+pub fn Kind.parse(self, text: Str) -> Reading {
   match self {
     :orders => :orders(parse_orders(text))
     :claims => :claims(parse_conversions(text))
     :campaign_claims => :claims(parse_conversions(text, with_campaigns: true))
     :spend => :spend(parse_spend(text))
-  }
-}
-
-test "columns that aren't read change nothing, however their headings repeat" (seed: u64) {
-  kind = each(Kind.all)
-  var sheet = kind.sheet(seed), rng = random.new(seed)
-  expected = kind.parse(exports.text(sheet))
-  unread =
-    ["", " ", "note", "tax", "value", "spend", "campaign"].filter(name => not sheet[0].has(name))
-  for _ in 0..rng.below(8) {
-    exports.add_column(edit sheet, unread[rng.below(unread.size)], edit rng)
-  }
-
-  expect kind.parse(exports.untidy(sheet, edit rng).text) == expected
-}
-
-test "a second heading for a column that's read is refused, and named" (seed: u64) {
-  kind = each(Kind.all)
-  var sheet = kind.sheet(seed), rng = random.new(seed)
-  column = sheet[0][rng.below(sheet[0].size)]
-  exports.add_column(edit sheet, column, edit rng)
-  expect kind.parse(exports.untidy(sheet, edit rng).text) fails BadInput {
-    line: 1,
-    reason: "more than one column is called {column}",
-  }
-}
-
-test "ditto marks are refused, in any rows of any column" (seed: u64) {
-  kind = each(Kind.all)
-  var sheet = kind.sheet(seed), rng = random.new(seed)
-  for heading in ["day", "note"] { exports.add_column(edit sheet, heading, edit rng) }
-
-  if not sheet[0].has("campaign") { exports.add_column(edit sheet, "campaign", edit rng) }
-
-  for column in 0..sheet[0].size {
-    var marked = copy sheet
-    first = rng.below(sheet.size)
-    for row in first..sheet.size {
-      if row == first or rng.below(2) == 0 { marked[row][column] = "\"" }
-    }
-
-    text = exports.text(marked).replace("\n", ["\n", "\r\n"][rng.below(2)])
-    expect kind.parse(text) fails BadInput { line: first + 1, .. }
-  }
-}
-
-test "an ignored cell is refused only if it has every sign of hidden rows" (seed: u64) {
-  kind = each(Kind.all)
-  var sheet = kind.sheet(seed), rng = random.new(seed)
-  expected = kind.parse(exports.text(sheet))
-  exports.add_column(edit sheet, "note", edit rng)
-  column = sheet[0].find("note") else panic("it was added")
-  row = rng.below(sheet.size)
-
-  edges = [",", "\n", "\r\n", "a", " "]
-  first = rng.below(edges.size)
-  last = rng.below(edges.size)
-  middle = ["b", "b\nc"][rng.below(2)] + ",d".repeat(sheet[0].size - rng.below(4))
-  note = "{edges[first]}{middle}{edges[last]}"
-  sheet[row][column] = "\"{note}\""
-  if first < 3 and last < 3 and note.has('\n') and note.count(",") >= sheet[0].size - 1 {
-    expect kind.parse(exports.text(sheet)) fails BadInput { line: row + 1, .. }
-  } else {
-    expect kind.parse(exports.text(sheet)) == expected
-  }
-}
-
-test "no file's campaigns are dropped for a heading that only mentions them" (seed: u64) {
-  kind = each(Kind.all)
-  var sheet = kind.sheet(seed), rng = random.new(seed), as_seen = Map<Text, Text>()
-  expected = kind.parse(exports.text(sheet))
-  for _ in 0..rng.between(1, 3) {
-    word = ["campaign", "Campaign", "CAMPAIGN"][rng.below(3)]
-    heading = ["{word} name", "utm_{word}", "{word}s", "Ad {word} ID"][rng.below(4)]
-    written = exports.with_invisibles(heading, edit rng)
-    as_seen[written] = heading
-    exports.add_column(edit sheet, written, edit rng)
-  }
-
-  // They're harmless beside the real column, and where campaigns aren't read.
-  expect kind.parse(exports.untidy(sheet, edit rng).text) == expected
-
-  real = sheet[0].find("campaign") else return
-  for edit row in sheet { _ = row.remove(real) }
-  first = sheet[0].filter_map(heading => copy as_seen.get(heading))[0]
-  expect kind.parse(exports.text(sheet)) fails BadInput {
-    line: 1,
-    reason: "the header lacks campaign but has \"{first}\", so rename or remove it",
   }
 }
