@@ -4,7 +4,7 @@ import ./conversions { Conversion }
 import ./credit { claims_on, has_true_verdict, is_in_time }
 import ./ledger { Ledger }
 import ./orders { Order }
-import ./pairing { Pairing, is_better, is_match }
+import ./pairing { Pairing, is_strictly_nearer, fits_order_spec }
 import ./statement { Statement, claimed_by }
 import ./windows { Windows }
 
@@ -65,7 +65,7 @@ pub fn run(
       if names_any(each, orders) {
         each.reference == sale.order.reference
       } else {
-        is_match(each, sale.order, result.bases.of(each.platform), tolerance)
+        fits_order_spec(each, sale.order, result.bases.of(each.platform), tolerance)
       }
     }
   }
@@ -78,7 +78,7 @@ pub fn run(
     every each in claims_on(sale) {
       every other in result.ledger.sales {
         if each.reference != sale.order.reference
-            and is_better(each, other.order, sale.order, result.bases.of(each.platform)) {
+            and is_strictly_nearer(each, other.order, sale.order, result.bases.of(each.platform)) {
           any earlier in claims_on(other) {
             earlier.platform == each.platform
               and (earlier.reference == other.order.reference
@@ -91,7 +91,7 @@ pub fn run(
 
   // A platform's habit is one that fits the most of its claims.
   claim if pairing.have_own_references(orders) {
-    pairing.fit_most(result.bases, orders, conversions, tolerance)
+    pairing.bases_fit_most_claims(result.bases, orders, conversions, tolerance)
   }
 
   Pairing { pairs, bases } = pairing.pair(orders, conversions, tolerance)

@@ -24,7 +24,12 @@ pub fn pair(orders: [Order], conversions: [Conversion], tolerance: Duration) -> 
   // Any other is paired only with an order that fits its time and value.
   claim every i in 0..conversions.size {
     if result.pairs[i] is some(at) and conversions[i].reference != orders[at].reference {
-      is_match(conversions[i], orders[at], result.bases.of(conversions[i].platform), tolerance)
+      fits_order_spec(
+        conversions[i],
+        orders[at],
+        result.bases.of(conversions[i].platform),
+        tolerance,
+      )
     }
   }
 
@@ -33,7 +38,7 @@ pub fn pair(orders: [Order], conversions: [Conversion], tolerance: Duration) -> 
   claim every i, conversion in conversions {
     if result.pairs[i] is some(at) and conversion.reference != orders[at].reference {
       every other, order in orders {
-        if is_better(conversion, order, orders[at], result.bases.of(conversion.platform)) {
+        if is_strictly_nearer(conversion, order, orders[at], result.bases.of(conversion.platform)) {
           any j, earlier in conversions {
             result.pairs[j] == other
               and earlier.platform == conversion.platform
@@ -46,17 +51,19 @@ pub fn pair(orders: [Order], conversions: [Conversion], tolerance: Duration) -> 
   }
 
   // Each platform's basis is one that fits the most of its claims.
-  claim if have_own_references(orders) { fit_most(result.bases, orders, conversions, tolerance) }
+  claim if have_own_references(orders) {
+    bases_fit_most_claims(result.bases, orders, conversions, tolerance)
+  }
 
   named = by_reference(orders, conversions)
   finder = Finder { orders, timelines: Basis.all.map(basis => Timeline(orders, basis)), tolerance }
   bases = finder.infer_bases(conversions, named)
-  pairs = finder.pair_the_rest(conversions, named, bases)
+  pairs = finder.pair_in_turn(conversions, named, bases)
   Pairing { pairs, bases }
 }
 
 // Whether a claim has exactly the order's value on this basis, and is within the tolerance of it.
-pub spec fn is_match(
+pub spec fn fits_order_spec(
   conversion: Conversion,
   order: Order,
   basis: Basis,
@@ -68,7 +75,12 @@ pub spec fn is_match(
 }
 
 // Whether an order has a claim's value on this basis, and is strictly nearer than the chosen one.
-pub spec fn is_better(conversion: Conversion, order: Order, chosen: Order, basis: Basis) -> Bool {
+pub spec fn is_strictly_nearer(
+  conversion: Conversion,
+  order: Order,
+  chosen: Order,
+  basis: Basis,
+) -> Bool {
   time = conversion.converted_at
   conversion.value == order.goods + extras(basis, order)
     and micros_apart(order.placed_at, time) < micros_apart(chosen.placed_at, time)
@@ -81,7 +93,7 @@ pub spec fn have_own_references(orders: [Order]) -> Bool {
 }
 
 // Whether no other basis fits more of any platform's claims than its own does.
-pub spec fn fit_most(
+pub spec fn bases_fit_most_claims(
   bases: Bases,
   orders: [Order],
   conversions: [Conversion],
@@ -107,7 +119,8 @@ spec fn fit_count(
   )
 }
 
-// A claim fits if it has the value of the order that it names, or names none and matches any.
+// A claim fits a basis if it has the value of the order that it names, at any distance, or if it
+// names none and fits any order.
 spec fn fits_basis(
   conversion: Conversion,
   orders: [Order],
@@ -120,12 +133,14 @@ spec fn fits_basis(
         and conversion.value == order.goods + extras(basis, order)
     }
   } else {
-    any order in orders { is_match(conversion, order, basis, tolerance) }
+    any order in orders { fits_order_spec(conversion, order, basis, tolerance) }
   }
 }
 
-fn fits(conversion: Conversion, order: Order, basis: Basis, tolerance: Duration) -> Bool {
-  claim result == is_match(conversion, order, basis, tolerance)
+// The same test as fits_order_spec, for the program to run. They're kept apart so that one slip
+// can't change both.
+fn fits_order(conversion: Conversion, order: Order, basis: Basis, tolerance: Duration) -> Bool {
+  claim result == fits_order_spec(conversion, order, basis, tolerance)
 
   basis.value_of(order) == conversion.value and time_apart(conversion, order) <= tolerance
 }
@@ -207,7 +222,7 @@ fn History.nearest_with(self, clue: Clue, time: Moment) -> Size? {
 fn Finder.infer_bases(self, conversions: [Conversion], named: [Size?]) -> Bases {
   proved require @is_indexed()
   proved require named.size == conversions.size
-  proved require every i, conversion in conversions { @is_named(conversion, named[i]) }
+  proved require every i, conversion in conversions { @is_reference_lookup(conversion, named[i]) }
   claim if have_own_references(@orders) { @is_tally(result, conversions) }
 
   var bases = Bases.empty()
@@ -229,7 +244,8 @@ spec fn Finder.is_tally(self, bases: Bases, conversions: [Conversion]) -> Bool {
   }
 }
 
-spec fn Finder.is_named(self, conversion: Conversion, named: Size?) -> Bool {
+// Whether `named` is the position of the order that a claim names, or none if it names no order.
+spec fn Finder.is_reference_lookup(self, conversion: Conversion, named: Size?) -> Bool {
   match named {
     some(at) => at < @orders.size and conversion.reference == @orders[at].reference
     none => every order in @orders { conversion.reference != order.reference }
@@ -238,7 +254,9 @@ spec fn Finder.is_named(self, conversion: Conversion, named: Size?) -> Bool {
 
 // How far a claim is from its order on this basis, or none if it doesn't fit the basis.
 fn Finder.distance(self, conversion: Conversion, named: Size?, basis: Basis) -> Duration? {
-  claim if @is_indexed() and @is_named(conversion, named) and have_own_references(@orders) {
+  claim if @is_indexed()
+      and @is_reference_lookup(conversion, named)
+      and have_own_references(@orders) {
     (result is not none) == fits_basis(conversion, @orders, basis, @tolerance)
   }
 
@@ -248,7 +266,8 @@ fn Finder.distance(self, conversion: Conversion, named: Size?, basis: Basis) -> 
   }
 }
 
-fn Finder.pair_the_rest(self, conversions: [Conversion], named: [Size?], bases: Bases) -> Pairs {
+// A claim that names an order keeps it, but takes a turn too, so that later claims know of it.
+fn Finder.pair_in_turn(self, conversions: [Conversion], named: [Size?], bases: Bases) -> Pairs {
   require named.size == conversions.size
   proved require @is_indexed()
   claim result.size == named.size
@@ -275,7 +294,7 @@ fn Finder.pair_the_rest(self, conversions: [Conversion], named: [Size?], bases: 
     conversion = conversions[i]
     basis = bases.of(conversion.platform)
     edit history = histories.get_or_insert_by(conversion.platform, () => History {})
-    at = named[i] else @find(conversion, basis, edit history) else continue
+    at = named[i] else @choose_order(conversion, basis, edit history) else continue
     pairs[i] = at
     @timelines[Int(basis)].mark_taken(at, edit history.taken)
 
@@ -299,7 +318,7 @@ spec fn Finder.may_pair(
   named is none
     and paired is some(at)
     and at < @orders.size
-    and fits(conversion, @orders[at], bases.of(conversion.platform), @tolerance)
+    and fits_order(conversion, @orders[at], bases.of(conversion.platform), @tolerance)
 }
 
 // Whether claim i has passed over no nearer order that was still unclaimed.
@@ -315,7 +334,7 @@ spec fn Finder.passes_over_none(
   if named[i] is not none { return true }
   at = pairs[i] else return true
   every other, order in @orders {
-    if is_better(conversion, order, @orders[at], bases.of(conversion.platform)) {
+    if is_strictly_nearer(conversion, order, @orders[at], bases.of(conversion.platform)) {
       any j, earlier in conversions {
         pairs[j] == other
           and earlier.platform == conversion.platform
@@ -344,15 +363,15 @@ fn pairing_order(conversions: [Conversion], named: [Size?]) -> List<Int> {
 // Two customers can pay the same price at nearly the same time, so a claim gets an order of its
 // own where there is one, unless it repeats an earlier claim whose order is at least as near. A
 // clue alone doesn't settle that, since it may be a placeholder or a rounded click time.
-fn Finder.find(self, conversion: Conversion, basis: Basis, edit history: History) -> Size? {
+fn Finder.choose_order(self, conversion: Conversion, basis: Basis, edit history: History) -> Size? {
   proved require @is_indexed()
   claim if result is some(at) {
-    at < @orders.size and fits(conversion, @orders[at], basis, @tolerance)
+    at < @orders.size and fits_order(conversion, @orders[at], basis, @tolerance)
   }
 
   claim if result is some(at) {
     every other, order in @orders {
-      if is_better(conversion, order, @orders[at], basis) {
+      if is_strictly_nearer(conversion, order, @orders[at], basis) {
         @timelines[Int(basis)].is_taken(other, (old history).taken)
       }
     }
@@ -364,7 +383,7 @@ fn Finder.find(self, conversion: Conversion, basis: Basis, edit history: History
   }
 
   repeated = @repeated_order(conversion, basis, history)
-  unclaimed = @nearest(conversion, basis, edit history.taken) else {
+  unclaimed = @nearest_untaken(conversion, basis, edit history.taken) else {
     return repeated else @nearest_of_all(conversion, basis)
   }
 
@@ -377,7 +396,7 @@ fn Finder.find(self, conversion: Conversion, basis: Basis, edit history: History
 fn Finder.repeated_order(self, conversion: Conversion, basis: Basis, history: History) -> Size? {
   for clue in clues(conversion) {
     at = history.nearest_with(clue, conversion.converted_at) else continue
-    if fits(conversion, @orders[at], basis, @tolerance) { return at }
+    if fits_order(conversion, @orders[at], basis, @tolerance) { return at }
   }
 
   none
@@ -390,12 +409,12 @@ fn clues(conversion: Conversion) -> List<Clue> {
   found
 }
 
-fn Finder.nearest(self, conversion: Conversion, basis: Basis, edit taken: Taken) -> Size? {
+fn Finder.nearest_untaken(self, conversion: Conversion, basis: Basis, edit taken: Taken) -> Size? {
   at = try @timelines[Int(basis)].nearest(conversion.value, conversion.converted_at, edit taken)
-  if fits(conversion, @orders[at], basis, @tolerance) { at } else { none }
+  if fits_order(conversion, @orders[at], basis, @tolerance) { at } else { none }
 }
 
 fn Finder.nearest_of_all(self, conversion: Conversion, basis: Basis) -> Size? {
   var taken = Taken.empty()
-  @nearest(conversion, basis, edit taken)
+  @nearest_untaken(conversion, basis, edit taken)
 }
