@@ -1,9 +1,8 @@
 // Finds the order that each claim is about.
-import sorted { SortedMap }
 import ./basis { Bases, Basis, extras }
 import ./conversions { Conversion }
-import ./money { Cents }
 import ./orders { Order }
+import ./repeats { Repeats, clues }
 import ./timeline { Taken, Timeline, micros_apart }
 
 // For each claim, the position of its order, or none if it has no order.
@@ -185,38 +184,8 @@ spec fn Finder.is_indexed(self) -> Bool {
     and every basis: Basis { @timelines[Int(basis)].is_of(@orders, basis) }
 }
 
-// Something that two claims of one platform have in common if they report the same sale.
-type Clue = reference(Text, Cents) | click(Moment, Cents)
-
 // The orders that one platform's claims have been paired with so far.
-data History {
-  taken: Taken = Taken.empty(),
-  clue_ids: Map<Clue, Size> = Map(),
-  by_clue: SortedMap<(Size, Moment), Size> = SortedMap(),  // by a clue's id and the order's time
-}
-
-fn History.remember(edit self, conversion: Conversion, placed_at: Moment, position: Size) {
-  for clue in clues(conversion) {
-    next_id = @clue_ids.size
-    id = @clue_ids.get_or_insert(clue, next_id)
-    _ = @by_clue.put((id, placed_at), position)
-  }
-}
-
-// Of the orders that claims with this clue were paired with, returns the nearest to this time. A
-// tie goes to the earlier.
-fn History.nearest_with(self, clue: Clue, time: Moment) -> Size? {
-  id = try @clue_ids.get(clue)
-  var earlier = @by_clue.iter().at_most((id, time)).descending()
-  var later = @by_clue.iter().greater_than((id, time))
-  neighbors = [earlier.next(), later.next()].filter_map(found => {
-    entry = try found
-    if entry.key.0 == id { ((entry.key.1 - time).abs(), entry.value) } else { none }
-  })
-
-  (_, at) = try neighbors.min_by(((gap, _)) => gap)
-  at
-}
+data History { taken: Taken = Taken.empty(), repeats: Repeats = Repeats.empty() }
 
 // A claim that names no order counts too, since some platforms never send a reference.
 fn Finder.infer_bases(self, conversions: [Conversion], named: [Size?]) -> Bases {
@@ -300,7 +269,7 @@ fn Finder.pair_in_turn(self, conversions: [Conversion], named: [Size?], bases: B
 
     // A claim may name an order of another value, which its repeats wouldn't fit.
     if basis.value_of(@orders[at]) == conversion.value {
-      history.remember(conversion, @orders[at].placed_at, at)
+      history.repeats.remember(conversion, @orders[at].placed_at, at)
     }
   }
 
@@ -395,18 +364,11 @@ fn Finder.choose_order(self, conversion: Conversion, basis: Basis, edit history:
 // The order of an earlier claim that this one looks like a repeat of, if it fits this one too.
 fn Finder.repeated_order(self, conversion: Conversion, basis: Basis, history: History) -> Size? {
   for clue in clues(conversion) {
-    at = history.nearest_with(clue, conversion.converted_at) else continue
+    at = history.repeats.nearest_with(clue, conversion.converted_at) else continue
     if fits_order(conversion, @orders[at], basis, @tolerance) { return at }
   }
 
   none
-}
-
-fn clues(conversion: Conversion) -> List<Clue> {
-  var found = List<Clue>()
-  if conversion.reference is some(reference) { found.push(:reference(reference, conversion.value)) }
-  if conversion.clicked_at is some(click) { found.push(:click(click, conversion.value)) }
-  found
 }
 
 fn Finder.nearest_untaken(self, conversion: Conversion, basis: Basis, edit taken: Taken) -> Size? {
