@@ -2,9 +2,11 @@
 import ./basis { Bases }
 import ./conversions { Conversion }
 import ./credit { claims_on, has_true_verdict, is_in_time }
+import ./fitting { fits_order_spec }
+import ./inference
 import ./ledger { Ledger }
 import ./orders { Order }
-import ./pairing { Pairing, is_strictly_nearer, fits_order_spec }
+import ./pairing { Pairing, is_strictly_nearer }
 import ./statement { Statement, claimed_by }
 import ./windows { Windows }
 
@@ -90,8 +92,8 @@ pub fn run(
   }
 
   // A platform's habit is one that fits the most of its claims.
-  claim if pairing.have_own_references(orders) {
-    pairing.bases_fit_most_claims(result.bases, orders, conversions, tolerance)
+  claim if inference.have_own_references(orders) {
+    inference.bases_fit_most_claims(result.bases, orders, conversions, tolerance)
   }
 
   Pairing { pairs, bases } = pairing.pair(orders, conversions, tolerance)

@@ -14,7 +14,7 @@ fn paired(orders: [Order], conversions: [Conversion]) -> Pairs {
 test "a reference pairs a claim, whatever its time and value" {
   orders = [order("a", 100), order("b", 200, after: 900h)]
   claims = [naming("b", clicked("x", 100)), naming("c", clicked("x", 100)), clicked("x", 100)]
-  expect by_reference(orders, claims) == [1, none, none]
+  expect fitting.by_reference(orders, claims) == [1, none, none]
 }
 
 test "a claim with no reference, or an unknown one, is paired by time and value" {
