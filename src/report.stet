@@ -3,12 +3,12 @@ import unicode { Align }
 import ./audit { Audit }
 import ./basis { Bases }
 import ./bridge { Step }
-import ./habits { Habits }
 import ./money { Cents, grouped }
 import ./names { no_campaign }
 import ./returns { Account, Returns, Tally, ratio }
 import ./spans
 import ./statement { Statement }
+import ./statistics { Statistics }
 import ./windows { Windows }
 
 pub fn text(audit: Audit, windows: Windows, on_spend: Returns?) -> Text {
@@ -19,10 +19,10 @@ pub fn text(audit: Audit, windows: Windows, on_spend: Returns?) -> Text {
   ]
 
   if not platforms.is_empty() {
-    all_habits = habits.by_platform(audit.ledger)
-    sections.push(pairing_table(all_habits, platforms))
+    all_statistics = statistics.by_platform(audit.ledger)
+    sections.push(pairing_table(all_statistics, platforms))
     sections.push(basis_table(audit.bases, platforms))
-    sections.push(lag_table(all_habits, windows, platforms))
+    sections.push(lag_table(all_statistics, windows, platforms))
   }
 
   if on_spend is some(figures) { sections.push(returns_table(figures)) }
@@ -59,8 +59,8 @@ fn steps_table(statement: Statement, platforms: [Text]) -> Text {
   tabulate(rows)
 }
 
-fn pairing_table(all_habits: Map<Text, Habits>, platforms: [Text]) -> Text {
-  columns = platforms.map(platform => all_habits[platform])
+fn pairing_table(all_statistics: Map<Text, Statistics>, platforms: [Text]) -> Text {
+  columns = platforms.map(platform => all_statistics[platform])
   tabulate([
     row("How the claims were paired", platforms),
     row("  By order reference", columns.map(column => column.by_reference.with_commas())),
@@ -82,8 +82,8 @@ fn basis_table(bases: Bases, platforms: [Text]) -> Text {
   ])
 }
 
-fn lag_table(all_habits: Map<Text, Habits>, windows: Windows, platforms: [Text]) -> Text {
-  columns = platforms.map(platform => all_habits[platform])
+fn lag_table(all_statistics: Map<Text, Statistics>, windows: Windows, platforms: [Text]) -> Text {
+  columns = platforms.map(platform => all_statistics[platform])
   tabulate([
     row("Time from click to order", platforms),
     row("  Allowed", platforms.map(platform => spans.text(windows.allowed(platform)))),

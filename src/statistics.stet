@@ -3,7 +3,7 @@ import ./credit { Entry }
 import ./ledger { Ledger }
 import ./orders { Order }
 
-pub data Habits {
+pub data Statistics {
   by_reference: Int = 0,
   by_time_and_value: Int = 0,
   no_order: Int = 0,
@@ -12,19 +12,22 @@ pub data Habits {
   lags: List<Duration> = [],  // from click to order, for the claims whose click came first
 }
 
-pub fn by_platform(ledger: Ledger) -> Map<Text, Habits> {
-  var all = Map<Text, Habits>()
+pub fn by_platform(ledger: Ledger) -> Map<Text, Statistics> {
+  var all = Map<Text, Statistics>()
   for sale in ledger.sales {
     for entry in sale.entries {
-      all.get_or_insert(entry.conversion.platform, Habits {}).add(entry, sale.order)
+      all.get_or_insert(entry.conversion.platform, Statistics {}).add(entry, sale.order)
     }
   }
 
-  for orphan in ledger.orphans { all.get_or_insert(orphan.platform, Habits {}).no_order += 1 }
+  for orphan in ledger.orphans {
+    all.get_or_insert(orphan.platform, Statistics {}).no_order += 1
+  }
+
   all
 }
 
-fn Habits.add(edit self, entry: Entry, order: Order) {
+fn Statistics.add(edit self, entry: Entry, order: Order) {
   if entry.conversion.names(order) { @by_reference += 1 } else { @by_time_and_value += 1 }
 
   click = entry.conversion.clicked_at else return
@@ -38,8 +41,8 @@ fn Habits.add(edit self, entry: Entry, order: Order) {
 }
 
 // Of two middle lags, this is the shorter.
-pub fn Habits.median_lag(self) -> Duration? {
+pub fn Statistics.median_lag(self) -> Duration? {
   if @lags.is_empty() { none } else { @lags.sorted()[(@lags.size - 1) / 2] }
 }
 
-pub fn Habits.longest_lag(self) -> Duration? { @lags.max() }
+pub fn Statistics.longest_lag(self) -> Duration? { @lags.max() }

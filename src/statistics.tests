@@ -17,7 +17,7 @@ test "each claim is counted by how it was paired, and by its lag" {
   all = by_platform(
     ledger.build([order("a", 100)], claims, [0, 0, 0, 0, 0, 0, none, none], Windows {})
   )
-  expect all["x"] is Habits {
+  expect all["x"] is Statistics {
     by_reference: 1,
     by_time_and_value: 5,
     no_order: 1,
@@ -27,6 +27,6 @@ test "each claim is counted by how it was paired, and by its lag" {
   }
 
   expect (all["x"].median_lag(), all["x"].longest_lag()) == (1h, 200h)
-  expect all["y"] == Habits { no_order: 1 }
+  expect all["y"] == Statistics { no_order: 1 }
   expect all["y"].median_lag() is none
 }
