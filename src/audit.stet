@@ -1,8 +1,8 @@
 // The whole job, from orders and claims to the figures in the report.
-import ./basis { Bases }
 import ./conversions { Conversion }
 import ./credit { claims_on, has_true_verdict, is_in_time }
 import ./fitting { fits_order_spec }
+import ./habits { Habits }
 import ./inference
 import ./ledger { Ledger }
 import ./orders { Order }
@@ -12,12 +12,12 @@ import ./windows { Windows }
 
 // Only `run` makes one.
 pub type Audit {
-  pub readonly bases: Bases,
+  pub readonly habits: Habits,
   pub readonly ledger: Ledger,
   pub readonly statement: Statement,
 }
   // Each claim's money is in its own platform's column, in the step that its verdict calls for.
-  claim statement.has_own_figures(@statement, @ledger, @bases)
+  claim statement.has_own_figures(@statement, @ledger, @habits)
 
 spec fn names_any(conversion: Conversion, orders: [Order]) -> Bool {
   orders.any(order => conversion.reference == order.reference)
@@ -41,7 +41,7 @@ pub fn run(
   claim every platform: Text {
     result.statement.figure(platform, :claimed) == claimed_by(platform, conversions)
   } by {
-    statement.claimed_is_own(result.ledger, result.bases, conversions, platform)
+    statement.claimed_is_own(result.ledger, result.habits, conversions, platform)
   }
 
   // The platforms together are never credited with more than the shop sold.
@@ -67,7 +67,7 @@ pub fn run(
       if names_any(each, orders) {
         each.reference == sale.order.reference
       } else {
-        fits_order_spec(each, sale.order, result.bases.of(each.platform), tolerance)
+        fits_order_spec(each, sale.order, result.habits.of(each.platform), tolerance)
       }
     }
   }
@@ -80,7 +80,7 @@ pub fn run(
     every each in claims_on(sale) {
       every other in result.ledger.sales {
         if each.reference != sale.order.reference
-            and is_strictly_nearer(each, other.order, sale.order, result.bases.of(each.platform)) {
+            and is_strictly_nearer(each, other.order, sale.order, result.habits.of(each.platform)) {
           any earlier in claims_on(other) {
             earlier.platform == each.platform
               and (earlier.reference == other.order.reference
@@ -93,12 +93,12 @@ pub fn run(
 
   // A platform's habit is one that fits the most of its claims.
   claim if inference.have_own_references(orders) {
-    inference.bases_fit_most_claims(result.bases, orders, conversions, tolerance)
+    inference.habits_fit_most_claims(result.habits, orders, conversions, tolerance)
   }
 
-  Pairing { pairs, bases } = pairing.pair(orders, conversions, tolerance)
+  Pairing { pairs, habits } = pairing.pair(orders, conversions, tolerance)
   settled = ledger.build(orders, conversions, pairs, windows)
   proof ledger.holds_the_paired(settled, conversions, pairs)
-  figures = statement.of(settled, bases)
-  Audit { bases, ledger: settled, statement: figures }
+  figures = statement.of(settled, habits)
+  Audit { habits, ledger: settled, statement: figures }
 }

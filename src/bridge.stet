@@ -1,7 +1,7 @@
 // The steps from what was claimed to what was earned, for one claim or for many.
-import ./basis { Basis, extras }
 import ./conversions { Conversion }
 import ./credit { Entry }
+import ./habits { Habit, extras }
 import ./money { Cents }
 import ./orders { Order }
 
@@ -58,15 +58,15 @@ pub spec fn orphan_figure(conversion: Conversion, figure: Figure) -> Int {
 }
 
 // What a claim on an order adds to a figure.
-pub spec fn entry_figure(entry: Entry, order: Order, basis: Basis, figure: Figure) -> Int {
+pub spec fn entry_figure(entry: Entry, order: Order, habit: Habit, figure: Figure) -> Int {
   value = entry.conversion.value
-  excess = value - order.goods - extras(basis, order)
+  excess = value - order.goods - extras(habit, order)
   match (entry.verdict, figure) {
     (_, :claimed) => value
     (:duplicate, :change(:duplicates)) => -value
     (:no_click, :change(:no_click)) => -value
     (:outside_window, :change(:outside_window)) => -value
-    (:earned(_), :change(:tax_and_shipping)) => -extras(basis, order)
+    (:earned(_), :change(:tax_and_shipping)) => -extras(habit, order)
     (:earned(_), :change(:overstated)) => -max(excess, 0)
     (:earned(_), :change(:understated)) => max(-excess, 0)
     (:earned(share), :change(:shared)) => share.goods - order.goods
@@ -93,10 +93,10 @@ pub fn of_orphan(conversion: Conversion) -> Bridge {
   written_off(conversion, :no_order)
 }
 
-pub fn of_entry(entry: Entry, order: Order, basis: Basis) -> Bridge {
+pub fn of_entry(entry: Entry, order: Order, habit: Habit) -> Bridge {
   claim result.claimed == entry.conversion.value and result.earned == entry.credit()
   claim every figure: Figure {
-    result.figure(figure) == entry_figure(entry, order, basis, figure)
+    result.figure(figure) == entry_figure(entry, order, habit, figure)
   }
 
   match entry.verdict {
@@ -105,7 +105,7 @@ pub fn of_entry(entry: Entry, order: Order, basis: Basis) -> Bridge {
     :outside_window => written_off(entry.conversion, :outside_window)
     :earned(share) => {
       value = entry.conversion.value
-      expected = basis.value_of(order)
+      expected = habit.value_of(order)
       var changes: [Cents; step_count] = [0; step_count]
       misstated: Step = if value > expected { :overstated } else { :understated }
       changes[Int(misstated)] = expected - value

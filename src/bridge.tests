@@ -7,9 +7,9 @@ fn steps(bridge: Bridge) -> Text {
   "{bridge.claimed}: {changes}: {bridge.earned}"
 }
 
-fn judged(value: u16, verdict: Verdict, basis: Basis = :goods_only) -> Bridge {
+fn judged(value: u16, verdict: Verdict, habit: Habit = :goods_only) -> Bridge {
   sold = Order { ..order("1", 100), tax: 10, shipping: 4 }
-  of_entry(Entry { conversion: clicked("a", value), verdict }, sold, basis)
+  of_entry(Entry { conversion: clicked("a", value), verdict }, sold, habit)
 }
 
 test "a claim that earns nothing is written off whole, in one step" {

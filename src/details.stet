@@ -3,10 +3,10 @@ import csv
 import printf
 import time
 import ./audit { Audit }
-import ./basis { Bases }
 import ./bridge { Bridge, Figure, Step }
 import ./conversions { Conversion }
 import ./credit { Sale, Verdict, claims_on }
+import ./habits { Habits }
 import ./ledger { Ledger, claims_in }
 import ./money
 import ./statement { entries_figure, orphans_figure, sales_figure }
@@ -51,11 +51,11 @@ fn sheet_of(audit: Audit, with_campaigns: Bool) -> Sheet {
     invariant every platform: Text {
       every figure: Figure {
         rows_figure(sheet.rows, platform, figure)
-          == sales_figure(sales[..at], audit.bases, platform, figure)
+          == sales_figure(sales[..at], audit.habits, platform, figure)
       }
     }
 
-    sheet.add_sale(sale, audit.bases)
+    sheet.add_sale(sale, audit.habits)
   }
 
   for at, orphan in orphans {
@@ -64,7 +64,7 @@ fn sheet_of(audit: Audit, with_campaigns: Bool) -> Sheet {
     invariant every platform: Text {
       every figure: Figure {
         rows_figure(sheet.rows, platform, figure)
-          == sales_figure(sales, audit.bases, platform, figure)
+          == sales_figure(sales, audit.habits, platform, figure)
             + orphans_figure(orphans[..at], platform, figure)
       }
     }
@@ -75,13 +75,13 @@ fn sheet_of(audit: Audit, with_campaigns: Bool) -> Sheet {
   sheet
 }
 
-fn Sheet.add_sale(edit self, sale: Sale, bases: Bases) {
+fn Sheet.add_sale(edit self, sale: Sale, habits: Habits) {
   claim @rows.map(row => row.conversion) == (old @rows).map(row => row.conversion) + claims_on(sale)
   claim every platform: Text {
     every figure: Figure {
       rows_figure(@rows, platform, figure)
         == rows_figure(old @rows, platform, figure)
-          + entries_figure(sale.entries, sale.order, bases, platform, figure)
+          + entries_figure(sale.entries, sale.order, habits, platform, figure)
     }
   }
 
@@ -89,7 +89,7 @@ fn Sheet.add_sale(edit self, sale: Sale, bases: Bases) {
     conversion = entry.conversion
     paired_by = if conversion.names(sale.order) { "reference" } else { "time_and_value" }
     outcome: List<Text> = [safe(sale.order.reference), paired_by, verdict_name(entry.verdict)]
-    @add(conversion, outcome, bridge.of_entry(entry, sale.order, bases.of(conversion.platform)))
+    @add(conversion, outcome, bridge.of_entry(entry, sale.order, habits.of(conversion.platform)))
   }
 }
 

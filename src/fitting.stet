@@ -1,7 +1,7 @@
 // Finds the orders that a claim could be about: the one that it names, or those that fit its time
 // and value.
-import ./basis { Basis, extras }
 import ./conversions { Conversion }
+import ./habits { Habit, extras }
 import ./orders { Order }
 import ./timeline { Taken, Timeline }
 
@@ -34,24 +34,24 @@ pub fn by_reference(orders: [Order], conversions: [Conversion]) -> List<Size?> {
   conversions.map(conversion => positions.get(try conversion.reference))
 }
 
-// Whether a claim has exactly the order's value on this basis, and is within the tolerance of it.
+// Whether a claim has exactly the order's value with this habit, and is within the tolerance of it.
 pub spec fn fits_order_spec(
   conversion: Conversion,
   order: Order,
-  basis: Basis,
+  habit: Habit,
   tolerance: Duration,
 ) -> Bool {
   gap = order.placed_at.micros() - conversion.converted_at.micros()
-  conversion.value == order.goods + extras(basis, order)
+  conversion.value == order.goods + extras(habit, order)
     and -tolerance.micros() <= gap <= tolerance.micros()
 }
 
 // The same test as fits_order_spec, for the program to run. They're kept apart so that one slip
 // can't change both.
-pub fn fits_order(conversion: Conversion, order: Order, basis: Basis, tolerance: Duration) -> Bool {
-  claim result == fits_order_spec(conversion, order, basis, tolerance)
+pub fn fits_order(conversion: Conversion, order: Order, habit: Habit, tolerance: Duration) -> Bool {
+  claim result == fits_order_spec(conversion, order, habit, tolerance)
 
-  basis.value_of(order) == conversion.value and time_apart(conversion, order) <= tolerance
+  habit.value_of(order) == conversion.value and time_apart(conversion, order) <= tolerance
 }
 
 pub fn time_apart(conversion: Conversion, order: Order) -> Duration {
@@ -61,33 +61,33 @@ pub fn time_apart(conversion: Conversion, order: Order) -> Duration {
 // Searches the orders by time and value.
 pub type Finder {
   pub readonly orders: [Order],
-  pub readonly timelines: List<Timeline>,  // one for each basis
+  pub readonly timelines: List<Timeline>,  // one for each habit
   pub readonly tolerance: Duration,
 }
 
 pub fn Finder.new(orders: [Order], tolerance: Duration) -> Finder {
-  Finder { orders, timelines: Basis.all.map(basis => Timeline(orders, basis)), tolerance }
+  Finder { orders, timelines: Habit.all.map(habit => Timeline(orders, habit)), tolerance }
 }
 
 // The position of the nearest order that fits a claim and isn't taken.
 pub fn Finder.nearest_untaken(
   self,
   conversion: Conversion,
-  basis: Basis,
+  habit: Habit,
   edit taken: Taken,
 ) -> Size? {
-  at = try @timelines[Int(basis)].nearest(conversion.value, conversion.converted_at, edit taken)
-  if fits_order(conversion, @orders[at], basis, @tolerance) { at } else { none }
+  at = try @timelines[Int(habit)].nearest(conversion.value, conversion.converted_at, edit taken)
+  if fits_order(conversion, @orders[at], habit, @tolerance) { at } else { none }
 }
 
-pub fn Finder.nearest_of_all(self, conversion: Conversion, basis: Basis) -> Size? {
+pub fn Finder.nearest_of_all(self, conversion: Conversion, habit: Habit) -> Size? {
   var taken = Taken.empty()
-  @nearest_untaken(conversion, basis, edit taken)
+  @nearest_untaken(conversion, habit, edit taken)
 }
 
 pub spec fn Finder.is_indexed(self) -> Bool {
-  @timelines.size == Basis.all.size
-    and every basis: Basis { @timelines[Int(basis)].is_of(@orders, basis) }
+  @timelines.size == Habit.all.size
+    and every habit: Habit { @timelines[Int(habit)].is_of(@orders, habit) }
 }
 
 // Whether `named` is the position of the order that a claim names, or none if it names no order.

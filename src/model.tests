@@ -199,7 +199,7 @@ fn add_order(edit all: Figures, world: World, order: Order, claims: [Conversion]
   }
 
   for rank, each in earners {
-    expected = values(order)[basis(world, each.platform)]
+    expected = values(order)[habit(world, each.platform)]
     goods = dealt(order.goods, earners.size, rank)
     kept = dealt(after_refunds(order), earners.size, rank)
     add(edit all, each, "overstated", min(expected - each.value, 0))
@@ -235,10 +235,10 @@ fn named(world: World, conversion: Conversion) -> Order? {
 }
 
 // The orders that fit a claim's time and value, nearest first.
-fn candidates(world: World, conversion: Conversion, basis_at: Int) -> List<Order> {
+fn candidates(world: World, conversion: Conversion, habit_at: Int) -> List<Order> {
   time = conversion.converted_at
   world.orders
-    .filter(order => values(order)[basis_at] == conversion.value)
+    .filter(order => values(order)[habit_at] == conversion.value)
     .filter(order => time - world.tolerance <= order.placed_at <= time + world.tolerance)
     .sorted_by(order => ((order.placed_at - time).abs(), order.placed_at, order.reference[..]))
 }
@@ -252,18 +252,18 @@ pub fn votes(world: World, platform: Str) -> List<Int> {
   }))
 }
 
-fn basis(world: World, platform: Str) -> Int {
+fn habit(world: World, platform: Str) -> Int {
   counts = votes(world, platform)
   leaders = [0, 1, 2, 3].filter(at => counts[at] == counts.max())
   leaders.sorted_by(at => total_distance(world, platform, at))[0]
 }
 
 // The microseconds from each claim that names no order to the nearest order that fits it.
-fn total_distance(world: World, platform: Str, basis_at: Int) -> i128 {
+fn total_distance(world: World, platform: Str, habit_at: Int) -> i128 {
   var total: i128 = 0
   for each in world.claims {
     if each.platform != platform or named(world, each) is not none { continue }
-    fitting = candidates(world, each, basis_at)
+    fitting = candidates(world, each, habit_at)
     nearest = fitting.first() else continue
     total += (nearest.placed_at - each.converted_at).abs().micros()
   }
@@ -294,7 +294,7 @@ fn pair_all(world: World) -> List<Paired> {
 }
 
 fn by_time_and_value(world: World, new: Conversion, paired: [Paired]) -> Order? {
-  fitting = candidates(world, new, basis(world, new.platform))
+  fitting = candidates(world, new, habit(world, new.platform))
   earlier =
     paired.filter(each => each.conversion.platform == new.platform and each.order is not none)
   alike = earlier.filter(each => each.conversion.value == new.value)

@@ -1,8 +1,8 @@
 // Decides which order each claim is about.
-import ./basis { Bases, Basis, extras }
 import ./conversions { Conversion }
 import ./fitting { Finder, fits_order, fits_order_spec, time_apart }
-import ./inference { bases_fit_most_claims, have_own_references }
+import ./habits { Habits, Habit, extras }
+import ./inference { habits_fit_most_claims, have_own_references }
 import ./orders { Order }
 import ./repeats { Repeats, clues }
 import ./timeline { Taken, micros_apart }
@@ -10,7 +10,7 @@ import ./timeline { Taken, micros_apart }
 // For each claim, the position of its order, or none if it has no order.
 pub type Pairs = List<Size?>
 
-pub data Pairing { pairs: Pairs, bases: Bases }
+pub data Pairing { pairs: Pairs, habits: Habits }
 
 pub fn pair(orders: [Order], conversions: [Conversion], tolerance: Duration) -> Pairing {
   claim result.pairs.size == conversions.size
@@ -28,7 +28,7 @@ pub fn pair(orders: [Order], conversions: [Conversion], tolerance: Duration) -> 
       fits_order_spec(
         conversions[i],
         orders[at],
-        result.bases.of(conversions[i].platform),
+        result.habits.of(conversions[i].platform),
         tolerance,
       )
     }
@@ -39,7 +39,12 @@ pub fn pair(orders: [Order], conversions: [Conversion], tolerance: Duration) -> 
   claim every i, conversion in conversions {
     if result.pairs[i] is some(at) and conversion.reference != orders[at].reference {
       every other, order in orders {
-        if is_strictly_nearer(conversion, order, orders[at], result.bases.of(conversion.platform)) {
+        if is_strictly_nearer(
+          conversion,
+          order,
+          orders[at],
+          result.habits.of(conversion.platform),
+        ) {
           any j, earlier in conversions {
             result.pairs[j] == other
               and earlier.platform == conversion.platform
@@ -51,29 +56,37 @@ pub fn pair(orders: [Order], conversions: [Conversion], tolerance: Duration) -> 
     }
   }
 
-  // Each platform's basis is one that fits the most of its claims.
+  // Each platform's habit is one that fits the most of its claims.
   claim if have_own_references(orders) {
-    bases_fit_most_claims(result.bases, orders, conversions, tolerance)
+    habits_fit_most_claims(result.habits, orders, conversions, tolerance)
   }
 
   named = fitting.by_reference(orders, conversions)
   finder = Finder(orders, tolerance)
-  bases = inference.infer_bases(finder, conversions, named)
-  pairs = pair_in_turn(finder, conversions, named, bases)
-  Pairing { pairs, bases }
+  habits = inference.infer_habits(finder, conversions, named)
+  pairs = pair_in_turn(finder, conversions, named, habits)
+  Pairing { pairs, habits }
 }
 
 // The orders that one platform's claims have been paired with so far.
 data History { taken: Taken = Taken.empty(), repeats: Repeats = Repeats.empty() }
 
 // A claim that names an order keeps it, but takes a turn too, so that later claims know of it.
-fn pair_in_turn(finder: Finder, conversions: [Conversion], named: [Size?], bases: Bases) -> Pairs {
+fn pair_in_turn(
+  finder: Finder,
+  conversions: [Conversion],
+  named: [Size?],
+  habits: Habits,
+) -> Pairs {
   require named.size == conversions.size
   proved require finder.is_indexed()
   claim result.size == named.size
-  claim every i in 0..named.size { may_pair(finder, conversions[i], named[i], bases, result[i]) }
   claim every i in 0..named.size {
-    passes_over_none(finder, conversions, named, bases, result, i)
+    may_pair(finder, conversions[i], named[i], habits, result[i])
+  }
+
+  claim every i in 0..named.size {
+    passes_over_none(finder, conversions, named, habits, result, i)
   }
 
   var pairs = copy named, histories = Map<Text, History>()
@@ -81,32 +94,32 @@ fn pair_in_turn(finder: Finder, conversions: [Conversion], named: [Size?], bases
   for turn, i in turns {
     invariant pairs.size == named.size
     invariant every j in 0..named.size {
-      may_pair(finder, conversions[j], named[j], bases, pairs[j])
+      may_pair(finder, conversions[j], named[j], habits, pairs[j])
     }
 
     invariant every j in 0..named.size { pairs[j] == named[j] or turns[..turn].has(j) }
     invariant every j in 0..named.size {
-      passes_over_none(finder, conversions, named, bases, pairs, j)
+      passes_over_none(finder, conversions, named, habits, pairs, j)
     }
 
     // An order is marked as taken only if one of that platform's claims has it.
     invariant every platform, known in histories {
       every position in 0..finder.orders.size {
-        if finder.timelines[Int(bases.of(platform))].is_taken(position, known.taken) {
+        if finder.timelines[Int(habits.of(platform))].is_taken(position, known.taken) {
           any j, earlier in conversions { pairs[j] == position and earlier.platform == platform }
         }
       }
     }
 
     conversion = conversions[i]
-    basis = bases.of(conversion.platform)
+    habit = habits.of(conversion.platform)
     edit history = histories.get_or_insert_by(conversion.platform, () => History {})
-    at = named[i] else choose_order(finder, conversion, basis, edit history) else continue
+    at = named[i] else choose_order(finder, conversion, habit, edit history) else continue
     pairs[i] = at
-    finder.timelines[Int(basis)].mark_taken(at, edit history.taken)
+    finder.timelines[Int(habit)].mark_taken(at, edit history.taken)
 
     // A claim may name an order of another value, which its repeats wouldn't fit.
-    if basis.value_of(finder.orders[at]) == conversion.value {
+    if habit.value_of(finder.orders[at]) == conversion.value {
       history.repeats.remember(conversion, finder.orders[at].placed_at, at)
     }
   }
@@ -136,30 +149,30 @@ fn pairing_order(conversions: [Conversion], named: [Size?]) -> List<Int> {
 fn choose_order(
   finder: Finder,
   conversion: Conversion,
-  basis: Basis,
+  habit: Habit,
   edit history: History,
 ) -> Size? {
   proved require finder.is_indexed()
   claim if result is some(at) {
-    at < finder.orders.size and fits_order(conversion, finder.orders[at], basis, finder.tolerance)
+    at < finder.orders.size and fits_order(conversion, finder.orders[at], habit, finder.tolerance)
   }
 
   claim if result is some(at) {
     every other, order in finder.orders {
-      if is_strictly_nearer(conversion, order, finder.orders[at], basis) {
-        finder.timelines[Int(basis)].is_taken(other, (old history).taken)
+      if is_strictly_nearer(conversion, order, finder.orders[at], habit) {
+        finder.timelines[Int(habit)].is_taken(other, (old history).taken)
       }
     }
   }
 
   claim every position: Int {
-    finder.timelines[Int(basis)].is_taken(position, history.taken)
-      == finder.timelines[Int(basis)].is_taken(position, (old history).taken)
+    finder.timelines[Int(habit)].is_taken(position, history.taken)
+      == finder.timelines[Int(habit)].is_taken(position, (old history).taken)
   }
 
-  repeated = repeated_order(finder, conversion, basis, history)
-  unclaimed = finder.nearest_untaken(conversion, basis, edit history.taken) else {
-    return repeated else finder.nearest_of_all(conversion, basis)
+  repeated = repeated_order(finder, conversion, habit, history)
+  unclaimed = finder.nearest_untaken(conversion, habit, edit history.taken) else {
+    return repeated else finder.nearest_of_all(conversion, habit)
   }
 
   original = repeated else return unclaimed
@@ -169,24 +182,24 @@ fn choose_order(
 }
 
 // The order of an earlier claim that this one looks like a repeat of, if it fits this one too.
-fn repeated_order(finder: Finder, conversion: Conversion, basis: Basis, history: History) -> Size? {
+fn repeated_order(finder: Finder, conversion: Conversion, habit: Habit, history: History) -> Size? {
   for clue in clues(conversion) {
     at = history.repeats.nearest_with(clue, conversion.converted_at) else continue
-    if fits_order(conversion, finder.orders[at], basis, finder.tolerance) { return at }
+    if fits_order(conversion, finder.orders[at], habit, finder.tolerance) { return at }
   }
 
   none
 }
 
-// Whether an order has a claim's value on this basis, and is strictly nearer than the chosen one.
+// Whether an order has a claim's value with this habit, and is strictly nearer than the chosen one.
 pub spec fn is_strictly_nearer(
   conversion: Conversion,
   order: Order,
   chosen: Order,
-  basis: Basis,
+  habit: Habit,
 ) -> Bool {
   time = conversion.converted_at
-  conversion.value == order.goods + extras(basis, order)
+  conversion.value == order.goods + extras(habit, order)
     and micros_apart(order.placed_at, time) < micros_apart(chosen.placed_at, time)
 }
 
@@ -195,14 +208,14 @@ spec fn may_pair(
   finder: Finder,
   conversion: Conversion,
   named: Size?,
-  bases: Bases,
+  habits: Habits,
   paired: Size?,
 ) -> Bool {
   if paired == named { return true }
   named is none
     and paired is some(at)
     and at < finder.orders.size
-    and fits_order(conversion, finder.orders[at], bases.of(conversion.platform), finder.tolerance)
+    and fits_order(conversion, finder.orders[at], habits.of(conversion.platform), finder.tolerance)
 }
 
 // Whether claim i has passed over no nearer order that was still unclaimed.
@@ -210,7 +223,7 @@ spec fn passes_over_none(
   finder: Finder,
   conversions: [Conversion],
   named: [Size?],
-  bases: Bases,
+  habits: Habits,
   pairs: [Size?],
   i: Int,
 ) -> Bool {
@@ -218,7 +231,7 @@ spec fn passes_over_none(
   if named[i] is not none { return true }
   at = pairs[i] else return true
   every other, order in finder.orders {
-    if is_strictly_nearer(conversion, order, finder.orders[at], bases.of(conversion.platform)) {
+    if is_strictly_nearer(conversion, order, finder.orders[at], habits.of(conversion.platform)) {
       any j, earlier in conversions {
         pairs[j] == other
           and earlier.platform == conversion.platform

@@ -30,7 +30,7 @@ test "the tolerance includes both of its ends, and nothing else" {
   expect paired([], [clicked("x", 100)]) == [none]
 }
 
-test "a platform with no references still has its basis inferred, and is paired on it" {
+test "a platform with no references still has its habit inferred, and is paired by it" {
   orders = [
     Order { ..order("a", 100), tax: 20, shipping: 5 },
     Order { ..order("b", 200), tax: 40, shipping: 5 },
@@ -38,7 +38,7 @@ test "a platform with no references still has its basis inferred, and is paired 
   ]
 
   pairing = pair(orders, [clicked("x", 120), clicked("x", 240), clicked("x", 300)], 10m)
-  expect pairing.bases.of("x") == :with_tax
+  expect pairing.habits.of("x") == :with_tax
   expect pairing.pairs == [0, 1, none]
 }
 
@@ -130,7 +130,7 @@ test "a claim that could repeat several goes with the nearest of their orders th
 test "no claim passes over a nearer order that its platform hasn't claimed" (seed: u64) {
   world = if each(true, false) { one_price_world(seed) } else { varied_world(seed) }
   World { orders, claims, .. } = world
-  Pairing { pairs, bases } = pair(orders, claims, world.tolerance)
+  Pairing { pairs, habits } = pair(orders, claims, world.tolerance)
   is_named = claims.map(each => orders.any(sold => each.names(sold)))
 
   for i, conversion in claims {
@@ -143,7 +143,7 @@ test "no claim passes over a nearer order that its platform hasn't claimed" (see
 
     for other, sold in orders {
       is_nearer = distance(conversion, sold) < distance(conversion, orders[at])
-      if is_nearer and bases.of(conversion.platform).value_of(sold) == conversion.value {
+      if is_nearer and habits.of(conversion.platform).value_of(sold) == conversion.value {
         expect earlier.any(j => pairs[j] == other)
       }
     }
@@ -172,7 +172,7 @@ test "prompt and honest claims get their own orders, whatever they have in commo
 }
 
 test "prompt and honest claims get their own orders, whatever their habit" (seed: u64) {
-  habit = each(Basis.all)
+  habit = each(Habit.all)
   var rng = random.new(seed), orders = List<Order>(), after = 0s
   for number in 0..rng.below(30) {
     // Prices differ by just the tax or the shipping, so a wrong habit often fits every claim too.

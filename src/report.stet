@@ -1,8 +1,8 @@
 // The report that a person reads.
 import unicode { Align }
 import ./audit { Audit }
-import ./basis { Bases }
 import ./bridge { Step }
+import ./habits { Habits }
 import ./money { Cents, grouped }
 import ./names { no_campaign }
 import ./returns { Account, Returns, Tally, ratio }
@@ -21,7 +21,7 @@ pub fn text(audit: Audit, windows: Windows, on_spend: Returns?) -> Text {
   if not platforms.is_empty() {
     all_statistics = statistics.by_platform(audit.ledger)
     sections.push(pairing_table(all_statistics, platforms))
-    sections.push(basis_table(audit.bases, platforms))
+    sections.push(habit_table(audit.habits, platforms))
     sections.push(lag_table(all_statistics, windows, platforms))
   }
 
@@ -69,8 +69,8 @@ fn pairing_table(all_statistics: Map<Text, Statistics>, platforms: [Text]) -> Te
   ])
 }
 
-fn basis_table(bases: Bases, platforms: [Text]) -> Text {
-  columns = platforms.map(platform => bases.evidence(platform))
+fn habit_table(habits: Habits, platforms: [Text]) -> Text {
+  columns = platforms.map(platform => habits.evidence(platform))
   tabulate([
     row("What the values include", platforms),
     row("  Tax", columns.map(column => "{column.includes_tax()}")),

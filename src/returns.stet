@@ -1,9 +1,9 @@
 // Adds up what each campaign cost, claimed and earned.
 import ./audit { Audit }
-import ./basis { Bases }
 import ./conversions { Conversion }
 import ./credit { Entry, Sale }
 import ./fees { Rate, is_near, nearest }
+import ./habits { Habits }
 import ./money { Cents }
 import ./spending { Spend }
 import ./statement { entries_figure, orphans_figure, sales_figure }
@@ -196,7 +196,7 @@ pub fn of(audit: Audit, spent: [Spend]) -> Returns {
         and result.figure(row, :earned) == audit.statement.figure(row.platform, :earned)
     }
   } by {
-    same_as_steps(audit.ledger.sales, audit.bases, row)
+    same_as_steps(audit.ledger.sales, audit.habits, row)
     spec orphans = audit.ledger.orphans
     prove from_orphans(orphans, row, :claimed) == orphans_figure(orphans, row.platform, :claimed)
     prove from_orphans(orphans, row, :earned) == orphans_figure(orphans, row.platform, :earned)
@@ -215,17 +215,17 @@ pub fn of(audit: Audit, spent: [Spend]) -> Returns {
   returns
 }
 
-proof fn same_as_steps(sales: [Sale], bases: Bases, row: Row) {
+proof fn same_as_steps(sales: [Sale], habits: Habits, row: Row) {
   require row.campaign is none
-  claim from_sales(sales, row, :claimed) == sales_figure(sales, bases, row.platform, :claimed)
-  claim from_sales(sales, row, :earned) == sales_figure(sales, bases, row.platform, :earned)
+  claim from_sales(sales, row, :claimed) == sales_figure(sales, habits, row.platform, :claimed)
+  claim from_sales(sales, row, :earned) == sales_figure(sales, habits, row.platform, :earned)
 
   last = sales.last() else return
-  same_as_steps(sales[..sales.size - 1], bases, row)
+  same_as_steps(sales[..sales.size - 1], habits, row)
   prove last.entries.sum(entry => from_entry(entry, last, row, :claimed))
-    == entries_figure(last.entries, last.order, bases, row.platform, :claimed)
+    == entries_figure(last.entries, last.order, habits, row.platform, :claimed)
   prove last.entries.sum(entry => from_entry(entry, last, row, :earned))
-    == entries_figure(last.entries, last.order, bases, row.platform, :earned)
+    == entries_figure(last.entries, last.order, habits, row.platform, :earned)
 }
 
 // Each platform that has a good claim has just one that earns, so it's enough to count those.

@@ -1,8 +1,8 @@
 // Adds up a ledger into the figures that step from claimed to real revenue.
-import ./basis { Bases }
 import ./bridge { Bridge, Figure, Step, entry_figure, orphan_figure }
 import ./conversions { Conversion }
 import ./credit { Entry, Sale, claims_on }
+import ./habits { Habits }
 import ./ledger { Ledger, claimed_in, claimed_on, claims_in }
 import ./money { Cents }
 import ./orders { Order }
@@ -35,19 +35,19 @@ pub spec fn Statement.figure(self, platform: Str, figure: Figure) -> Int {
 pub spec fn entries_figure(
   entries: [Entry],
   order: Order,
-  bases: Bases,
+  habits: Habits,
   platform: Str,
   figure: Figure,
 ) -> Int {
   entries.sum(entry => if entry.conversion.platform == platform {
-    entry_figure(entry, order, bases.of(platform), figure)
+    entry_figure(entry, order, habits.of(platform), figure)
   } else {
     0
   })
 }
 
-pub spec fn sales_figure(sales: [Sale], bases: Bases, platform: Str, figure: Figure) -> Int {
-  sales.sum(sale => entries_figure(sale.entries, sale.order, bases, platform, figure))
+pub spec fn sales_figure(sales: [Sale], habits: Habits, platform: Str, figure: Figure) -> Int {
+  sales.sum(sale => entries_figure(sale.entries, sale.order, habits, platform, figure))
 }
 
 pub spec fn orphans_figure(orphans: [Conversion], platform: Str, figure: Figure) -> Int {
@@ -55,11 +55,11 @@ pub spec fn orphans_figure(orphans: [Conversion], platform: Str, figure: Figure)
 }
 
 // Each amount in a platform's column is the sum over its own claims, and over no others.
-pub spec fn has_own_figures(statement: Statement, ledger: Ledger, bases: Bases) -> Bool {
+pub spec fn has_own_figures(statement: Statement, ledger: Ledger, habits: Habits) -> Bool {
   every platform: Text {
     every figure: Figure {
       statement.figure(platform, figure)
-        == sales_figure(ledger.sales, bases, platform, figure)
+        == sales_figure(ledger.sales, habits, platform, figure)
           + orphans_figure(ledger.orphans, platform, figure)
     }
   }
@@ -71,35 +71,35 @@ pub spec fn claimed_by(platform: Str, conversions: [Conversion]) -> Int {
 
 pub proof fn claimed_is_own(
   ledger: Ledger,
-  bases: Bases,
+  habits: Habits,
   conversions: [Conversion],
   platform: Str,
 ) {
   require is_permutation(claims_in(ledger), conversions)
-  claim sales_figure(ledger.sales, bases, platform, :claimed)
+  claim sales_figure(ledger.sales, habits, platform, :claimed)
       + orphans_figure(ledger.orphans, platform, :claimed)
     == claimed_by(platform, conversions)
 
-  claimed_on_sales(ledger.sales, bases, platform)
+  claimed_on_sales(ledger.sales, habits, platform)
   prove claimed_by(platform, claims_in(ledger)) == claimed_by(platform, conversions)
 }
 
-proof fn claimed_on_sales(sales: [Sale], bases: Bases, platform: Str) {
-  claim sales_figure(sales, bases, platform, :claimed)
+proof fn claimed_on_sales(sales: [Sale], habits: Habits, platform: Str) {
+  claim sales_figure(sales, habits, platform, :claimed)
     == claimed_by(platform, sales.flat_map(sale => claims_on(sale)))
 
   last = sales.last() else return
-  claimed_on_sales(sales[..sales.size - 1], bases, platform)
-  prove entries_figure(last.entries, last.order, bases, platform, :claimed)
+  claimed_on_sales(sales[..sales.size - 1], habits, platform)
+  prove entries_figure(last.entries, last.order, habits, platform, :claimed)
     == claimed_by(platform, claims_on(last))
 }
 
-pub fn of(ledger: Ledger, bases: Bases) -> Statement {
+pub fn of(ledger: Ledger, habits: Habits) -> Statement {
   claim result.total.claimed == claimed_in(ledger)
   claim result.real == ledger.sales.sum(sale => sale.order.revenue())
   claim result.total.earned == ledger.sales.sum(sale => sale.entries.sum(entry => entry.credit()))
   claim adds_up(result)
-  claim has_own_figures(result, ledger, bases)
+  claim has_own_figures(result, ledger, habits)
 
   var statement = Statement {}
   for at, sale in ledger.sales {
@@ -112,11 +112,11 @@ pub fn of(ledger: Ledger, bases: Bases) -> Statement {
     invariant every platform: Text {
       every figure: Figure {
         statement.figure(platform, figure)
-          == sales_figure(ledger.sales[..at], bases, platform, figure)
+          == sales_figure(ledger.sales[..at], habits, platform, figure)
       }
     }
 
-    statement.add_sale(sale, bases)
+    statement.add_sale(sale, habits)
   }
 
   spec on_sales = statement.total
@@ -130,7 +130,7 @@ pub fn of(ledger: Ledger, bases: Bases) -> Statement {
     invariant every platform: Text {
       every figure: Figure {
         statement.figure(platform, figure)
-          == sales_figure(ledger.sales, bases, platform, figure)
+          == sales_figure(ledger.sales, habits, platform, figure)
             + orphans_figure(ledger.orphans[..at], platform, figure)
       }
     }
@@ -141,7 +141,7 @@ pub fn of(ledger: Ledger, bases: Bases) -> Statement {
   statement
 }
 
-fn Statement.add_sale(edit self, sale: Sale, bases: Bases) {
+fn Statement.add_sale(edit self, sale: Sale, habits: Habits) {
   claim @total.claimed == old @total.claimed + claimed_on(sale)
   claim @total.earned == old @total.earned + sale.entries.sum(entry => entry.credit())
   claim @real == old @real + sale.order.revenue()
@@ -150,7 +150,7 @@ fn Statement.add_sale(edit self, sale: Sale, bases: Bases) {
     every figure: Figure {
       @figure(platform, figure)
         == (old self).figure(platform, figure)
-          + entries_figure(sale.entries, sale.order, bases, platform, figure)
+          + entries_figure(sale.entries, sale.order, habits, platform, figure)
     }
   }
 
@@ -159,12 +159,12 @@ fn Statement.add_sale(edit self, sale: Sale, bases: Bases) {
       every figure: Figure {
         @figure(name, figure)
           == (old self).figure(name, figure)
-            + entries_figure(sale.entries[..at], sale.order, bases, name, figure)
+            + entries_figure(sale.entries[..at], sale.order, habits, name, figure)
       }
     }
 
     platform = entry.conversion.platform
-    @add_claim(platform, bridge.of_entry(entry, sale.order, bases.of(platform)))
+    @add_claim(platform, bridge.of_entry(entry, sale.order, habits.of(platform)))
   }
 
   if not sale.is_earned() { @unearned += sale.order.revenue() }

@@ -1,5 +1,5 @@
 // An index of the orders by value and time, for pairing the claims that name no order.
-import ./basis { Basis }
+import ./habits { Habit }
 import ./money { Cents }
 import ./orders { Order }
 
@@ -17,13 +17,13 @@ pub type Timeline {
   }
 
 // Whether each of these orders has one slot, with its own value and time, and there are no others.
-pub spec fn Timeline.is_of(self, orders: [Order], basis: Basis) -> Bool {
+pub spec fn Timeline.is_of(self, orders: [Order], habit: Habit) -> Bool {
   @slot_of.size == orders.size
     and every position, at in @slot_of { at < @slots.size and @slots[at].position == position }
     and every at, slot in @slots {
       slot.position < orders.size
         and @slot_of[slot.position] == at
-        and slot.value == basis.value_of(orders[slot.position])
+        and slot.value == habit.value_of(orders[slot.position])
         and slot.placed_at == orders[slot.position].placed_at
     }
 }
@@ -57,11 +57,11 @@ spec fn are_sound(links: Map<Int, Int>, is_forward: Bool) -> Bool {
 
 pub fn Taken.empty() -> Taken { Taken {} }
 
-pub fn Timeline.new(orders: [Order], basis: Basis) -> Timeline {
-  claim result.is_of(orders, basis)
+pub fn Timeline.new(orders: [Order], habit: Habit) -> Timeline {
+  claim result.is_of(orders, habit)
 
   var slots = List.filled_by(orders.size, position => Slot {
-    value: basis.value_of(orders[position]),
+    value: habit.value_of(orders[position]),
     placed_at: orders[position].placed_at,
     position,
   })

@@ -1,19 +1,19 @@
 import ./samples { order }
 
 // What's inferred from these claims, each for goods of 100 with this tax and shipping.
-fn inferred(claims: [(u8, u8, Int)]) -> (Basis, Answer, Answer) {
-  var bases = Bases.empty()
+fn inferred(claims: [(u8, u8, Int)]) -> (Habit, Answer, Answer) {
+  var habits = Habits.empty()
   for (tax, shipping, value) in claims {
     sold = Order { ..order("1", 100), tax, shipping, refunded: 30 }
-    bases.observe("a", basis => if basis.value_of(sold) == value { 0s } else { none })
-    bases.observe("another", basis => if basis is :with_shipping { 1m } else { none })
+    habits.observe("a", habit => if habit.value_of(sold) == value { 0s } else { none })
+    habits.observe("another", habit => if habit is :with_shipping { 1m } else { none })
   }
 
-  evidence = bases.evidence("a")
-  (bases.of("a"), evidence.includes_tax(), evidence.includes_shipping())
+  evidence = habits.evidence("a")
+  (habits.of("a"), evidence.includes_tax(), evidence.includes_shipping())
 }
 
-test "each basis is recognized" {
+test "each habit is recognized" {
   expect inferred([(20, 5, 100)]) == (:goods_only, :no, :no)
   expect inferred([(20, 5, 120)]) == (:with_tax, :yes, :no)
   expect inferred([(20, 5, 105)]) == (:with_shipping, :no, :yes)
@@ -34,12 +34,12 @@ test "what the orders can't show is unclear" {
 
 test "distance settles a tie, which is still unclear, but never outweighs a claim" {
   far = each(0s, 9000 * 365 * 24h)
-  var bases = Bases.empty()
-  for _ in 0..100 { bases.observe("a", _ => far) }
+  var habits = Habits.empty()
+  for _ in 0..100 { habits.observe("a", _ => far) }
 
-  bases.observe("a", basis => if basis is :with_both { far } else { far + 1us })
-  expect (bases.of("a"), bases.evidence("a").includes_shipping()) == (:with_both, :unclear)
+  habits.observe("a", habit => if habit is :with_both { far } else { far + 1us })
+  expect (habits.of("a"), habits.evidence("a").includes_shipping()) == (:with_both, :unclear)
 
-  bases.observe("a", basis => if basis is :with_tax { far } else { none })
-  expect (bases.of("a"), bases.evidence("a").includes_shipping()) == (:with_tax, :no)
+  habits.observe("a", habit => if habit is :with_tax { far } else { none })
+  expect (habits.of("a"), habits.evidence("a").includes_shipping()) == (:with_tax, :no)
 }
