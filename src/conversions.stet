@@ -14,7 +14,7 @@ pub data Conversion {
   campaign: Frozen<Text> = Frozen.of(no_campaign),
 }
 
-pub fn Conversion.names(self, order: Order) -> Bool { @reference == order.reference }
+pub fn Conversion.refers_to(self, order: Order) -> Bool { @reference == order.reference }
 
 // Sorts the earliest first. It uses every field, so that the order of the rows never breaks a tie.
 // The campaign has to come last, or it could change a platform's figures.

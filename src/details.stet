@@ -87,7 +87,7 @@ fn Sheet.add_sale(edit self, sale: Sale, habits: Habits) {
 
   for entry in sale.entries {
     conversion = entry.conversion
-    paired_by = if conversion.names(sale.order) { "reference" } else { "time_and_value" }
+    paired_by = if conversion.refers_to(sale.order) { "reference" } else { "time_and_value" }
     outcome: List<Text> = [safe(sale.order.reference), paired_by, verdict_name(entry.verdict)]
     @add(conversion, outcome, bridge.of_entry(entry, sale.order, habits.of(conversion.platform)))
   }

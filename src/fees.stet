@@ -15,24 +15,24 @@ pub fn parse(text: Str) -> Rate? {
 }
 
 // The fee on this spend to the nearest cent, where half a cent rounds up.
-pub spec fn nearest(spend: Int, rate: Rate) -> Int {
+pub spec fn rounded_fee(spend: Int, rate: Rate) -> Int {
   spend * rate / 10_000 + if spend * rate % 10_000 >= 5000 { 1 } else { 0 }
 }
 
 // Whether a fee is less than a cent from the exact one on this spend.
-pub spec fn is_near(fee: Int, spend: Int, rate: Rate) -> Bool {
+pub spec fn is_within_a_cent(fee: Int, spend: Int, rate: Rate) -> Bool {
   (fee - 1) * 10_000 < spend * rate < (fee + 1) * 10_000
 }
 
 pub proof fn is_within_spend(fee: Int, spend: Int, rate: Rate) {
-  require spend >= 0, is_near(fee, spend, rate)
+  require spend >= 0, is_within_a_cent(fee, spend, rate)
   claim 0 <= fee <= spend
 }
 
 // The fee on this spend.
 pub fn on(spend: Cents, rate: Rate) -> Cents {
   require spend >= 0
-  claim result == nearest(spend, rate)
+  claim result == rounded_fee(spend, rate)
 
   (spend * rate + hundred_percent / 2) / hundred_percent
 }
@@ -41,14 +41,14 @@ pub fn on(spend: Cents, rate: Rate) -> Cents {
 // each gets its exact fee rounded down. Odd cents go to the largest fractions, and then by name.
 pub fn share_out(fee: Cents, spends: Map<Text, Cents>, rate: Rate) -> Map<Text, Cents> {
   proved require every _, spend in spends { spend >= 0 }
-  proved require is_near(fee, spends.values().sum(), rate)
+  proved require is_within_a_cent(fee, spends.values().sum(), rate)
   claim every name: Text { result.has(name) == spends.has(name) }
   claim result.values().sum() == fee
-  claim every name, spend in spends { is_near(result[name], spend, rate) }
+  claim every name, spend in spends { is_within_a_cent(result[name], spend, rate) }
 
   // Each gets its own nearest cent, unless those don't add up.
-  claim if spends.values().sum(spend => nearest(spend, rate)) == fee {
-    every name, spend in spends { result[name] == nearest(spend, rate) }
+  claim if spends.values().sum(spend => rounded_fee(spend, rate)) == fee {
+    every name, spend in spends { result[name] == rounded_fee(spend, rate) }
   }
 
   ranked =
@@ -58,8 +58,8 @@ pub fn share_out(fee: Cents, spends: Map<Text, Cents>, rate: Rate) -> Map<Text, 
   prove amounts.sum() == spends.values().sum()
   prove every amount in amounts { amount >= 0 }
   prove odd_cents == fee - amounts.sum(spend => spend * rate / 10_000)
-  prove amounts.sum(spend => nearest(spend, rate))
-    == spends.values().sum(spend => nearest(spend, rate))
+  prove amounts.sum(spend => rounded_fee(spend, rate))
+    == spends.values().sum(spend => rounded_fee(spend, rate))
   prove every i in 0..amounts.size {
     every j in 0..i { fraction(amounts[j], rate) >= fraction(amounts[i], rate) }
   }
@@ -101,7 +101,7 @@ proof fn count_fractions(spends: [Int], rate: Rate) {
   claim 0
     <= spends.sum() * rate - rounded_down * 10_000
     <= spends.count(spend => fraction(spend, rate) >= 1) * 10_000
-  claim spends.sum(spend => nearest(spend, rate))
+  claim spends.sum(spend => rounded_fee(spend, rate))
     == rounded_down + spends.count(spend => fraction(spend, rate) >= 5000)
 
   if not spends.is_empty() { count_fractions(spends[..spends.size - 1], rate) }

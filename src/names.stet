@@ -1,5 +1,5 @@
 // Gives each platform, campaign and reference one spelling, so that what reads the same is the
-// same.
+// same. It drops invisible characters from those, and from a table's headings too.
 import unicode
 
 pub const no_campaign = "(no campaign)"

@@ -99,7 +99,7 @@ test "a repeat wins its platform another order only if that's unclaimed and near
   world = one_price_world(seed)
   World { orders, claims, .. } = world
   pairs = pair(orders, claims, world.tolerance).pairs
-  is_named = claims.map(each => orders.any(sold => each.names(sold)))
+  is_named = claims.map(each => orders.any(sold => each.refers_to(sold)))
 
   for i, repeat in claims {
     if is_named[i] { continue }
@@ -131,7 +131,7 @@ test "no claim passes over a nearer order that its platform hasn't claimed" (see
   world = if each(true, false) { one_price_world(seed) } else { varied_world(seed) }
   World { orders, claims, .. } = world
   Pairing { pairs, habits } = pair(orders, claims, world.tolerance)
-  is_named = claims.map(each => orders.any(sold => each.names(sold)))
+  is_named = claims.map(each => orders.any(sold => each.refers_to(sold)))
 
   for i, conversion in claims {
     if is_named[i] { continue }

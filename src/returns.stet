@@ -2,7 +2,7 @@
 import ./audit { Audit }
 import ./conversions { Conversion }
 import ./credit { Entry, Sale }
-import ./fees { Rate, is_near, nearest }
+import ./fees { Rate, is_within_a_cent, rounded_fee }
 import ./habits { Habits }
 import ./money { Cents }
 import ./spending { Spend }
@@ -74,7 +74,7 @@ fn Account.add(edit self, campaign: Str, tally: Tally) {
 
 // Whether only the spend has changed, by its fee to within a cent.
 spec fn Tally.is_raised_from(self, before: Tally, rate: Rate) -> Bool {
-  is_near(@spend - before.spend, before.spend, rate)
+  is_within_a_cent(@spend - before.spend, before.spend, rate)
     and @claimed == before.claimed
     and @earned == before.earned
     and @earned_alone == before.earned_alone
@@ -85,16 +85,16 @@ spec fn Account.is_raised_from(self, before: Account, rate: Rate) -> Bool {
   @total.is_raised_from(before.total, rate)
     and (every name: Text { @by_campaign.has(name) == before.by_campaign.has(name) })
     and (every name, tally in before.by_campaign { @by_campaign[name].is_raised_from(tally, rate) })
-    and if before.by_campaign.values().sum(tally => nearest(tally.spend, rate))
+    and if before.by_campaign.values().sum(tally => rounded_fee(tally.spend, rate))
         == @total.spend - before.total.spend {
           every name, tally in before.by_campaign {
-            @by_campaign[name].spend == tally.spend + nearest(tally.spend, rate)
+            @by_campaign[name].spend == tally.spend + rounded_fee(tally.spend, rate)
           }
         }
 }
 
 fn Account.add_fee(edit self, fee: Cents, rate: Rate) {
-  proved require is_near(fee, @total.spend, rate)
+  proved require is_within_a_cent(fee, @total.spend, rate)
   claim @total.spend == old @total.spend + fee
   claim @is_raised_from(old self, rate)
 
@@ -280,7 +280,7 @@ fn Returns.add(edit self, platform: Str, campaign: Str, tally: Tally) {
 // The fee is worked out on the total, and shared out from there, so that the rows still add up.
 pub fn Returns.add_fee(edit self, rate: Rate) {
   spec before = (old self)
-  claim @total.spend == before.total.spend + nearest(before.total.spend, rate)
+  claim @total.spend == before.total.spend + rounded_fee(before.total.spend, rate)
   claim @total.is_raised_from(before.total, rate)
   claim every name: Text { @by_platform.has(name) == before.by_platform.has(name) }
   claim every name, account in before.by_platform {
@@ -288,10 +288,10 @@ pub fn Returns.add_fee(edit self, rate: Rate) {
   }
 
   // Each platform gets its own nearest cent, unless those don't add up.
-  claim if before.by_platform.values().sum(account => nearest(account.total.spend, rate))
-      == nearest(before.total.spend, rate) {
+  claim if before.by_platform.values().sum(account => rounded_fee(account.total.spend, rate))
+      == rounded_fee(before.total.spend, rate) {
     every name, account in before.by_platform {
-      @by_platform[name].total.spend == account.total.spend + nearest(account.total.spend, rate)
+      @by_platform[name].total.spend == account.total.spend + rounded_fee(account.total.spend, rate)
     }
   }
 
@@ -311,14 +311,14 @@ pub fn Returns.add_fee(edit self, rate: Rate) {
   prove spends.size == @by_platform.size
   prove spends.values() == @by_platform.values().map(account => account.total.spend)
   prove spends.values().sum() == @by_platform.values().sum(account => account.total.figure(:spend))
-  prove spends.values().sum(spend => nearest(spend, rate))
-    == @by_platform.values().sum(account => nearest(account.total.spend, rate))
+  prove spends.values().sum(spend => rounded_fee(spend, rate))
+    == @by_platform.values().sum(account => rounded_fee(account.total.spend, rate))
   prove every name: Text { spends.has(name) == @by_platform.has(name) }
   prove every name, account in @by_platform { spends[name] == account.total.spend }
   shares = fees.share_out(fees.on(@total.spend, rate), spends, rate)
   for platform, share in shares {
     invariant @total.spend + _rest.entry_list().sum(each => each.value)
-      == before.total.spend + nearest(before.total.spend, rate)
+      == before.total.spend + rounded_fee(before.total.spend, rate)
     invariant @total.claimed == before.total.claimed
       and @total.earned == before.total.earned
       and @total.earned_alone == before.total.earned_alone
@@ -346,7 +346,7 @@ proof fn row_is_raised(before: Returns, after: Returns, row: Row, rate: Rate) {
   }
 
   claim before.figure(row, :spend) >= 0
-  claim is_near(
+  claim is_within_a_cent(
     after.figure(row, :spend) - before.figure(row, :spend),
     before.figure(row, :spend),
     rate,

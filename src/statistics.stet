@@ -28,7 +28,7 @@ pub fn by_platform(ledger: Ledger) -> Map<Text, Statistics> {
 }
 
 fn Statistics.add(edit self, entry: Entry, order: Order) {
-  if entry.conversion.names(order) { @by_reference += 1 } else { @by_time_and_value += 1 }
+  if entry.conversion.refers_to(order) { @by_reference += 1 } else { @by_time_and_value += 1 }
 
   click = entry.conversion.clicked_at else return
   if click > order.placed_at {
