@@ -24,7 +24,7 @@ pub spec fn is_within_a_cent(fee: Int, spend: Int, rate: Rate) -> Bool {
   (fee - 1) * 10_000 < spend * rate < (fee + 1) * 10_000
 }
 
-pub proof fn is_within_spend(fee: Int, spend: Int, rate: Rate) {
+pub proof fn fee_never_exceeds_spend(fee: Int, spend: Int, rate: Rate) {
   require spend >= 0, is_within_a_cent(fee, spend, rate)
   claim 0 <= fee <= spend
 }
