@@ -54,24 +54,33 @@ pub fn share_out(fee: Cents, spends: Map<Text, Cents>, rate: Rate) -> Map<Text, 
   ranked =
     spends.entry_list().sorted_by(each => (-(each.value * rate % hundred_percent), each.key[..]))
   odd_cents = fee - ranked.sum(each => each.value * rate / hundred_percent)
+
+  // The lemmas below take a plain list of amounts. Ranking loses no spend, so that list has the
+  // same sums as `spends`.
   spec amounts = ranked.map(each => Int(each.value))
   prove amounts.sum() == spends.values().sum()
   prove every amount in amounts { amount >= 0 }
   prove odd_cents == fee - amounts.sum(spend => spend * rate / 10_000)
   prove amounts.sum(spend => rounded_fee(spend, rate))
     == spends.values().sum(spend => rounded_fee(spend, rate))
+
+  // It's sorted with the largest fraction first, as largest_come_first requires.
   prove every i in 0..amounts.size {
     every j in 0..i { fraction(amounts[j], rate) >= fraction(amounts[i], rate) }
   }
 
+  // No name comes twice, so the loop never overwrites a share.
   prove every i in 0..ranked.size {
     every j in 0..i { ranked[i].key != ranked[j].key }
   }
 
+  // The odd cents run out before the fractions do, so an exact fee is never raised. And if the
+  // nearest cents add up, the odd cents go to just those whose fraction is half a cent or more.
   proof count_fractions(amounts, rate)
   proof largest_come_first(amounts, rate, 1)
   proof largest_come_first(amounts, rate, 5000)
   prove 0 <= odd_cents <= amounts.count(spend => fraction(spend, rate) >= 1)
+
   var shares = Map<Text, Cents>()
   for at, each in ranked {
     invariant every name: Text {
@@ -107,6 +116,7 @@ proof fn count_fractions(spends: [Int], rate: Rate) {
   if not spends.is_empty() { count_fractions(spends[..spends.size - 1], rate) }
 }
 
+// In a list that's sorted by fraction, those of at least `least` fill the first places.
 proof fn largest_come_first(spends: [Int], rate: Rate, least: Int) {
   require every i in 0..spends.size {
     every j in 0..i { fraction(spends[j], rate) >= fraction(spends[i], rate) }

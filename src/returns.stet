@@ -143,6 +143,7 @@ pub fn of(audit: Audit, spent: [Spend]) -> Returns {
         and result.figure(row, :earned) == audit.statement.figure(row.platform, :earned)
     }
   } by {
+    // Both tables are sums over the ledger, and each sale and each orphan adds the same to both.
     same_as_steps(audit.ledger.sales, audit.habits, row)
     spec orphans = audit.ledger.orphans
     prove from_orphans(orphans, row, :claimed) == orphans_figure(orphans, row.platform, :claimed)
@@ -162,6 +163,7 @@ pub fn of(audit: Audit, spent: [Spend]) -> Returns {
   returns
 }
 
+// It's by induction: the sales before the last agree, and so do the last one's entries.
 proof fn same_as_steps(sales: [Sale], habits: Habits, row: Row) {
   require row.campaign is none
   claim from_sales(sales, row, :claimed) == sales_figure(sales, habits, row.platform, :claimed)

@@ -32,15 +32,23 @@ pub fn Returns.add_fee(edit self, rate: Rate) {
   }
 
   spends = Map.of(@by_platform.entry_list(), each => (each.key, each.value.total.spend))
+
+  // share_out knows only of `spends`. These steps show that they add up to the total's spend, as it
+  // requires, and that what it claims of their nearest cents holds of the platforms'.
   prove spends.size == @by_platform.size
   prove spends.values() == @by_platform.values().map(account => account.total.spend)
   prove spends.values().sum() == @by_platform.values().sum(account => account.total.figure(:spend))
   prove spends.values().sum(spend => rounded_fee(spend, rate))
     == @by_platform.values().sum(account => rounded_fee(account.total.spend, rate))
+
+  // So each platform gets a share, which is worked out from its own spend.
   prove every name: Text { spends.has(name) == @by_platform.has(name) }
   prove every name, account in @by_platform { spends[name] == account.total.spend }
+
   shares = fees.share_out(fees.on(@total.spend, rate), spends, rate)
   for platform, share in shares {
+    // The shares that are left make up the rest of the fee, and only the platforms that have had
+    // theirs have changed.
     invariant @total.spend + _rest.entry_list().sum(each => each.value)
       == before.total.spend + rounded_fee(before.total.spend, rate)
     invariant @total.claimed == before.total.claimed
@@ -57,12 +65,16 @@ pub fn Returns.add_fee(edit self, rate: Rate) {
     }
 
     @by_platform[platform].add_fee(share, rate)
+
+    // A fee is a cost that earns nothing, so it's added as a row of spend would be. The total gets
+    // each share along with its platform, so that the table adds up after every turn.
     @total.add(Tally { spend: share })
   }
 
   @has_fee = true
 }
 
+// Shares one platform's fee among its campaigns.
 fn Account.add_fee(edit self, fee: Cents, rate: Rate) {
   proved require is_within_a_cent(fee, @total.spend, rate)
   claim @total.spend == old @total.spend + fee
@@ -70,9 +82,12 @@ fn Account.add_fee(edit self, fee: Cents, rate: Rate) {
 
   spec before = self
   spends = Map.of(@by_campaign.entry_list(), each => (each.key, each.value.spend))
+
+  // As for the platforms: `spends` adds up to this platform's spend, and has every campaign.
   prove spends.values() == @by_campaign.values().map(tally => tally.spend)
   prove spends.values().sum() == @by_campaign.values().sum(tally => tally.figure(:spend))
   prove every name: Text { spends.has(name) == @by_campaign.has(name) }
+
   shares = fees.share_out(fee, spends, rate)
   for campaign, share in shares {
     invariant @total.spend + _rest.entry_list().sum(each => each.value) == before.total.spend + fee
@@ -86,6 +101,7 @@ fn Account.add_fee(edit self, fee: Cents, rate: Rate) {
       }
     }
 
+    // Adding it as spend raises the campaign and its platform together.
     @add(campaign, Tally { spend: share })
   }
 }
@@ -111,6 +127,7 @@ spec fn Account.is_raised_from(self, before: Account, rate: Rate) -> Bool {
         }
 }
 
+// What's known of each platform and campaign holds of any row, even one that the table lacks.
 proof fn every_row_gets_its_fee(before: Returns, after: Returns, row: Row, rate: Rate) {
   require every name: Text { after.by_platform.has(name) == before.by_platform.has(name) }
   require every name, account in before.by_platform {
