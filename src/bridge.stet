@@ -94,10 +94,12 @@ pub fn of_orphan(conversion: Conversion) -> Bridge {
 }
 
 pub fn of_entry(entry: Entry, order: Order, habit: Habit) -> Bridge {
-  claim result.claimed == entry.conversion.value and result.earned == entry.credit()
   claim every figure: Figure {
     result.figure(figure) == entry_figure(entry, order, habit, figure)
   }
+
+  // This follows, but without it the proof of Statement.add_sale's totals needs a long search.
+  claim result.claimed == entry.conversion.value and result.earned == entry.credit()
 
   match entry.verdict {
     :duplicate => written_off(entry.conversion, :duplicates)

@@ -91,9 +91,8 @@ pub fn settle(take order: Order, conversions: [Conversion], windows: Windows) ->
   // Each claim gets one entry, and is kept as it was given.
   claim is_permutation(claims_on(result), conversions)
 
-  // No claimed money is lost or counted twice.
+  // So no claimed money is lost. That follows, but ledger.build's proof of its total needs it said.
   claim result.entries.sum(entry => entry.conversion.value) == conversions.sum(each => each.value)
-  claim result.entries.size == conversions.size
 
   // The order is earned if any claim on it is in time.
   claim result.is_earned() == conversions.any(each => is_in_time(each, result.order, windows))
@@ -111,7 +110,6 @@ pub fn settle(take order: Order, conversions: [Conversion], windows: Windows) ->
   for at, conversion in ranked {
     invariant earners.sum(each => each.value) + rejected.sum(entry => entry.conversion.value)
       == ranked[..at].sum(each => each.value)
-    invariant earners.size + rejected.size == at
     invariant is_permutation(earners + rejected.map(entry => entry.conversion), ranked[..at])
     invariant every entry in rejected { entry.verdict is not :earned(_) }
     invariant every entry in rejected { has_true_verdict(entry, order, windows) }
