@@ -21,7 +21,7 @@ fn Sheet.add(edit self, conversion: Conversion, outcome: [Text], steps: Bridge) 
 
   var cells = claim_cells(conversion) + outcome + amount_cells(steps)
   if @with_campaigns { cells.push(safe(conversion.campaign)) }
-  @text += line_of(cells)
+  @text += csv_line(cells)
   @rows = proof_only(@rows + [Row { conversion, steps }])
 }
 
@@ -45,7 +45,7 @@ fn sheet_of(audit: Audit, with_campaigns: Bool) -> Sheet {
   }
 
   Ledger { sales, orphans } = audit.ledger
-  var sheet = Sheet { text: line_of(header(with_campaigns)), with_campaigns }
+  var sheet = Sheet { text: csv_line(header(with_campaigns)), with_campaigns }
   for at, sale in sales {
     invariant sheet.rows.map(row => row.conversion) == sales[..at].flat_map(each => claims_on(each))
     invariant every platform: Text {
@@ -124,15 +124,16 @@ fn amount_cells(steps: Bridge) -> List<Text> {
   [money.plain(steps.claimed)] + changes + [money.plain(steps.earned)]
 }
 
-// The library quotes a whole row for a cell that starts with a bracket. A placeholder is harmless,
-// so a row is left bare if its other cells would be.
-fn line_of(cells: [Text]) -> Text {
-  if cells.any(is_placeholder) {
-    others = cells.filter(cell => not is_placeholder(cell))
-    if escaped_line(others) == bare_line(others) { return bare_line(cells) }
-  }
+fn csv_line(cells: [Text]) -> Text {
+  if is_quoted_only_for_placeholders(cells) { bare_line(cells) } else { escaped_line(cells) }
+}
 
-  escaped_line(cells)
+// The library quotes a whole row if any cell starts with a bracket. A placeholder is harmless, so
+// this asks the library whether the row would need quotes without its placeholders.
+fn is_quoted_only_for_placeholders(cells: [Text]) -> Bool {
+  if not cells.any(is_placeholder) { return false }
+  others = cells.filter(cell => not is_placeholder(cell))
+  escaped_line(others) == bare_line(others)
 }
 
 // Words in brackets, such as (not set).
@@ -144,6 +145,7 @@ fn is_placeholder(cell: Str) -> Bool {
 
 fn bare_line(cells: [Text]) -> Text { "{cells.join(",")}\n" }
 
+// Quotes what has to be quoted, and keeps a spreadsheet from running any cell as a formula.
 fn escaped_line(cells: [Text]) -> Text {
   var writer = csv.Writer.for_people(',', line_ending: :lf)
   writer.write_row(cells)
