@@ -1,29 +1,10 @@
 #!/usr/bin/env python3
 """Checks that the built program is exact and quick with many campaigns of the largest amounts."""
-import os
-import resource
-import subprocess
+from helpers import ORDERS_HEADER, amount, number_in, run, write_csv
 
 CAMPAIGNS = 100_000
 MOST = 2**63 - 1
 MAX_SLOWDOWN = 6  # compared with the same run without --spend
-
-
-def amount(cents):
-    return f"{cents // 100}.{cents % 100:02}"
-
-
-def write(name, header, rows):
-    with open(name, "w") as file:
-        file.writelines(f"{line}\n" for line in [header, *rows])
-
-
-# Returns the lines that were printed, and the processor's time.
-def run(*options):
-    before = resource.getrusage(resource.RUSAGE_CHILDREN).ru_utime
-    command = [os.environ["PROGRAM"], "orders.csv", "claims.csv", *options]
-    output = subprocess.run(command, check=True, stdout=subprocess.PIPE, text=True).stdout
-    return output.splitlines(), resource.getrusage(resource.RUSAGE_CHILDREN).ru_utime - before
 
 
 def row(label, spend, claimed, earned, alone):
@@ -33,11 +14,11 @@ def row(label, spend, claimed, earned, alone):
 
 # Each campaign is a platform, a name, the order that it claims, and its spend.
 def check(campaigns, expected):
-    write("claims.csv", "platform,campaign,order_ref,clicked_at,converted_at,value", [
+    write_csv("claims.csv", "platform,campaign,order_ref,clicked_at,converted_at,value", [
         f"{platform},{name},{order},2026-11-10T11:00:00Z,2026-11-10T12:00:00Z,{amount(MOST)}"
         for platform, name, order, _ in campaigns
     ])
-    write("spend.csv", "platform,campaign,spend", [
+    write_csv("spend.csv", "platform,campaign,spend", [
         f"{platform},{name},{amount(spend)}" for platform, name, _, spend in campaigns
     ])
     plain, ordinary = run()
@@ -57,9 +38,9 @@ def check_fee(lines, without_fee, rate):
     assert len(lines) == len(without_fee)
     platforms = []
     for line, (label, *cells) in zip(lines, without_fee):
-        spend, *revenues = [int(cell.replace(".", "")) for cell in cells[:4]]
+        spend, *revenues = [number_in(cell) for cell in cells[:4]]
         shown = line.replace(",", "").split()
-        cost, exact = int(shown[1].replace(".", "")), spend * (10_000 + rate)
+        cost, exact = number_in(shown[1]), spend * (10_000 + rate)
         assert shown == row(label, cost, *revenues)
         assert abs(cost * 10_000 - exact) < 10_000, f"{label} is a cent or more from exact"
         if label == "Total":
@@ -73,7 +54,7 @@ def check_fee(lines, without_fee, rate):
 
 
 numbers = range(1, CAMPAIGNS + 1)
-write("orders.csv", "order_ref,placed_at,subtotal,tax,shipping,refunded", [
+write_csv("orders.csv", ORDERS_HEADER, [
     f"{number},2026-11-10T12:00:00Z,{amount(MOST)},,," for number in numbers
 ])
 

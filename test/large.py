@@ -4,12 +4,12 @@
 Takes the number of ordinary orders as an optional argument.
 """
 import csv
-import os
 import random
-import subprocess
 import sys
 from collections import Counter
 from datetime import datetime, timezone
+
+from helpers import CLAIMS_HEADER, ORDERS_HEADER, amount, number_in, run, write_csv
 
 ORDERS = int(sys.argv[1]) if len(sys.argv) > 1 else 100_000
 START = 1_794_312_000
@@ -39,23 +39,19 @@ def stamp(seconds):
     return datetime.fromtimestamp(seconds, timezone.utc).isoformat()
 
 
-def amount(cents):
-    return f"{cents // 100}.{cents % 100:02}"
-
-
 def after_refunds(goods, tax, refunded):
     return max(goods * (goods + tax - refunded) // (goods + tax), 0)
 
 
 def add_order(reference, placed, goods, tax, shipping, refunded):
     amounts = ",".join(amount(cents) for cents in (goods, tax, shipping, refunded))
-    orders.append(f"#{reference},{stamp(placed)},{amounts}\n")
+    orders.append(f"#{reference},{stamp(placed)},{amounts}")
     expected["Real revenue"] += after_refunds(goods, tax, refunded)
 
 
 def add_claim(platform, reference, clicked, converted, value, written_off=None):
     click = stamp(clicked) if clicked else ""
-    claims.append(f"{platform},{reference},{click},{stamp(converted)},{amount(value)}\n")
+    claims.append(f"{platform},{reference},{click},{stamp(converted)},{amount(value)}")
     expected["Claimed revenue"] += value
     if written_off:
         expected[written_off] -= value
@@ -104,39 +100,27 @@ def add_rush(count):
         expected["Earned by the platforms"] += 900
 
 
-def write(name, header, rows):
-    rng.shuffle(rows)
-    with open(name, "w") as file:
-        file.writelines([header + "\n"] + rows)
-
-
-def run(*options):
-    command = [os.environ["PROGRAM"], "orders.csv", "claims.csv", *options]
-    return subprocess.run(command, check=True, stdout=subprocess.PIPE, text=True).stdout.splitlines()
-
-
 def cells_of(report, label):
     [line] = [line for line in report if line.startswith(label)]
     return line[len(label):].split()
 
 
-# A count, or an amount in cents.
-def number_in(cell):
-    return int(cell.replace(",", "").replace(".", ""))
-
-
 for number in range(ORDERS):
     add_ordinary_order(number)
 add_rush(ORDERS // 2)
-write("orders.csv", "order_ref,placed_at,subtotal,tax,shipping,refunded", orders)
-write("claims.csv", "platform,order_ref,clicked_at,converted_at,value", claims)
+rng.shuffle(orders)
+rng.shuffle(claims)
+write_csv("orders.csv", ORDERS_HEADER, orders)
+write_csv("claims.csv", CLAIMS_HEADER, claims)
 
-report = [line.strip() for line in run()]
+lines, _ = run()
+report = [line.strip() for line in lines]
 for label, cents in expected.items():
     total = number_in(cells_of(report, label)[-1])
     assert total == cents, f"{label}: expected {cents}, but got {total}"
 
-details = list(csv.DictReader(run("--details")))
+lines, _ = run("--details")
+details = list(csv.DictReader(lines))
 assert len(details) == len(claims)
 
 for at, platform in enumerate(cells_of(report, "How the claims were paired")):
