@@ -25,7 +25,7 @@ README.md gives the main rules, and these are the rest.
 
 ### Options and files
 
-- A `--window` is refused if it's set twice, or names a platform that has no claims.
+- A `--window` is refused if it's set twice for all platforms, or twice for one.
 - A fee's percentage may have leading zeros, as in `015%`, but no spaces.
 - A file of claims or of spend is refused if it's given twice, under any name, even if it has no rows. Files are compared only with their own kind, so one that has the columns of both may be given once as each.
 - If several platforms have claims but no row of spend, the refusal names them all, in order.
